@@ -1,0 +1,25 @@
+# Notes
+
+## Open questions
+- **Should closing be final?** The spec groups complaints by time and distance, with no exception
+  for closed incidents. So a complaint that belongs to a closed incident joins it and reopens it.
+  Otherwise one party would count twice toward a repeat flag if staff closed it early.
+- **Who may connect?** The spec has no sign-in, so anyone who can reach the port can do everything.
+  Someone who both files and reads could file false complaints under a number that they suspect,
+  and learn from the count whether it had already called. If that matters, intake and staff need
+  separate access.
+- **Should the complaints of a small incident be hidden too?** Staff have to see which complaints
+  belong together, so they're listed, and anyone can tell that a lone complaint has one complainant.
+- **What makes two complainants the same?** Here it's the last seven digits of the phone number, so
+  that an area or country code makes no difference. One person with two phones counts as two.
+- **How long should complaints be kept?** The spec doesn't say, so none is ever removed.
+
+## Rules that must always hold
+1. Each complaint that was confirmed is kept, and belongs to exactly one incident.
+2. Every complaint in an incident is within the gap and distance of another in it, unless it's the
+   only one. Two complaints that are that close are never in different incidents.
+3. No reply or log line has a complainant's name or phone number.
+4. An incident's count of complainants is shown only when it's three or more. Otherwise it reads
+   "fewer than three".
+5. A source is flagged as a repeat only if its incidents in the last thirty days reach the threshold.
+6. An incident stays on the open list until staff close it, or it's merged into one that's open.
