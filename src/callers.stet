@@ -1,0 +1,40 @@
+// Who complained. This is the only module that can look at a name or a phone number.
+import server/store
+import ./refusal { Refusal }
+
+const min_phone_digits = 7
+const max_phone_digits = 15
+
+// It has no `to` list, so it can't be passed to the network, the log or the disk.
+sealed Hidden
+
+// A caller's name and number, for as long as their line is being read.
+pub type Caller { name: Hidden<Text>, last_digits: Hidden<Text> }
+
+// All that's saved of a caller, which is just enough to tell them from another. The store can't
+// hold a sealed value, so the field is private instead, and the type has no format but the store's.
+pub type Complainant { last_digits: Text }
+
+pub Complainant is store.Row
+
+pub fn Caller.new(name: Str, phone: Str) -> Caller {
+  digits = phone.bytes.filter(byte => byte.is_digit())
+  is_phone = phone.bytes.all(byte => byte.is_digit() or " +-.()".has(byte))
+  if not is_phone or not min_phone_digits <= digits.size <= max_phone_digits { fail Refusal.phone }
+
+  // These are the same whether or not the number was given with its area or country code.
+  last_digits = digits.last_items(min_phone_digits).utf8_lossy()
+  Caller { name: Hidden(Text(name)), last_digits: Hidden(last_digits) }
+}
+
+pub fn Caller.complainant(self) -> Complainant { Complainant { last_digits: reveal @last_digits } }
+
+test "a number is the same complainant however it's written" {
+  ann = Caller("Ann Lee", "555-0101").complainant()
+  expect Caller("A. Lee", each("5550101", "(212) 555-0101", "+1 212.555.0101")).complainant() == ann
+  expect Caller("Ann Lee", "555-0102").complainant() != ann
+}
+
+test "a phone number needs 7 to 15 digits and no letters" {
+  expect Caller("Ann", each("", "555-010", "1234567890123456", "555-0101 x2")) fails :phone
+}

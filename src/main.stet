@@ -1,0 +1,39 @@
+// Groups noise complaints into incidents, and serves them over a line protocol. README.md has the
+// commands.
+import cli
+import net
+import system
+import tasks
+import server/listener
+import server/saved_state
+import ./incidents { database }
+import ./talk
+
+// Groups noise complaints into incidents, and flags repeat sources.
+data Options is cli.Cli {
+  listen: net.Address,  // where clients connect, as HOST:PORT
+  data: cli.File?,      // the folder that holds the complaints (data by default)
+}
+
+fn serve(address: net.Address) {
+  has_listened = listener.serve(
+    address.host,
+    address.port,
+    talk.options,
+    port => Console.line("listening on {address.line_with_port(port)}"),
+    connection => talk.handle_connection(edit connection),
+    talk.send_goodbye,
+  )
+  if not has_listened { tasks.quit(1) }
+}
+
+// The exit code is 2 for a bad option, 3 if the data is in use, 4 if it's damaged, and 1 for any
+// other failure.
+fn main() {
+  system.private_file_modes()
+  options = cli.read<Options>("noise-incidents")
+  folder: Path = options.data?.path() else "data"
+  with saved_state.Store = database.open_in(folder, saved_state.Options {}) {
+    database.upkeep().run(() => serve(options.listen))
+  }
+}

@@ -1,0 +1,63 @@
+// Handles one connection. A write gets its reply only once it's on disk.
+import error
+import logging
+import net
+import server/listener
+import server/rules
+import ./complaints { Complaint }
+import ./incidents { database }
+import ./protocol
+import ./refusal { Refusal }
+
+const max_line_size = 1_024
+
+pub const options: listener.Options = listener.Options {
+  idle_timeout: 30m,  // Staff leave a terminal open between commands.
+  shutdown_timeout: 4s,
+}
+
+pub fn handle_connection(edit connection: listener.Connection) {
+  var has_sent_command = false
+  loop {
+    connection.mark_idle()  // A shutdown doesn't wait for a connection that is between requests.
+    line = connection.read_line(max_line_size).utf8_lossy()
+    if line.is_blank() { continue }
+
+    reply = respond(line) catch e {
+      match e {
+        // A client that doesn't begin with a command may be speaking another protocol, so its later
+        // lines mustn't run. After that, it's a person's typo.
+        Refusal(:unknown) if not has_sent_command => return connection.send(refuse(:unknown))
+        Refusal(refusal) => refuse(refusal)
+        error.Error(failure) => {
+          logging.error("a change wasn't confirmed", [("error", "{failure}")])
+          refuse(if failure.had_no_effect() { :not_saved } else { :unconfirmed })
+        }
+      }
+    }
+
+    has_sent_command = true
+    connection.send(reply)
+  }
+}
+
+pub fn send_goodbye(socket: net.Conn, reason: listener.EndReason) {
+  match reason {
+    :full => _ = Net.write(socket, refuse(:busy))
+    :too_long => _ = Net.write(socket, refuse(:too_long))
+    :draining | :idle | :stopped(_) | :closed | :aborted => {}
+  }
+}
+
+fn refuse(refusal: Refusal) -> Text { "ERR {refusal.name}: {refusal.advice}\n" }
+
+fn respond(line: Str) -> Text {
+  match protocol.parse(line, Clock.now()) {
+    :report(complaint) => report(complaint)
+  }
+}
+
+fn report(complaint: Complaint) -> Text {
+  id = database.change(rules.no_caller(), (state, _) => state.file(complaint))
+  "OK complaint {id}\n"
+}
