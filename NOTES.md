@@ -23,3 +23,12 @@
    "fewer than three".
 5. A source is flagged as a repeat only if its incidents in the last thirty days reach the threshold.
 6. An incident stays on the open list until staff close it, or it's merged into one that's open.
+
+## Other rules
+- Two addresses are one source if they differ only in case, spacing, punctuation or a usual English
+  abbreviation, such as St for Street. A different apartment is a different source.
+- A complaint is refused if its address has the caller's own number, or every word of their name. The
+  server can't recognize anyone else's, so intake has to keep those out of addresses.
+- A complaint's time may be any time in the past, or up to five minutes ahead of the server's clock.
+- A connection is closed if its first line isn't a command, if a line has over 1,024 bytes, or after
+  30 idle minutes. Blank lines get no reply.

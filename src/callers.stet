@@ -1,5 +1,6 @@
 // Who complained. This is the only module that can look at a name or a phone number.
 import server/store
+import ./addresses
 import ./refusal { Refusal }
 
 const min_phone_digits = 7
@@ -28,6 +29,21 @@ pub fn Caller.new(name: Str, phone: Str) -> Caller {
 }
 
 pub fn Caller.complainant(self) -> Complainant { Complainant { last_digits: reveal @last_digits } }
+
+// Whether `text` has the caller's number, or every word of their name, even as a possessive.
+pub fn Caller.is_identified_by(self, text: Str) -> Bool {
+  name = addresses.plain_words(reveal @name)
+  words = addresses.plain_words(text)
+  has_name = not name.is_empty() and name.all(word => words.has(word) or words.has("{word}s"))
+  has_name or text.bytes.filter(byte => byte.is_digit()).contains(reveal @last_digits)
+}
+
+test "a text identifies a caller if it has their whole name or their number" {
+  ann = Caller("Ann Park", "212-555-0101")
+  expect ann.is_identified_by(each("above ANN PARK's flat", "Park, Ann", "1 Elm (555 0101)"))
+  expect not ann.is_identified_by(each("12 Park Ave", "555 Annapolis Park"))
+  expect not Caller("", "555-0101").is_identified_by("12 Oak St")
+}
 
 test "a number is the same complainant however it's written" {
   ann = Caller("Ann Lee", "555-0101").complainant()

@@ -14,7 +14,7 @@ fn send(connection: Str, line: Str) -> Text {
   write_bytes(connection, "{line}\n", 10s).bytes().utf8_lossy().trim_end()
 }
 
-const ann_reports = "report Ann Lee | 555-0101 | now | music"
+const ann_reports = "report Ann Lee | 555-0101 | now | 40.7306,-73.9866 | 12 Oak Street | music"
 
 test "a confirmed complaint survives a power failure" {
   with_server(() => {

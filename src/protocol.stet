@@ -1,8 +1,10 @@
 // Parses a line into a request.
 import time
 import unicode
+import ./addresses
 import ./callers { Caller }
 import ./complaints { Complaint, Kind }
+import ./positions
 import ./refusal { Refusal }
 
 // How far an intake client's clock may run ahead of ours.
@@ -19,11 +21,18 @@ pub fn parse(line: Str, now: Moment) -> Request {
 }
 
 fn parse_complaint(text: Str, now: Moment) -> Complaint {
-  [name, phone, heard_at, kind] =
-    text.split('|').map(field => unicode.trim(field)) else fail Refusal.usage
+  fields = text.split('|').map(field => unicode.trim(field))
+  [name, phone, heard_at, position, address, kind] = fields else fail Refusal.usage
+  caller = Caller(name, phone)
+
+  // The address is the only free text that's ever shown.
+  if caller.is_identified_by(address) { fail Refusal.private }
+
   Complaint {
-    complainant: Caller(name, phone).complainant(),
+    complainant: caller.complainant(),
     heard_at: parse_time(heard_at, now),
+    position: positions.parse(position) else fail Refusal.position,
+    address: addresses.parse(address) else fail Refusal.address,
     kind: Kind.from_name(kind.lower_ascii()) else fail Refusal.kind,
   }
 }

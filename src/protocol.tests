@@ -3,21 +3,36 @@ fn at(text: Str) -> Moment { time.parse(text) else panic("not a time") }
 fn parse_at_noon(line: Str) -> Request { parse(line, at("2027-01-07T12:00:00Z")) }
 
 test "a report ignores case and spacing, and its time may have any offset" {
-  :report(complaint) = parse_at_noon("  REPORT\tAnn|555-0101 |2027-01-06T23:10:00-05:00| Music ")
+  :report(complaint) =
+    parse_at_noon("  REPORT\tAnn|555-0101 |2027-01-06T23:10:00-05:00|1, 2| 12 Oak St |Music ")
   expect complaint.heard_at == at("2027-01-07T04:10:00Z")
+  expect complaint.position.text() == "1.000000,2.000000"
+  expect complaint.address.text == "12 Oak St"
   expect complaint.kind == :music
 }
 
 test "a time may be up to five minutes ahead" {
-  expect parse_at_noon("report Ann | 555-0101 | 2027-01-07T12:05:00Z | music") is :report(_)
-  expect parse_at_noon("report Ann | 555-0101 | 2027-01-07T12:05:01Z | music") fails :future
+  expect parse_at_noon("report Ann | 555-0101 | 2027-01-07T12:05:00Z | 1,2 | Oak St | music")
+    is :report(_)
+  expect parse_at_noon(
+    "report Ann | 555-0101 | 2027-01-07T12:05:01Z | 1,2 | Oak St | music"
+  ) fails :future
 }
 
 test "a bad report is refused for the field that's wrong" {
   expect parse_at_noon("report Ann | 555-0101 | now") fails :usage
-  expect parse_at_noon("report 555-0101 | Ann | now | music") fails :phone
-  expect parse_at_noon("report Ann | 555-0101 | 2027-01-06T23:10:00 | music") fails :time
-  expect parse_at_noon("report Ann | 555-0101 | now | loud") fails :kind
+  expect parse_at_noon("report 555-0101 | Ann | now | 1,2 | Oak St | music") fails :phone
+  expect parse_at_noon(
+    "report Ann | 555-0101 | 2027-01-06T23:10:00 | 1,2 | Oak St | music"
+  ) fails :time
+  expect parse_at_noon("report Ann | 555-0101 | now | 1,2 | Oak St | loud") fails :kind
+  expect parse_at_noon("report Ann | 555-0101 | now | 91,2 | Oak St | music") fails :position
+  expect parse_at_noon("report Ann | 555-0101 | now | 1,2 | | music") fails :address
+}
+
+test "an address that would give the caller away is refused" {
+  address = each("12 Oak St, says Ann Lee", "12 Oak St, call 555 0101")
+  expect parse_at_noon("report Ann Lee | 555-0101 | now | 1,2 | {address} | music") fails :private
 }
 
 test "the advice on kinds names them all" {

@@ -6,6 +6,9 @@ pub table Refusal | advice: Str {
   phone           | "a phone number has 7 to 15 digits, and may have spaces and + - . ( )"
   time            | "give the time as now, or like 2027-01-06T23:10:00-05:00"
   future          | "that time is in the future"
+  position        | "give the position as latitude,longitude in degrees, like 40.7306,-73.9866"
+  address         | "an address needs a word or a number, in up to 200 bytes of printable text"
+  private         | "the address has the caller's name or number in it; if that's by chance, leave the name blank"
   kind            | "the kinds are music, party, voices, animal, construction, machinery, vehicle, alarm and other"
   too_long        | "a line may have 1,024 bytes"
   busy            | "the server is too busy, so try again later"

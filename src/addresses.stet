@@ -1,0 +1,60 @@
+// Street addresses, and when two of them are the same source.
+import unicode
+
+const max_address_size = 200
+
+// Addresses with the same key are the same source.
+pub type AddressKey = Text
+
+pub data Address { text: Text, key: AddressKey }
+
+pub fn parse(text: Str) -> Address? {
+  // An address is printed on other people's terminals.
+  if text.size > max_address_size or text.chars.any(c => c.is_unsafe_to_print()) { return none }
+  words = plain_words(text)
+  if words.is_empty() { return none }
+  Address { text, key: words.map(word => abbreviation(word)).join(" ") }
+}
+
+// The words of a text, without case or punctuation. "St. Mark's" has "st" and "marks".
+pub fn plain_words(text: Str) -> List<Text> {
+  folded = unicode.name_key(text).replace(".", "").replace("'", "").replace("’", "")
+  unicode
+    .split_where(folded, c => c.is_space() or unicode.is_punctuation_or_symbol(c))
+    .filter(word => not word.is_empty())
+    .map(word => Text(word))
+}
+
+// Keys are saved, so a new row here wouldn't apply to the complaints that are already filed.
+fn abbreviation(word: Str) -> Text {
+  match word {
+    "street" => "st"
+    "avenue" => "ave"
+    "road" => "rd"
+    "boulevard" => "blvd"
+    "drive" => "dr"
+    "lane" => "ln"
+    "place" => "pl"
+    "court" => "ct"
+    "square" => "sq"
+    "apartment" => "apt"
+    "north" => "n"
+    "south" => "s"
+    "east" => "e"
+    "west" => "w"
+    else => word
+  }
+}
+
+test "case, spacing, punctuation and the usual abbreviations don't make a different source" {
+  spelling = each("12 West St. Mark's Place", "12  w st marks pl", "12, W. ST MARK’S PL.")
+  expect parse(spelling)?.key == "12 w st marks pl"
+}
+
+test "a different number, street or apartment is a different source" {
+  other = each("1 2 Oak St", "120 Oak St", "12 Oak Ave", "12 Oak St Apt 2")
+  expect parse(other)?.key != parse("12 Oak St")?.key
+}
+
+expect parse(each("", " - ", "12 Oak\u{1b}[2J St", "12 Oak\rSt", "\u{202e}12 Oak St")) is none
+expect parse("a".repeat(200)) is not none and parse("a".repeat(201)) is none
