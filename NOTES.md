@@ -32,3 +32,7 @@
 - A complaint's time may be any time in the past, or up to five minutes ahead of the server's clock.
 - A connection is closed if its first line isn't a command, if a line has over 1,024 bytes, or after
   30 idle minutes. Blank lines get no reply.
+- The kind of noise and the address play no part in grouping.
+- When incidents merge, the one with the most complaints keeps its number, or the oldest if they tie.
+- A new `--gap` or `--distance` applies to the complaints that are filed from then on. Incidents that
+  exist aren't regrouped, so rule 2 is about the values in force when the later of two complaints came.

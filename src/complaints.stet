@@ -1,7 +1,7 @@
-// What a complaint says.
+// What a complaint says, and when two complaints are about the same incident.
 import ./addresses { Address }
 import ./callers { Complainant }
-import ./positions { Position }
+import ./positions { Meters, Position }
 
 pub type Kind = music | party | voices | animal | construction | machinery | vehicle | alarm | other
 
@@ -12,4 +12,15 @@ pub data Complaint {
   position: Position,
   address: Address,
   kind: Kind,
+}
+
+pub type Gap = Duration where it >= 0s
+
+// How close two complaints have to be, in time and on the ground, to be in the same incident.
+pub data Reach { gap: Gap, distance: Meters }
+
+pub fn Reach.links(self, a: Complaint, b: Complaint) -> Bool {
+  a.heard_at - b.heard_at <= @gap
+    and b.heard_at - a.heard_at <= @gap
+    and a.position.is_within(@distance, b.position)
 }

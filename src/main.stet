@@ -6,22 +6,26 @@ import system
 import tasks
 import server/listener
 import server/saved_state
+import ./complaints { Gap, Reach }
 import ./incidents { database }
+import ./positions { Meters }
 import ./talk
 
 // Groups noise complaints into incidents, and flags repeat sources.
 data Options is cli.Cli {
-  listen: net.Address,  // where clients connect, as HOST:PORT
-  data: cli.File?,      // the folder that holds the complaints (data by default)
+  listen: net.Address,     // where clients connect, as HOST:PORT
+  data: cli.File?,         // the folder that holds the complaints (data by default)
+  gap: Gap = 1h,           // the longest time between two complaints that are grouped
+  distance: Meters = 150,  // the most meters between two complaints that are grouped
 }
 
-fn serve(address: net.Address) {
+fn serve(address: net.Address, reach: Reach) {
   has_listened = listener.serve(
     address.host,
     address.port,
     talk.options,
     port => Console.line("listening on {address.line_with_port(port)}"),
-    connection => talk.handle_connection(edit connection),
+    connection => talk.handle_connection(edit connection, reach),
     talk.send_goodbye,
   )
   if not has_listened { tasks.quit(1) }
@@ -32,8 +36,9 @@ fn serve(address: net.Address) {
 fn main() {
   system.private_file_modes()
   options = cli.read<Options>("noise-incidents")
+  reach = Reach { gap: options.gap, distance: options.distance }
   folder: Path = options.data?.path() else "data"
   with saved_state.Store = database.open_in(folder, saved_state.Options {}) {
-    database.upkeep().run(() => serve(options.listen))
+    database.upkeep().run(() => serve(options.listen, reach))
   }
 }

@@ -1,11 +1,14 @@
 // These tests run the real main on a simulated network, disk and clock.
 import tasks
-import server/scenarios { power_loss, set_disk_fault, start, write_bytes }
+import server/scenarios { checkpoint, power_loss, set_disk_fault, start, write_bytes }
 
 with scenarios
 
-fn with_server(scenario: fn()) {
-  scenarios.run(main, settings: ["--listen", "127.0.0.1:8090"], scenario)
+fn with_server(scenario: fn()) { with_options([], scenario) }
+
+fn with_options(options: List<Str>, scenario: fn()) {
+  listen: List<Str> = ["--listen", "127.0.0.1:8090"]
+  scenarios.run(main, settings: listen + options, scenario)
 }
 
 // Sends a line on the named connection, which stays open. Returns the reply, which is empty if
@@ -18,10 +21,10 @@ const ann_reports = "report Ann Lee | 555-0101 | now | 40.7306,-73.9866 | 12 Oak
 
 test "a confirmed complaint survives a power failure" {
   with_server(() => {
-    expect send("before", ann_reports) == "OK complaint 1"
+    expect send("before", ann_reports) == "OK complaint 1 opened incident 1"
     power_loss()
     start([])
-    expect send("after", ann_reports) == "OK complaint 2"
+    expect send("after", ann_reports) == "OK complaint 2 joined incident 1"
   })
 }
 
@@ -30,7 +33,7 @@ test "a complaint that can't be saved isn't confirmed" {
     set_disk_fault(:full)
     expect send("intake", ann_reports).starts_with("ERR not_saved")
     set_disk_fault(:ok)
-    expect send("intake", ann_reports) == "OK complaint 1"
+    expect send("intake", ann_reports) == "OK complaint 1 opened incident 1"
   })
 }
 
@@ -39,9 +42,9 @@ test "a client that doesn't begin with a command is cut off, but a later typo is
     reply = write_bytes("stranger", "\nEHLO there\n{ann_reports}\n", 1s)
     expect reply.bytes().starts_with("ERR unknown") and reply.is_closed()
 
-    expect send("intake", ann_reports) == "OK complaint 1"
+    expect send("intake", ann_reports) == "OK complaint 1 opened incident 1"
     expect send("intake", "reprot").starts_with("ERR unknown")
-    expect send("intake", ann_reports) == "OK complaint 2"
+    expect send("intake", ann_reports) == "OK complaint 2 joined incident 1"
   })
 }
 
@@ -49,5 +52,42 @@ test "a line that's too long is refused, and ends the connection" {
   with_server(() => {
     reply = write_bytes("intake", "{ann_reports}{" ".repeat(1_000)}\n", 1s)
     expect reply.bytes().starts_with("ERR too_long") and reply.is_closed()
+  })
+}
+
+// A complaint on the equator, where a block is 111 m.
+fn report_on(block: Int, when: Str = "now", phone: Str = "555-0101") -> Text {
+  "report Ann Lee | {phone} | {when} | 0,{F64(block) / 1000.0} | {block} Oak St | party"
+}
+
+test "a merge is reported and logged" {
+  with_server(() => {
+    expect send("intake", report_on(0)) == "OK complaint 1 opened incident 1"
+    expect send("intake", report_on(2)) == "OK complaint 2 opened incident 2"
+    since = checkpoint()
+    expect send("intake", report_on(1)) == "OK complaint 3 joined incident 1, and merged 2 into it"
+    expect since.log_lines() == [
+      `info: incident merged incident=2 into=1`,
+      `info: complaint filed complaint=3 incident=1 effect=joined`,
+    ]
+  })
+}
+
+test "the gap and the distance can be set" {
+  with_options(["--gap", "10m", "--distance", "250"], () => {
+    expect send("intake", report_on(0, "2020-01-01T00:00:00Z")).ends_with("opened incident 1")
+    expect send("intake", report_on(2, "2020-01-01T00:10:00Z")).ends_with("joined incident 1")
+    expect send("intake", report_on(2, "2020-01-01T00:21:00Z")).ends_with("opened incident 3")
+  })
+}
+
+test "complaints about one noise that arrive at once open one incident" {
+  with_server(() => {
+    replies = simulate(only: [], () => tasks.map_index(3, i => send("intake-{i}", ann_reports)))
+    expect replies.sorted() == [
+      "OK complaint 1 opened incident 1",
+      "OK complaint 2 joined incident 1",
+      "OK complaint 3 joined incident 1",
+    ]
   })
 }

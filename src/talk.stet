@@ -4,7 +4,7 @@ import logging
 import net
 import server/listener
 import server/rules
-import ./complaints { Complaint }
+import ./complaints { Complaint, Reach }
 import ./incidents { database }
 import ./protocol
 import ./refusal { Refusal }
@@ -16,14 +16,14 @@ pub const options: listener.Options = listener.Options {
   shutdown_timeout: 4s,
 }
 
-pub fn handle_connection(edit connection: listener.Connection) {
+pub fn handle_connection(edit connection: listener.Connection, reach: Reach) {
   var has_sent_command = false
   loop {
     connection.mark_idle()  // A shutdown doesn't wait for a connection that is between requests.
     line = connection.read_line(max_line_size).utf8_lossy()
     if line.is_blank() { continue }
 
-    reply = respond(line) catch e {
+    reply = respond(line, reach) catch e {
       match e {
         // A client that doesn't begin with a command may be speaking another protocol, so its later
         // lines mustn't run. After that, it's a person's typo.
@@ -51,13 +51,29 @@ pub fn send_goodbye(socket: net.Conn, reason: listener.EndReason) {
 
 fn refuse(refusal: Refusal) -> Text { "ERR {refusal.name}: {refusal.advice}\n" }
 
-fn respond(line: Str) -> Text {
+fn respond(line: Str, reach: Reach) -> Text {
   match protocol.parse(line, Clock.now()) {
-    :report(complaint) => report(complaint)
+    :report(complaint) => report(complaint, reach)
   }
 }
 
-fn report(complaint: Complaint) -> Text {
-  id = database.change(rules.no_caller(), (state, _) => state.file(complaint))
-  "OK complaint {id}\n"
+fn report(complaint: Complaint, reach: Reach) -> Text {
+  filing = database.change(rules.no_caller(), (state, _) => state.file(complaint, reach))
+  for merged in filing.merged {
+    logging.info("incident merged", [("incident", "{merged}"), ("into", "{filing.incident}")])
+  }
+
+  logging.info("complaint filed", [
+    ("complaint", "{filing.complaint}"),
+    ("incident", "{filing.incident}"),
+    ("effect", "{filing.effect}"),
+  ])
+
+  merges = if filing.merged.is_empty() {
+    ""
+  } else {
+    ", and merged {filing.merged.map(id => "{id}").join(", ")} into it"
+  }
+
+  "OK complaint {filing.complaint} {filing.effect.name} incident {filing.incident}{merges}\n"
 }
