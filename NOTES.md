@@ -36,3 +36,5 @@
 - When incidents merge, the one with the most complaints keeps its number, or the oldest if they tie.
 - A new `--gap` or `--distance` applies to the complaints that are filed from then on. Incidents that
   exist aren't regrouped, so rule 2 is about the values in force when the later of two complaints came.
+- An incident is headed by the address that its complaints name most, or first if they tie.
+- Times are shown in UTC, to the second.

@@ -38,6 +38,17 @@ pub fn Caller.is_identified_by(self, text: Str) -> Bool {
   has_name or text.bytes.filter(byte => byte.is_digit()).contains(reveal @last_digits)
 }
 
+pub type ShownCount = Int where it >= 3
+
+// A smaller count never leaves this module.
+pub type Headcount = fewer_than_three | exactly(ShownCount)
+
+// Counts the different complainants.
+pub fn headcount(complainants: [Complainant]) -> Headcount {
+  count = Set.of(complainants.map(complainant => complainant.last_digits)).size
+  if count >= 3 { :exactly(count) } else { :fewer_than_three }
+}
+
 test "a text identifies a caller if it has their whole name or their number" {
   ann = Caller("Ann Park", "212-555-0101")
   expect ann.is_identified_by(each("above ANN PARK's flat", "Park, Ann", "1 Elm (555 0101)"))

@@ -1,4 +1,4 @@
-import ./samples { noise, reach }
+import ./samples { filed_in_order, noise, reach }
 
 // Files the complaints in order, and returns the incident that each ends up in.
 fn grouped(complaints: [Complaint]) -> List<IncidentId> {
@@ -24,11 +24,7 @@ test "an incident grows along a chain of complaints" {
 test "a complaint between incidents merges them into the largest, or the oldest of those" {
   expect grouped([noise(0m, 0), noise(0m, 4), noise(0m, 2)]) == [1, 1, 1]
 
-  var state = State()
-  for complaint in [noise(0m, 0), noise(0m, 4), noise(0m, 5), noise(60m, 2)] {
-    _ = state.file(complaint, reach)
-  }
-
+  var state = filed_in_order([noise(0m, 0), noise(0m, 4), noise(0m, 5), noise(60m, 2)])
   expect state.file(noise(30m, 2), reach)
     == Filing { complaint: 5, incident: 2, effect: :joined, merged: [1, 4] }
   expect state.complaint_count(2) == 5

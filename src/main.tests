@@ -91,3 +91,33 @@ test "complaints about one noise that arrive at once open one incident" {
     ]
   })
 }
+
+test "complainants are counted across a merge and a restart, and shown from the third" {
+  with_server(() => {
+    _ = send("intake", report_on(0, phone: "555-0101"))
+    _ = send("intake", report_on(2, phone: "555-0102"))
+    _ = send("intake", report_on(1, phone: "+1 (212) 555-0101"))
+    expect send("staff", "show 1").contains("3 complaints, complainants: fewer than three\n")
+
+    power_loss()
+    start([])
+    _ = send("later", report_on(1, phone: "555-0103"))
+    expect send("later", "show 1").contains("4 complaints, complainants: 3\n")
+  })
+}
+
+// This runs many times, with a crash, a power loss or a bad disk at each step of the write.
+test "whatever fails, a merge happens whole or not at all, and a confirmed one is kept" {
+  with_server(() => {
+    for block in [0, 2] { expect send("intake", report_on(block)).starts_with("OK") }
+    reply = simulate(() => send("intake", report_on(1)))
+
+    (first, second) = (send("staff", "show 1"), send("staff", "show 2"))
+    was_saved = first.contains("3 complaints") and second == "2 is part of incident 1\n{first}"
+    was_dropped = first.contains("1 complaint,")
+      and second.starts_with("incident 2")
+      and send("staff", "show 3").starts_with("ERR missing")
+    expect was_saved or (was_dropped and not reply.starts_with("OK"))
+    if reply.starts_with("ERR not_saved") { expect was_dropped }
+  })
+}

@@ -4,21 +4,39 @@ import unicode
 import ./addresses
 import ./callers { Caller }
 import ./complaints { Complaint, Kind }
+import ./incidents { ComplaintId }
 import ./positions
 import ./refusal { Refusal }
 
 // How far an intake client's clock may run ahead of ours.
 const max_clock_lead = 5m
 
-pub type Request = report(Complaint)
+pub type Request = report(Complaint) | show(id: ComplaintId, after: ComplaintId)
 
 pub fn parse(line: Str, now: Moment) -> Request {
   (command, rest) = unicode.split_prefix_where(unicode.trim(line), c => not c.is_space())
+  arguments = rest.lower_ascii()
+  words = unicode.words(arguments)
   match command.lower_ascii() {
     "report" => :report(parse_complaint(rest, now))
+    "show" => {
+      [id, ..] = words else fail Refusal.usage
+      :show(parse_number(id), parse_after(words[1..]))
+    }
     else => fail Refusal.unknown
   }
 }
+
+// Reads the "after N" that asks for a later page.
+fn parse_after(words: [Str]) -> Int {
+  match words {
+    [] => 0
+    ["after", number] => parse_number(number)
+    else => fail Refusal.usage
+  }
+}
+
+fn parse_number(word: Str) -> Int { word.parse_digits(10) else fail Refusal.number }
 
 fn parse_complaint(text: Str, now: Moment) -> Complaint {
   fields = text.split('|').map(field => unicode.trim(field))

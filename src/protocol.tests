@@ -3,8 +3,9 @@ fn at(text: Str) -> Moment { time.parse(text) else panic("not a time") }
 fn parse_at_noon(line: Str) -> Request { parse(line, at("2027-01-07T12:00:00Z")) }
 
 test "a report ignores case and spacing, and its time may have any offset" {
-  :report(complaint) =
-    parse_at_noon("  REPORT\tAnn|555-0101 |2027-01-06T23:10:00-05:00|1, 2| 12 Oak St |Music ")
+  :report(complaint) = parse_at_noon(
+    "  REPORT\tAnn|555-0101 |2027-01-06T23:10:00-05:00|1, 2| 12 Oak St |Music "
+  ) else panic("not a report")
   expect complaint.heard_at == at("2027-01-07T04:10:00Z")
   expect complaint.position.text() == "1.000000,2.000000"
   expect complaint.address.text == "12 Oak St"
@@ -37,4 +38,11 @@ test "an address that would give the caller away is refused" {
 
 test "the advice on kinds names them all" {
   expect Refusal.kind.advice.contains(each(Kind.all).name)
+}
+
+test "show takes a number, and may ask for a later page" {
+  expect parse_at_noon("show 7") == :show(7, 0)
+  expect parse_at_noon("Show 7 AFTER 120") == :show(7, 120)
+  expect parse_at_noon(each("show", "show 7 8", "show 7 after")) fails :usage
+  expect parse_at_noon(each("show -1", "show 99999999999999999999", "show 7 after x")) fails :number
 }

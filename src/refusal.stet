@@ -10,6 +10,8 @@ pub table Refusal | advice: Str {
   address         | "an address needs a word or a number, in up to 200 bytes of printable text"
   private         | "the address has the caller's name or number in it; if that's by chance, leave the name blank"
   kind            | "the kinds are music, party, voices, animal, construction, machinery, vehicle, alarm and other"
+  number          | "give a whole number"
+  missing         | "there's no incident with that number"
   too_long        | "a line may have 1,024 bytes"
   busy            | "the server is too busy, so try again later"
   not_saved       | "nothing was saved, so try again later"

@@ -3,6 +3,7 @@ import time
 import ./addresses
 import ./callers { Caller }
 import ./complaints { Complaint, Reach }
+import ./incidents { State }
 import ./positions
 
 pub const reach = Reach { gap: 30m, distance: 120 }
@@ -26,4 +27,10 @@ pub fn noise(
     address: addresses.parse(address) else panic("not an address"),
     kind: :music,
   }
+}
+
+pub fn filed_in_order(all: [Complaint]) -> State {
+  var state = State()
+  for complaint in all { _ = state.file(complaint, reach) }
+  state
 }

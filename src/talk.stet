@@ -1,13 +1,15 @@
 // Handles one connection. A write gets its reply only once it's on disk.
+import cores
 import error
 import logging
 import net
 import server/listener
 import server/rules
 import ./complaints { Complaint, Reach }
-import ./incidents { database }
+import ./incidents { database, State }
 import ./protocol
 import ./refusal { Refusal }
+import ./replies { refused }
 
 const max_line_size = 1_024
 
@@ -27,11 +29,11 @@ pub fn handle_connection(edit connection: listener.Connection, reach: Reach) {
       match e {
         // A client that doesn't begin with a command may be speaking another protocol, so its later
         // lines mustn't run. After that, it's a person's typo.
-        Refusal(:unknown) if not has_sent_command => return connection.send(refuse(:unknown))
-        Refusal(refusal) => refuse(refusal)
+        Refusal(:unknown) if not has_sent_command => return connection.send(refused(:unknown))
+        Refusal(refusal) => refused(refusal)
         error.Error(failure) => {
           logging.error("a change wasn't confirmed", [("error", "{failure}")])
-          refuse(if failure.had_no_effect() { :not_saved } else { :unconfirmed })
+          refused(if failure.had_no_effect() { :not_saved } else { :unconfirmed })
         }
       }
     }
@@ -43,18 +45,23 @@ pub fn handle_connection(edit connection: listener.Connection, reach: Reach) {
 
 pub fn send_goodbye(socket: net.Conn, reason: listener.EndReason) {
   match reason {
-    :full => _ = Net.write(socket, refuse(:busy))
-    :too_long => _ = Net.write(socket, refuse(:too_long))
+    :full => _ = Net.write(socket, refused(:busy))
+    :too_long => _ = Net.write(socket, refused(:too_long))
     :draining | :idle | :stopped(_) | :closed | :aborted => {}
   }
 }
 
-fn refuse(refusal: Refusal) -> Text { "ERR {refusal.name}: {refusal.advice}\n" }
-
 fn respond(line: Str, reach: Reach) -> Text {
   match protocol.parse(line, Clock.now()) {
     :report(complaint) => report(complaint, reach)
+    :show(id, after) => query(state => replies.show(state, id, after))
   }
+}
+
+// Builds a reply from the saved state at one moment. Other clients are served meanwhile.
+fn query(reply: pure fn(State) -> Text fails Refusal) -> Text {
+  state = database.state()
+  cores.compute(() => reply(state)) else fail Refusal.busy
 }
 
 fn report(complaint: Complaint, reach: Reach) -> Text {
@@ -69,11 +76,5 @@ fn report(complaint: Complaint, reach: Reach) -> Text {
     ("effect", "{filing.effect}"),
   ])
 
-  merges = if filing.merged.is_empty() {
-    ""
-  } else {
-    ", and merged {filing.merged.map(id => "{id}").join(", ")} into it"
-  }
-
-  "OK complaint {filing.complaint} {filing.effect.name} incident {filing.incident}{merges}\n"
+  replies.filed(filing)
 }

@@ -1,0 +1,76 @@
+// The text of the replies. A reply's last line begins with OK or ERR, and no other line does.
+import time
+import ./callers { Headcount }
+import ./complaints { Complaint, Kind }
+import ./incidents { ComplaintId, Filing, IncidentId, State }
+import ./refusal { Refusal }
+
+const page_size = 100
+
+pub fn refused(refusal: Refusal) -> Text { "ERR {refusal.name}: {refusal.advice}\n" }
+
+pub fn filed(filing: Filing) -> Text {
+  var reply = "OK complaint {filing.complaint} {filing.effect.name} incident {filing.incident}"
+  if not filing.merged.is_empty() { reply.add(", and merged {numbers(filing.merged)} into it") }
+  reply + "\n"
+}
+
+// Shows the incident that has complaint `id`, with a page of its complaints.
+pub fn show(state: State, id: ComplaintId, after: ComplaintId) -> Text {
+  incident = state.incident_of(id) else fail Refusal.missing
+  var reply = if incident == id { "" } else { "{id} is part of incident {incident}\n" }
+  reply.add(summary(state, incident))
+
+  rest = state.complaints_in(incident).filter(((number, _)) => number > after)
+  for (number, complaint) in rest.first_items(page_size) {
+    reply.add("  complaint {number}: {timestamp(complaint.heard_at)}, {complaint.kind.name}")
+    reply.add(" at {complaint.address.text} ({complaint.position.text()})\n")
+  }
+
+  reply + end_of_page("show {incident}", rest.map(((number, _)) => number))
+}
+
+// `rest` has the numbers of this page's items, and of at least one more if there are any.
+fn end_of_page(command: Str, rest: [Int]) -> Text {
+  if rest.size <= page_size { return "OK\n" }
+  "OK for more, send: {command} after {rest[page_size - 1]}\n"
+}
+
+fn summary(state: State, incident: IncidentId) -> Text {
+  complaints = state.complaints_in(incident).map(((_, complaint)) => complaint)
+  kinds = Kind.all.filter(kind => complaints.any(complaint => complaint.kind == kind))
+  headcount = callers.headcount(complaints.map(complaint => complaint.complainant))
+
+  "incident {incident}: {kinds.map(kind => kind.name).join(", ")} at {places(complaints)}\n"
+    + "  {period(complaints)}, {complaints.size.with_noun("complaint", "complaints")}, "
+    + "complainants: {headcount_text(headcount)}\n"
+}
+
+// The address that was named most, or first if there's a tie, and how many others there are.
+fn places(complaints: [Complaint]) -> Text {
+  var mentions = Map<Text, Int>()
+  for complaint in complaints { mentions.increment(complaint.address.key) }
+
+  most_named = complaints.min_by(complaint => -mentions[complaint.address.key])
+    else panic("an incident has a complaint")
+  others = mentions.size - 1
+  if others == 0 { return most_named.address.text }
+  "{most_named.address.text} and {others.with_noun("other address", "other addresses")}"
+}
+
+fn period(complaints: [Complaint]) -> Text {
+  times = complaints.map(complaint => complaint.heard_at)
+  (some(first), some(last)) = (times.min(), times.max()) else panic("an incident has a complaint")
+  if first == last { timestamp(first) } else { "{timestamp(first)} to {timestamp(last)}" }
+}
+
+fn headcount_text(headcount: Headcount) -> Text {
+  match headcount {
+    :fewer_than_three => "fewer than three"
+    :exactly(count) => "{count}"
+  }
+}
+
+fn timestamp(moment: Moment) -> Text { time.Timestamp.of(moment).format_fixed(0) }
+
+fn numbers(ids: [Int]) -> Text { ids.map(id => "{id}").join(", ") }

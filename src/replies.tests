@@ -1,0 +1,53 @@
+import ./samples { filed_in_order, noise }
+
+test "an incident is shown with its complaints, and under the address that was named most" {
+  state = filed_in_order([
+    noise(20m, 0, "14 Oak St"),
+    noise(0m, 9, "1 Elm St"),
+    noise(0m, 1, "12 Oak Street"),
+    Complaint { ..noise(10m, 1, "12 oak st"), kind: :party },
+  ])
+  expect show(state, 1, after: 0) == """
+    incident 1: music, party at 12 Oak Street and 1 other address
+      2027-01-07T00:00:00Z to 2027-01-07T00:20:00Z, 3 complaints, complainants: fewer than three
+      complaint 1: 2027-01-07T00:20:00Z, music at 14 Oak St (0.000000,0.000000)
+      complaint 3: 2027-01-07T00:00:00Z, music at 12 Oak Street (0.000000,0.000500)
+      complaint 4: 2027-01-07T00:10:00Z, party at 12 oak st (0.000000,0.000500)
+    OK
+
+    """
+}
+
+test "the number of a complaint or of a merged incident leads to the incident that has it" {
+  state = filed_in_order([noise(0m, 0), noise(0m, 4), noise(0m, 2)])
+  id = each(2, 3)
+  expect show(state, id, after: 0) == "{id} is part of incident 1\n" + show(state, 1, after: 0)
+  expect show(state, each(0, 4), after: 0) fails :missing
+}
+
+type FewCallers = Int where 0 <= it <= 4
+
+test "an incident's text depends on its callers only by a count of three or more" (
+  more: List<FewCallers>,
+) {
+  who = [0] + more
+  count = Set.of(who).size
+  reply = show(filed_in_order(who.map(caller => noise(0m, 0, caller: caller))), 1, after: 0)
+  from_one_caller = show(filed_in_order(who.map(_ => noise(0m, 0, caller: 9))), 1, after: 0)
+
+  expect from_one_caller.contains("complainants: fewer than three\n")
+  expect reply
+    == if count < 3 {
+      from_one_caller
+    } else {
+      from_one_caller.replace("fewer than three", "{count}")
+    }
+}
+
+test "a long incident is shown in pages" {
+  state = filed_in_order(List.filled(200, noise(0m, 0)))
+  (first, second) = (show(state, 1, after: 0), show(state, 1, after: 100))
+  expect first.count("  complaint ") == 100 and second.count("  complaint ") == 100
+  expect first.ends_with("\nOK for more, send: show 1 after 100\n")
+  expect second.contains("  complaint 101:") and second.ends_with("\nOK\n")
+}
