@@ -38,3 +38,4 @@
   exist aren't regrouped, so rule 2 is about the values in force when the later of two complaints came.
 - An incident is headed by the address that its complaints name most, or first if they tie.
 - Times are shown in UTC, to the second.
+- Only `close` closes an incident, however old it is. It refuses the number of one that was merged away.

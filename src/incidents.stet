@@ -2,6 +2,7 @@
 import server/saved_state
 import server/store
 import ./complaints { Complaint, Reach }
+import ./refusal { Refusal }
 
 // Complaints are numbered from 1, in the order that they arrive.
 pub type ComplaintId = Int
@@ -11,6 +12,8 @@ pub type ComplaintId = Int
 pub type IncidentId = Int
 
 pub data Filed { complaint: Complaint, incident: IncidentId }
+
+pub data Open {}
 
 pub data Indexes { heard_at: store.Index<Moment>, incident: store.Index<IncidentId> }
 
@@ -23,6 +26,7 @@ pub Indexes is store.Indexes<ComplaintId, Filed> {
 
 pub type State {
   pub readonly complaints: store.Table<ComplaintId, Filed, store.InMemory, Indexes> = store.Table(),
+  pub readonly open: store.Table<IncidentId, Open> = store.Table(),
 }
 
 pub State is store.Tables
@@ -55,7 +59,7 @@ pub fn State.complaints_in(self, incident: IncidentId) -> List<(ComplaintId, Com
 
 // ## Filing
 
-pub type Effect = opened | joined
+pub type Effect = opened | joined | reopened
 
 // `merged` has the incidents that became part of `incident`, in order.
 pub data Filing {
@@ -66,7 +70,7 @@ pub data Filing {
 }
 
 // Adds a complaint to the incident that it's near, or to a new one. If it's near several, they
-// become one.
+// become one. Either way, that incident is then open.
 pub fn State.file(edit self, take complaint: Complaint, reach: Reach) -> Filing {
   id = @complaints.size() + 1
   nearby = @incidents_near(complaint, reach).keys().sorted()
@@ -74,15 +78,19 @@ pub fn State.file(edit self, take complaint: Complaint, reach: Reach) -> Filing 
   // The largest keeps its number, so that the fewest rows are rewritten.
   incident = nearby.max_by(other => (@complaint_count(other), -other)) else id
   merged = nearby.filter(other => other != incident)
+  effect: Effect = if nearby.is_empty() {
+    :opened
+  } else if @open.has(incident) {
+    :joined
+  } else {
+    :reopened
+  }
+
   for other in merged { @merge(other, into: incident) }
 
   @complaints.insert(id, Filed { complaint, incident })
-  Filing {
-    complaint: id,
-    incident,
-    effect: if nearby.is_empty() { :opened } else { :joined },
-    merged,
-  }
+  @open.put(incident, Open {})
+  Filing { complaint: id, incident, effect, merged }
 }
 
 fn State.incidents_near(self, complaint: Complaint, reach: Reach) -> Set<IncidentId> {
@@ -100,4 +108,16 @@ fn State.merge(edit self, from: IncidentId, into: IncidentId) {
   for id in @complaints.all_with_key(it => it.incident, from).keys() {
     _ = @complaints.update(id, filed => { filed.incident = into })
   }
+
+  @open.remove(from)
+}
+
+// ## Closing
+
+// The number of a merged incident is refused, since whoever sent it may not have seen the rest.
+pub fn State.close(edit self, id: IncidentId) {
+  incident = @incident_of(id) else fail Refusal.missing
+  if incident != id { fail Refusal.merged }
+  if not @open.has(id) { fail Refusal.closed }
+  @open.remove(id)
 }

@@ -30,6 +30,32 @@ test "a complaint between incidents merges them into the largest, or the oldest 
   expect state.complaint_count(2) == 5
 }
 
+test "only an open incident can be closed, and only by its own number" {
+  var state = filed_in_order([noise(0m, 0), noise(0m, 4), noise(0m, 2)])
+  expect state.close(4) fails :missing
+  expect state.close(each(2, 3)) fails :merged
+  state.close(1)
+  expect state.close(1) fails :closed
+}
+
+test "a complaint reopens the closed incident that it belongs to, and no other" {
+  var state = filed_in_order([noise(0m, 0), noise(0m, 9)])
+  for id in [1, 2] { state.close(id) }
+
+  expect state.file(noise(10m, 0), reach) is Filing { incident: 1, effect: :reopened, .. }
+  expect state.open.all().keys() == [1]
+}
+
+test "a merge leaves one open incident, whichever of them were closed" {
+  var state = filed_in_order([noise(0m, 0), noise(0m, 4)])
+  for id in [1, 2] {
+    if each(true, false) { state.close(id) }
+  }
+
+  _ = state.file(noise(0m, 2), reach)
+  expect state.open.all().keys() == [1]
+}
+
 type Step = Int where 0 <= it <= 12
 data Spot { quarter_hour: Step, block: Step }
 

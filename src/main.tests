@@ -121,3 +121,46 @@ test "whatever fails, a merge happens whole or not at all, and a confirmed one i
     if reply.starts_with("ERR not_saved") { expect was_dropped }
   })
 }
+
+test "a closed incident stays closed after a restart, until a complaint reopens it" {
+  with_server(() => {
+    _ = send("intake", ann_reports)
+    since = checkpoint()
+    expect send("staff", "close 1") == "OK closed incident 1"
+    expect since.log_lines() == ["info: incident closed incident=1"]
+
+    power_loss()
+    start([])
+    expect send("later", "list") == "OK no incidents are open"
+    expect send("later", "show 1").starts_with("incident 1 (closed)")
+    expect send("later", ann_reports) == "OK complaint 2 reopened incident 1"
+    expect send("later", "list").starts_with("incident 1 (open)")
+  })
+}
+
+test "when two staff close an incident at once, one of them is told that it's closed already" {
+  with_server(() => {
+    _ = send("intake", ann_reports)
+    replies = simulate(only: [], () => tasks.map_index(2, i => send("staff-{i}", "close 1")))
+    expect replies.sorted()
+      == ["ERR closed: that incident is already closed", "OK closed incident 1"]
+  })
+}
+
+test "when a complaint and a close cross, the incident is open if the complaint came second" {
+  with_server(() => {
+    _ = send("intake", ann_reports)
+    (filed, closed) = simulate(
+      only: [],
+      () => tasks.all(() => send("intake", ann_reports), () => send("staff", "close 1")),
+    )
+    expect closed == "OK closed incident 1"
+    effect = if send("staff", "list").starts_with("incident 1 (open)") {
+      "reopened"
+    } else {
+      "joined"
+    }
+
+    expect filed == "OK complaint 2 {effect} incident 1"
+  })
+}

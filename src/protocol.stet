@@ -4,14 +4,18 @@ import unicode
 import ./addresses
 import ./callers { Caller }
 import ./complaints { Complaint, Kind }
-import ./incidents { ComplaintId }
+import ./incidents { ComplaintId, IncidentId }
 import ./positions
 import ./refusal { Refusal }
 
 // How far an intake client's clock may run ahead of ours.
 const max_clock_lead = 5m
 
-pub type Request = report(Complaint) | show(id: ComplaintId, after: ComplaintId)
+pub type Request =
+  | report(Complaint)
+  | list(after: IncidentId)
+  | show(id: ComplaintId, after: ComplaintId)
+  | close(IncidentId)
 
 pub fn parse(line: Str, now: Moment) -> Request {
   (command, rest) = unicode.split_prefix_where(unicode.trim(line), c => not c.is_space())
@@ -19,9 +23,14 @@ pub fn parse(line: Str, now: Moment) -> Request {
   words = unicode.words(arguments)
   match command.lower_ascii() {
     "report" => :report(parse_complaint(rest, now))
+    "list" => :list(parse_after(words))
     "show" => {
       [id, ..] = words else fail Refusal.usage
       :show(parse_number(id), parse_after(words[1..]))
+    }
+    "close" => {
+      [id] = words else fail Refusal.usage
+      :close(parse_number(id))
     }
     else => fail Refusal.unknown
   }

@@ -46,3 +46,9 @@ test "show takes a number, and may ask for a later page" {
   expect parse_at_noon(each("show", "show 7 8", "show 7 after")) fails :usage
   expect parse_at_noon(each("show -1", "show 99999999999999999999", "show 7 after x")) fails :number
 }
+
+test "list may ask for a later page, and close takes just one number" {
+  expect parse_at_noon("list") == :list(0) and parse_at_noon("list after 9") == :list(9)
+  expect parse_at_noon("close 7") == :close(7)
+  expect parse_at_noon(each("list 9", "close", "close 7 8")) fails :usage
+}

@@ -12,6 +12,8 @@ pub table Refusal | advice: Str {
   kind            | "the kinds are music, party, voices, animal, construction, machinery, vehicle, alarm and other"
   number          | "give a whole number"
   missing         | "there's no incident with that number"
+  merged          | "that's part of another incident, which show will name"
+  closed          | "that incident is already closed"
   too_long        | "a line may have 1,024 bytes"
   busy            | "the server is too busy, so try again later"
   not_saved       | "nothing was saved, so try again later"

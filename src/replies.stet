@@ -15,6 +15,14 @@ pub fn filed(filing: Filing) -> Text {
   reply + "\n"
 }
 
+// Lists a page of the open incidents.
+pub fn list(state: State, after: IncidentId) -> Text {
+  if state.open.size() == 0 { return "OK no incidents are open\n" }
+  rest = state.open.all().after(after).limit(page_size + 1).keys()
+  summaries = rest.first_items(page_size).map(incident => summary(state, incident))
+  summaries.join("") + end_of_page("list", rest)
+}
+
 // Shows the incident that has complaint `id`, with a page of its complaints.
 pub fn show(state: State, id: ComplaintId, after: ComplaintId) -> Text {
   incident = state.incident_of(id) else fail Refusal.missing
@@ -38,10 +46,13 @@ fn end_of_page(command: Str, rest: [Int]) -> Text {
 
 fn summary(state: State, incident: IncidentId) -> Text {
   complaints = state.complaints_in(incident).map(((_, complaint)) => complaint)
-  kinds = Kind.all.filter(kind => complaints.any(complaint => complaint.kind == kind))
+  kinds = Kind.all
+    .filter(kind => complaints.any(complaint => complaint.kind == kind))
+    .map(kind => kind.name)
+  status = if state.open.has(incident) { "open" } else { "closed" }
   headcount = callers.headcount(complaints.map(complaint => complaint.complainant))
 
-  "incident {incident}: {kinds.map(kind => kind.name).join(", ")} at {places(complaints)}\n"
+  "incident {incident} ({status}): {kinds.join(", ")} at {places(complaints)}\n"
     + "  {period(complaints)}, {complaints.size.with_noun("complaint", "complaints")}, "
     + "complainants: {headcount_text(headcount)}\n"
 }

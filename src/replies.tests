@@ -8,7 +8,7 @@ test "an incident is shown with its complaints, and under the address that was n
     Complaint { ..noise(10m, 1, "12 oak st"), kind: :party },
   ])
   expect show(state, 1, after: 0) == """
-    incident 1: music, party at 12 Oak Street and 1 other address
+    incident 1 (open): music, party at 12 Oak Street and 1 other address
       2027-01-07T00:00:00Z to 2027-01-07T00:20:00Z, 3 complaints, complainants: fewer than three
       complaint 1: 2027-01-07T00:20:00Z, music at 14 Oak St (0.000000,0.000000)
       complaint 3: 2027-01-07T00:00:00Z, music at 12 Oak Street (0.000000,0.000500)
@@ -50,4 +50,28 @@ test "a long incident is shown in pages" {
   expect first.count("  complaint ") == 100 and second.count("  complaint ") == 100
   expect first.ends_with("\nOK for more, send: show 1 after 100\n")
   expect second.contains("  complaint 101:") and second.ends_with("\nOK\n")
+}
+
+test "the list has just the open incidents" {
+  var state = filed_in_order([noise(0m, 0), noise(0m, 9, "1 Elm St")])
+  state.close(1)
+  expect list(state, after: 0) == """
+    incident 2 (open): music at 1 Elm St
+      2027-01-07T00:00:00Z, 1 complaint, complainants: fewer than three
+    OK
+
+    """
+
+  state.close(2)
+  expect list(state, after: 0) == "OK no incidents are open\n"
+}
+
+test "closing incidents between pages of the list doesn't skip any" {
+  var state = filed_in_order(List.filled_by(101, day => noise(24h * day, 0)))
+  first = list(state, after: 0)
+  expect first.count("(open)") == 100 and first.ends_with("OK for more, send: list after 100\n")
+
+  state.close(1)
+  second = list(state, after: 100)
+  expect second.starts_with("incident 101 ") and second.ends_with("\nOK\n")
 }

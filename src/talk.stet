@@ -6,7 +6,7 @@ import net
 import server/listener
 import server/rules
 import ./complaints { Complaint, Reach }
-import ./incidents { database, State }
+import ./incidents { database, IncidentId, State }
 import ./protocol
 import ./refusal { Refusal }
 import ./replies { refused }
@@ -54,7 +54,9 @@ pub fn send_goodbye(socket: net.Conn, reason: listener.EndReason) {
 fn respond(line: Str, reach: Reach) -> Text {
   match protocol.parse(line, Clock.now()) {
     :report(complaint) => report(complaint, reach)
+    :list(after) => query(state => replies.list(state, after))
     :show(id, after) => query(state => replies.show(state, id, after))
+    :close(id) => close(id)
   }
 }
 
@@ -77,4 +79,10 @@ fn report(complaint: Complaint, reach: Reach) -> Text {
   ])
 
   replies.filed(filing)
+}
+
+fn close(incident: IncidentId) -> Text {
+  database.change(rules.no_caller(), (state, _) => state.close(incident))
+  logging.info("incident closed", [("incident", "{incident}")])
+  "OK closed incident {incident}\n"
 }
