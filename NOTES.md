@@ -39,3 +39,7 @@
 - An incident is headed by the address that its complaints name most, or first if they tie.
 - Times are shown in UTC, to the second.
 - Only `close` closes an incident, however old it is. It refuses the number of one that was merged away.
+- An incident, open or closed, counts for each address that one of its complaints names, if that
+  complaint's time is in the last 720 hours. A time that's still ahead of the clock doesn't count yet.
+- A source is in an area if any of its complaints from the last thirty days is. All of its incidents
+  count, so one address in two parts of town needs the district written in it.

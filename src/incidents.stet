@@ -1,6 +1,7 @@
 // The saved complaints, and how they're grouped into incidents. Only this module can change them.
 import server/saved_state
 import server/store
+import ./addresses { AddressKey }
 import ./complaints { Complaint, Reach }
 import ./refusal { Refusal }
 
@@ -15,12 +16,17 @@ pub data Filed { complaint: Complaint, incident: IncidentId }
 
 pub data Open {}
 
-pub data Indexes { heard_at: store.Index<Moment>, incident: store.Index<IncidentId> }
+pub data Indexes {
+  heard_at: store.Index<Moment>,
+  incident: store.Index<IncidentId>,
+  source: store.Index<(AddressKey, Moment)>,
+}
 
 pub Indexes is store.Indexes<ComplaintId, Filed> {
   fn add_keys(edit self, _id: ComplaintId, filed: Filed) {
     @heard_at.add(filed.complaint.heard_at)
     @incident.add(filed.incident)
+    @source.add((filed.complaint.address.key, filed.complaint.heard_at))
   }
 }
 

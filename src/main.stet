@@ -9,23 +9,25 @@ import server/saved_state
 import ./complaints { Gap, Reach }
 import ./incidents { database }
 import ./positions { Meters }
-import ./talk
+import ./sources { Threshold }
+import ./talk { Policy }
 
 // Groups noise complaints into incidents, and flags repeat sources.
 data Options is cli.Cli {
-  listen: net.Address,     // where clients connect, as HOST:PORT
-  data: cli.File?,         // the folder that holds the complaints (data by default)
-  gap: Gap = 1h,           // the longest time between two complaints that are grouped
-  distance: Meters = 150,  // the most meters between two complaints that are grouped
+  listen: net.Address,       // where clients connect, as HOST:PORT
+  data: cli.File?,           // the folder that holds the complaints (data by default)
+  gap: Gap = 1h,             // the longest time between two complaints that are grouped
+  distance: Meters = 150,    // the most meters between two complaints that are grouped
+  threshold: Threshold = 3,  // how many incidents in thirty days make a source a repeat
 }
 
-fn serve(address: net.Address, reach: Reach) {
+fn serve(address: net.Address, policy: Policy) {
   has_listened = listener.serve(
     address.host,
     address.port,
     talk.options,
     port => Console.line("listening on {address.line_with_port(port)}"),
-    connection => talk.handle_connection(edit connection, reach),
+    connection => talk.handle_connection(edit connection, policy),
     talk.send_goodbye,
   )
   if not has_listened { tasks.quit(1) }
@@ -37,8 +39,9 @@ fn main() {
   system.private_file_modes()
   options = cli.read<Options>("noise-incidents")
   reach = Reach { gap: options.gap, distance: options.distance }
+  policy = Policy { reach, threshold: options.threshold }
   folder: Path = options.data?.path() else "data"
   with saved_state.Store = database.open_in(folder, saved_state.Options {}) {
-    database.upkeep().run(() => serve(options.listen, reach))
+    database.upkeep().run(() => serve(options.listen, policy))
   }
 }

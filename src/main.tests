@@ -1,6 +1,8 @@
 // These tests run the real main on a simulated network, disk and clock.
 import tasks
-import server/scenarios { checkpoint, power_loss, set_disk_fault, start, write_bytes }
+import server/scenarios {
+  checkpoint, day, move_clock, power_loss, set_disk_fault, start, write_bytes,
+}
 
 with scenarios
 
@@ -162,5 +164,21 @@ test "when a complaint and a close cross, the incident is open if the complaint 
     }
 
     expect filed == "OK complaint 2 {effect} incident 1"
+  })
+}
+
+test "a source is flagged at the threshold, and the flag lapses by itself" {
+  with_options(["--threshold", "2"], () => {
+    _ = send("intake", report_on(0))
+    expect send("staff", "repeats 0,0 50") == "OK no repeat sources in that area"
+
+    move_clock(day * 29)
+    _ = send("intake", report_on(0))
+    expect send("staff", "repeats 0,0 50")
+      == "repeat 1: 0 Oak St, 2 incidents in the last 30 days\nOK"
+    expect send("staff", "repeats 0,0.001 50") == "OK no repeat sources in that area"
+
+    move_clock(day)
+    expect send("staff", "repeats 0,0 50") == "OK no repeat sources in that area"
   })
 }

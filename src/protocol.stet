@@ -5,8 +5,9 @@ import ./addresses
 import ./callers { Caller }
 import ./complaints { Complaint, Kind }
 import ./incidents { ComplaintId, IncidentId }
-import ./positions
+import ./positions { Meters }
 import ./refusal { Refusal }
+import ./sources { Area }
 
 // How far an intake client's clock may run ahead of ours.
 const max_clock_lead = 5m
@@ -16,10 +17,11 @@ pub type Request =
   | list(after: IncidentId)
   | show(id: ComplaintId, after: ComplaintId)
   | close(IncidentId)
+  | repeats(area: Area, after: Int)
 
 pub fn parse(line: Str, now: Moment) -> Request {
   (command, rest) = unicode.split_prefix_where(unicode.trim(line), c => not c.is_space())
-  arguments = rest.lower_ascii()
+  arguments = rest.lower_ascii().replace(", ", ",")  // Maps copy a position with a space in it.
   words = unicode.words(arguments)
   match command.lower_ascii() {
     "report" => :report(parse_complaint(rest, now))
@@ -31,6 +33,10 @@ pub fn parse(line: Str, now: Moment) -> Request {
     "close" => {
       [id] = words else fail Refusal.usage
       :close(parse_number(id))
+    }
+    "repeats" => {
+      [center, radius, ..] = words else fail Refusal.usage
+      :repeats(parse_area(center, radius), parse_after(words[2..]))
     }
     else => fail Refusal.unknown
   }
@@ -46,6 +52,14 @@ fn parse_after(words: [Str]) -> Int {
 }
 
 fn parse_number(word: Str) -> Int { word.parse_digits(10) else fail Refusal.number }
+
+fn parse_area(center: Str, radius: Str) -> Area {
+  meters = radius.parse_digits(10) else fail Refusal.radius
+  Area {
+    center: positions.parse(center) else fail Refusal.position,
+    radius: Meters.of(meters) else fail Refusal.radius,
+  }
+}
 
 fn parse_complaint(text: Str, now: Moment) -> Complaint {
   fields = text.split('|').map(field => unicode.trim(field))

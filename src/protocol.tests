@@ -52,3 +52,12 @@ test "list may ask for a later page, and close takes just one number" {
   expect parse_at_noon("close 7") == :close(7)
   expect parse_at_noon(each("list 9", "close", "close 7 8")) fails :usage
 }
+
+test "repeats takes a position and a radius" {
+  expect parse_at_noon("repeats 1.5, -2 500 after 100") is :repeats(area, 100)
+    and area.center.text() == "1.500000,-2.000000"
+    and area.radius == 500
+  expect parse_at_noon("repeats 1,2") fails :usage
+  expect parse_at_noon("repeats 1 2") fails :position
+  expect parse_at_noon("repeats 1,2 {each("-1", "1km", "20000001")}") fails :radius
+}

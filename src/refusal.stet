@@ -11,6 +11,7 @@ pub table Refusal | advice: Str {
   private         | "the address has the caller's name or number in it; if that's by chance, leave the name blank"
   kind            | "the kinds are music, party, voices, animal, construction, machinery, vehicle, alarm and other"
   number          | "give a whole number"
+  radius          | "give the radius in whole meters, up to 20000000"
   missing         | "there's no incident with that number"
   merged          | "that's part of another incident, which show will name"
   closed          | "that incident is already closed"

@@ -4,6 +4,7 @@ import ./callers { Headcount }
 import ./complaints { Complaint, Kind }
 import ./incidents { ComplaintId, Filing, IncidentId, State }
 import ./refusal { Refusal }
+import ./sources { Area, RepeatRule, Standing }
 
 const page_size = 100
 
@@ -36,6 +37,21 @@ pub fn show(state: State, id: ComplaintId, after: ComplaintId) -> Text {
   }
 
   reply + end_of_page("show {incident}", rest.map(((number, _)) => number))
+}
+
+// Lists a page of the repeat sources in an area. They're numbered by rank.
+pub fn repeats(state: State, area: Area, rule: RepeatRule, after: Int) -> Text {
+  found = sources.repeats_in(state, area, rule)
+  if found.is_empty() { return "OK no repeat sources in that area\n" }
+
+  var reply = ""
+  rest = List.filled_by(found.size, at => at + 1).filter(rank => rank > after)
+  for rank in rest.first_items(page_size) {
+    repeat = found[rank - 1]
+    reply.add("repeat {rank}: {repeat.address.text}, {recent_text(repeat.standing)}\n")
+  }
+
+  reply + end_of_page("repeats {area.center.text()} {area.radius}", rest)
 }
 
 // `rest` has the numbers of this page's items, and of at least one more if there are any.
@@ -80,6 +96,10 @@ fn headcount_text(headcount: Headcount) -> Text {
     :fewer_than_three => "fewer than three"
     :exactly(count) => "{count}"
   }
+}
+
+fn recent_text(standing: Standing) -> Text {
+  "{standing.recent_incidents.with_noun("incident", "incidents")} in the last 30 days"
 }
 
 fn timestamp(moment: Moment) -> Text { time.Timestamp.of(moment).format_fixed(0) }

@@ -75,3 +75,15 @@ test "closing incidents between pages of the list doesn't skip any" {
   second = list(state, after: 100)
   expect second.starts_with("incident 101 ") and second.ends_with("\nOK\n")
 }
+
+test "repeat sources are listed in pages" {
+  state = filed_in_order(List.filled_by(101, house => noise(0m, 0, "{house.zero_pad(3)} Oak St")))
+  area = Area { center: noise(0m, 0).position, radius: 10 }
+  rule = RepeatRule { threshold: 1, now: samples.midnight() }
+
+  first = repeats(state, area, rule, after: 0)
+  expect first.count("Oak St") == 100
+  expect first.ends_with("OK for more, send: repeats 0.000000,0.000000 10 after 100\n")
+  expect repeats(state, area, rule, after: 100)
+    == "repeat 101: 100 Oak St, 1 incident in the last 30 days\nOK\n"
+}

@@ -10,6 +10,7 @@ import ./incidents { database, IncidentId, State }
 import ./protocol
 import ./refusal { Refusal }
 import ./replies { refused }
+import ./sources { RepeatRule, Threshold }
 
 const max_line_size = 1_024
 
@@ -18,14 +19,17 @@ pub const options: listener.Options = listener.Options {
   shutdown_timeout: 4s,
 }
 
-pub fn handle_connection(edit connection: listener.Connection, reach: Reach) {
+// What the office chose when it started the server.
+pub data Policy { reach: Reach, threshold: Threshold }
+
+pub fn handle_connection(edit connection: listener.Connection, policy: Policy) {
   var has_sent_command = false
   loop {
     connection.mark_idle()  // A shutdown doesn't wait for a connection that is between requests.
     line = connection.read_line(max_line_size).utf8_lossy()
     if line.is_blank() { continue }
 
-    reply = respond(line, reach) catch e {
+    reply = respond(line, policy) catch e {
       match e {
         // A client that doesn't begin with a command may be speaking another protocol, so its later
         // lines mustn't run. After that, it's a person's typo.
@@ -51,12 +55,15 @@ pub fn send_goodbye(socket: net.Conn, reason: listener.EndReason) {
   }
 }
 
-fn respond(line: Str, reach: Reach) -> Text {
-  match protocol.parse(line, Clock.now()) {
-    :report(complaint) => report(complaint, reach)
+fn respond(line: Str, policy: Policy) -> Text {
+  now = Clock.now()
+  rule = RepeatRule { threshold: policy.threshold, now }
+  match protocol.parse(line, now) {
+    :report(complaint) => report(complaint, policy.reach)
     :list(after) => query(state => replies.list(state, after))
     :show(id, after) => query(state => replies.show(state, id, after))
     :close(id) => close(id)
+    :repeats(area, after) => query(state => replies.repeats(state, area, rule, after))
   }
 }
 

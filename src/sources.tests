@@ -1,0 +1,67 @@
+import ./samples { filed_in_order, midnight, noise }
+
+const day = 24h
+
+fn three_by_midnight() -> RepeatRule { RepeatRule { threshold: 3, now: midnight() } }
+
+fn is_oak_flagged(state: State) -> Bool {
+  standing(state, "12 oak st", three_by_midnight()).is_repeat
+}
+
+test "the thirty days include both of their ends, and nothing outside" {
+  two = [noise(-day, 0), noise(day * -2, 0)]
+  expect not is_oak_flagged(filed_in_order(two))
+  expect is_oak_flagged(filed_in_order(two + [noise(each(day * -30, 0s), 0)]))
+  expect not is_oak_flagged(filed_in_order(two + [noise(each(day * -30 - 1us, 1us), 0)]))
+}
+
+test "many complaints about one night aren't a repeat, even if staff keep closing it" {
+  var state = State()
+  for caller in 0..5 {
+    state.close(state.file(noise(-day, 0, caller: caller), samples.reach).incident)
+  }
+
+  expect not is_oak_flagged(state)
+}
+
+test "closed incidents count, and a flag is withdrawn if two turn out to be one" {
+  var state = filed_in_order([noise(-day, 0), noise(-3h, 0), noise(-2h, 0)])
+  state.close(1)
+  expect is_oak_flagged(state)
+  expect linked_incidents(state, "12 oak st") == [1, 2, 3]
+
+  _ = state.file(noise(-150m, 0), samples.reach)
+  expect not is_oak_flagged(state)
+  expect linked_incidents(state, "12 oak st") == [1, 2]
+}
+
+test "a neighbor isn't flagged for a source's incidents, even if its address begins the same" {
+  state = filed_in_order([noise(-day, 0), noise(-9h, 0), noise(-5h, 0, "12 Oak St Apt 2")])
+  expect not is_oak_flagged(state)
+  expect linked_incidents(state, "12 oak st") == [1, 2]
+}
+
+type House = Int where 0 <= it <= 3
+type Night = Int where 0 <= it <= 7
+type SmallThreshold = Int where 1 <= it <= 3
+
+// Houses are 557 m apart and nights are five days apart, so each pair of those is one incident.
+// The area has the first three houses, and night 7 is too long ago.
+test "the repeats in an area agree with a count of each house's nights" (
+  heard: List<(House, Night)>,
+  threshold: SmallThreshold,
+) {
+  state = filed_in_order(
+    heard.map(((house, night)) => noise(day * -5 * night, house * 10, "{house} Oak St"))
+  )
+
+  var expected = List<(Int, Text)>()
+  for house in 0..3 {
+    nights = [0, 1, 2, 3, 4, 5, 6].count(night => heard.any(it => it.0 == house and it.1 == night))
+    if nights >= threshold { expected.push((-nights, "{house} Oak St")) }
+  }
+
+  area = Area { center: noise(0s, 0).position, radius: 1_200 }
+  found = repeats_in(state, area, RepeatRule { threshold, now: midnight() })
+  expect found.map(it => (-it.standing.recent_incidents, it.address.text)) == expected.sorted()
+}
