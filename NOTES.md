@@ -43,3 +43,4 @@
   complaint's time is in the last 720 hours. A time that's still ahead of the clock doesn't count yet.
 - A source is in an area if any of its complaints from the last thirty days is. All of its incidents
   count, so one address in two parts of town needs the district written in it.
+- `show` names the twenty highest-numbered incidents that are linked to a source, and counts the rest.

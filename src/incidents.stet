@@ -57,10 +57,8 @@ pub fn State.complaint_count(self, incident: IncidentId) -> Int {
   @complaints.count_by(it => it.incident, incident)
 }
 
-pub fn State.complaints_in(self, incident: IncidentId) -> List<(ComplaintId, Complaint)> {
-  @complaints
-    .all_with_key(it => it.incident, incident)
-    .map(row => (row.key(), row.value().complaint))
+pub fn State.complaints_in(self, incident: IncidentId) -> List<Complaint> {
+  @complaints.all_with_key(it => it.incident, incident).map(row => row.value().complaint)
 }
 
 // ## Filing

@@ -1,12 +1,14 @@
 // The text of the replies. A reply's last line begins with OK or ERR, and no other line does.
 import time
+import ./addresses { Address, AddressKey }
 import ./callers { Headcount }
 import ./complaints { Complaint, Kind }
-import ./incidents { ComplaintId, Filing, IncidentId, State }
+import ./incidents { ComplaintId, Filed, Filing, IncidentId, State }
 import ./refusal { Refusal }
 import ./sources { Area, RepeatRule, Standing }
 
 const page_size = 100
+const max_links = 20
 
 pub fn refused(refusal: Refusal) -> Text { "ERR {refusal.name}: {refusal.advice}\n" }
 
@@ -17,26 +19,66 @@ pub fn filed(filing: Filing) -> Text {
 }
 
 // Lists a page of the open incidents.
-pub fn list(state: State, after: IncidentId) -> Text {
+pub fn list(state: State, rule: RepeatRule, after: IncidentId) -> Text {
   if state.open.size() == 0 { return "OK no incidents are open\n" }
+
+  var reply = "", standings = Map<AddressKey, Standing>()
   rest = state.open.all().after(after).limit(page_size + 1).keys()
-  summaries = rest.first_items(page_size).map(incident => summary(state, incident))
-  summaries.join("") + end_of_page("list", rest)
+  for incident in rest.first_items(page_size) {
+    complaints = state.complaints_in(incident)
+    reply.add(summary(state, incident, complaints))
+
+    flagged = addresses_named(complaints).filter(address => {
+      standings.get_or_insert_by(
+        address.key,
+        () => sources.standing(state, address.key, rule),
+      ).is_repeat
+    })
+
+    if flagged.first() is some(first) {
+      reply.add("  repeat source: {and_others(first, flagged.size - 1)}\n")
+    }
+  }
+
+  reply + end_of_page("list", rest)
 }
 
-// Shows the incident that has complaint `id`, with a page of its complaints.
-pub fn show(state: State, id: ComplaintId, after: ComplaintId) -> Text {
+// Shows the incident that has complaint `id`, with a page of its complaints and their sources.
+pub fn show(state: State, id: ComplaintId, rule: RepeatRule, after: ComplaintId) -> Text {
   incident = state.incident_of(id) else fail Refusal.missing
   var reply = if incident == id { "" } else { "{id} is part of incident {incident}\n" }
-  reply.add(summary(state, incident))
+  reply.add(summary(state, incident, state.complaints_in(incident)))
 
-  rest = state.complaints_in(incident).filter(((number, _)) => number > after)
-  for (number, complaint) in rest.first_items(page_size) {
+  rest = state.complaints
+    .all_with_key(it => it.incident, incident)
+    .after(after)
+    .limit(page_size + 1)
+    .to_list()
+  page = rest.first_items(page_size)
+  for (number, Filed { complaint, .. }) in page {
     reply.add("  complaint {number}: {timestamp(complaint.heard_at)}, {complaint.kind.name}")
     reply.add(" at {complaint.address.text} ({complaint.position.text()})\n")
   }
 
+  for address in addresses_named(page.map(((_, row)) => row.complaint)) {
+    reply.add(source_line(state, address, rule, incident))
+  }
+
   reply + end_of_page("show {incident}", rest.map(((number, _)) => number))
+}
+
+fn source_line(state: State, address: Address, rule: RepeatRule, shown: IncidentId) -> Text {
+  standing = sources.standing(state, address.key, rule)
+  label = if standing.is_repeat { "repeat source" } else { "source" }
+  var line = "  {label}: {address.text}, {recent_text(standing)}"
+
+  linked = sources.linked_incidents(state, address.key).filter(other => other != shown)
+  if not linked.is_empty() {
+    line.add(", linked to {numbers(linked.last_items(max_links))}")
+  }
+
+  if linked.size > max_links { line.add(" and {linked.size - max_links} earlier") }
+  line + "\n"
 }
 
 // Lists a page of the repeat sources in an area. They're numbered by rank.
@@ -60,29 +102,35 @@ fn end_of_page(command: Str, rest: [Int]) -> Text {
   "OK for more, send: {command} after {rest[page_size - 1]}\n"
 }
 
-fn summary(state: State, incident: IncidentId) -> Text {
-  complaints = state.complaints_in(incident).map(((_, complaint)) => complaint)
+fn summary(state: State, incident: IncidentId, complaints: [Complaint]) -> Text {
   kinds = Kind.all
     .filter(kind => complaints.any(complaint => complaint.kind == kind))
     .map(kind => kind.name)
   status = if state.open.has(incident) { "open" } else { "closed" }
+  named = addresses_named(complaints)
+  place = and_others(named[0], named.size - 1)
   headcount = callers.headcount(complaints.map(complaint => complaint.complainant))
 
-  "incident {incident} ({status}): {kinds.join(", ")} at {places(complaints)}\n"
+  "incident {incident} ({status}): {kinds.join(", ")} at {place}\n"
     + "  {period(complaints)}, {complaints.size.with_noun("complaint", "complaints")}, "
     + "complainants: {headcount_text(headcount)}\n"
 }
 
-// The address that was named most, or first if there's a tie, and how many others there are.
-fn places(complaints: [Complaint]) -> Text {
-  var mentions = Map<Text, Int>()
-  for complaint in complaints { mentions.increment(complaint.address.key) }
+// Each address once, as it was first written, with those that were named most at the front.
+fn addresses_named(complaints: [Complaint]) -> List<Address> {
+  var mentions = Map<AddressKey, Int>(), named = List<Address>()
+  for Complaint { address, .. } in complaints {
+    if not mentions.has(address.key) { named.push(address) }
+    mentions.increment(address.key)
+  }
 
-  most_named = complaints.min_by(complaint => -mentions[complaint.address.key])
-    else panic("an incident has a complaint")
-  others = mentions.size - 1
-  if others == 0 { return most_named.address.text }
-  "{most_named.address.text} and {others.with_noun("other address", "other addresses")}"
+  named.sort_by_int(address => -mentions[address.key])
+  named
+}
+
+fn and_others(address: Address, others: Int) -> Text {
+  if others == 0 { return address.text }
+  "{address.text} and {others.with_noun("other address", "other addresses")}"
 }
 
 fn period(complaints: [Complaint]) -> Text {

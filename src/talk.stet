@@ -60,8 +60,8 @@ fn respond(line: Str, policy: Policy) -> Text {
   rule = RepeatRule { threshold: policy.threshold, now }
   match protocol.parse(line, now) {
     :report(complaint) => report(complaint, policy.reach)
-    :list(after) => query(state => replies.list(state, after))
-    :show(id, after) => query(state => replies.show(state, id, after))
+    :list(after) => query(state => replies.list(state, rule, after))
+    :show(id, after) => query(state => replies.show(state, id, rule, after))
     :close(id) => close(id)
     :repeats(area, after) => query(state => replies.repeats(state, area, rule, after))
   }
