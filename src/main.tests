@@ -182,3 +182,50 @@ test "a source is flagged at the threshold, and the flag lapses by itself" {
     expect send("staff", "repeats 0,0 50") == "OK no repeat sources in that area"
   })
 }
+
+test "help gives the settings, and quit ends the connection" {
+  with_server(() => {
+    help = send("staff", "help")
+    expect help.contains("within 1h0m0s and 150 meters")
+      and help.contains("a repeat at 3 incidents")
+
+    reply = write_bytes("staff", "quit\r\nlist\r\n", 1s)
+    expect reply.bytes() == "OK goodbye\n" and reply.is_closed()
+  })
+}
+
+test "no reply or log line has a name or a number, whatever is sent and whatever fails" {
+  with_server(() => {
+    since = checkpoint()
+    fields = ["Zelda Quux", "867-5309", "now", "0,0", "12 Oak St", "party"]
+    good = "report {fields.join("|")}"
+    var lines: List<Text> = [good, "Zelda Quux 867-5309", "report Zelda Quux 867-5309"]
+
+    // Each field in turn gets the caller's name or number in place of its own value.
+    for secret in ["Zelda Quux", "867-5309", "8675309"] {
+      for at in 0..fields.size {
+        var misplaced = copy fields
+        misplaced[at] = secret
+        lines.push("report {misplaced.join("|")}")
+      }
+
+      for command in ["show", "close", "list after", "show 1 after", "repeats", "repeats 0,0"] {
+        lines.push("{command} {secret}")
+      }
+    }
+
+    var replies = lines.map(line => send("client", line))
+    set_disk_fault(:full)
+    replies.push(send("client", good))
+    set_disk_fault(:ok)
+    for line in ["list", "show 1", "repeats 0,0 9", "close 1", "{good}{" ".repeat(1_000)}"] {
+      replies.push(send("client", line))
+    }
+
+    expect replies.all(reply => not reply.is_empty())
+    seen = (replies + since.log_lines() + [since.output()]).join("\n").lower_ascii()
+    for part in ["zelda", "quux", "5309"] { expect not seen.contains(part) }
+    expect scenarios.count_files_containing("12 Oak St") > 0
+    expect scenarios.count_files_containing("Zelda") == 0
+  })
+}

@@ -18,6 +18,8 @@ pub type Request =
   | show(id: ComplaintId, after: ComplaintId)
   | close(IncidentId)
   | repeats(area: Area, after: Int)
+  | help
+  | quit
 
 pub fn parse(line: Str, now: Moment) -> Request {
   (command, rest) = unicode.split_prefix_where(unicode.trim(line), c => not c.is_space())
@@ -38,6 +40,8 @@ pub fn parse(line: Str, now: Moment) -> Request {
       [center, radius, ..] = words else fail Refusal.usage
       :repeats(parse_area(center, radius), parse_after(words[2..]))
     }
+    "help" => :help
+    "quit" => :quit
     else => fail Refusal.unknown
   }
 }

@@ -61,3 +61,15 @@ test "repeats takes a position and a radius" {
   expect parse_at_noon("repeats 1 2") fails :position
   expect parse_at_noon("repeats 1,2 {each("-1", "1km", "20000001")}") fails :radius
 }
+
+test "no text makes the parser panic" (fields: [Text; 6], rest: Text) {
+  good = ["Ann", "555-0101", "now", "1,2", "12 Oak St", "music"]
+  for at, field in fields {
+    line = List.filled_by(6, other => if other == at { field } else { Text(good[other]) }).join("|")
+    _ = parse_at_noon("report {line}") catch _ {}
+  }
+
+  for command in ["", "list after", "show", "close", "repeats", "repeats 1,2"] {
+    _ = parse_at_noon("{command} {rest}") catch _ {}
+  }
+}

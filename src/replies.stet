@@ -2,13 +2,31 @@
 import time
 import ./addresses { Address, AddressKey }
 import ./callers { Headcount }
-import ./complaints { Complaint, Kind }
+import ./complaints { Complaint, Kind, Reach }
 import ./incidents { ComplaintId, Filed, Filing, IncidentId, State }
 import ./refusal { Refusal }
-import ./sources { Area, RepeatRule, Standing }
+import ./sources { Area, RepeatRule, Standing, Threshold }
 
 const page_size = 100
 const max_links = 20
+
+pub fn help(reach: Reach, threshold: Threshold) -> Text {
+  """
+    report NAME | PHONE | TIME | LAT,LON | ADDRESS | KIND
+                             file a complaint; the place is where the noise is
+    list                     list the open incidents
+    show N                   show incident N, or the one that has complaint N
+    close N                  close incident N
+    repeats LAT,LON METERS   list the repeat sources in an area
+    quit                     disconnect
+    TIME is now, or like 2027-01-06T23:10:00-05:00. NAME may be blank.
+    KIND is one of {Kind.all.map(kind => kind.name).join(", ")}.
+    Complaints within {time.format_duration(reach.gap)} and {reach.distance} meters of each other are grouped.
+    A source is a repeat at {threshold.with_noun("incident", "incidents")} in 30 days.
+    OK
+
+    """
+}
 
 pub fn refused(refusal: Refusal) -> Text { "ERR {refusal.name}: {refusal.advice}\n" }
 

@@ -43,7 +43,7 @@ pub fn handle_connection(edit connection: listener.Connection, policy: Policy) {
     }
 
     has_sent_command = true
-    connection.send(reply)
+    connection.send(reply else return connection.send("OK goodbye\n"))
   }
 }
 
@@ -55,7 +55,8 @@ pub fn send_goodbye(socket: net.Conn, reason: listener.EndReason) {
   }
 }
 
-fn respond(line: Str, policy: Policy) -> Text {
+// Returns none if the client has quit.
+fn respond(line: Str, policy: Policy) -> Text? {
   now = Clock.now()
   rule = RepeatRule { threshold: policy.threshold, now }
   match protocol.parse(line, now) {
@@ -64,6 +65,8 @@ fn respond(line: Str, policy: Policy) -> Text {
     :show(id, after) => query(state => replies.show(state, id, rule, after))
     :close(id) => close(id)
     :repeats(area, after) => query(state => replies.repeats(state, area, rule, after))
+    :help => replies.help(policy.reach, policy.threshold)
+    :quit => none
   }
 }
 
