@@ -160,7 +160,7 @@ fn period(complaints: [Complaint]) -> Text {
 fn headcount_text(headcount: Headcount) -> Text {
   match headcount {
     :fewer_than_three => "fewer than three"
-    :exactly(count) => "{count}"
+    :exactly(count) => count.with_commas()
   }
 }
 
