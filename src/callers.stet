@@ -45,6 +45,17 @@ pub type Headcount = fewer_than_three | exactly(ShownCount)
 
 // Counts the different complainants.
 pub fn headcount(complainants: [Complainant]) -> Headcount {
+  // A number is given exactly when three of them are all different.
+  claim (result is :exactly(_)) == any a in complainants {
+    any b in complainants {
+      any c in complainants { a != b and a != c and b != c }
+    }
+  }
+
+  claim if result is :exactly(shown) {
+    shown == Set.of(complainants.map(each => each.last_digits)).size
+  }
+
   count = Set.of(complainants.map(complainant => complainant.last_digits)).size
   if count >= 3 { :exactly(count) } else { :fewer_than_three }
 }

@@ -20,7 +20,19 @@ pub type Gap = Duration where it >= 0s
 pub data Reach { gap: Gap, distance: Meters }
 
 pub fn Reach.links(self, a: Complaint, b: Complaint) -> Bool {
+  claim result == @covers(a, b)
+
   a.heard_at - b.heard_at <= @gap
     and b.heard_at - a.heard_at <= @gap
     and a.position.is_within(@distance, b.position)
+}
+
+// The spec's "within the gap and distance".
+pub spec fn Reach.covers(self, a: Complaint, b: Complaint) -> Bool {
+  (a.heard_at.micros() - b.heard_at.micros()).abs() <= @gap.micros()
+    and a.position.is_within(@distance, b.position)
+}
+
+pub proof fn Reach.is_mutual(self, a: Complaint, b: Complaint) {
+  claim @covers(a, b) == @covers(b, a)
 }

@@ -76,12 +76,22 @@ pub data Filing {
 // Adds a complaint to the incident that it's near, or to a new one. If it's near several, they
 // become one. Either way, that incident is then open.
 pub fn State.file(edit self, take complaint: Complaint, reach: Reach) -> Filing {
+  claim is_filing(old self, self, old complaint, reach, result.complaint, result.incident)
+  claim if (old self).is_well_formed() { @is_well_formed() }
+  claim if (old self).keeps_neighbors_together(reach) { @keeps_neighbors_together(reach) }
+  claim if (old self).is_well_formed() and (old self).has_no_strays(reach) { @has_no_strays(reach) }
+
   id = @complaints.size() + 1
   nearby = @incidents_near(complaint, reach).keys().sorted()
+  prove every other: Int { nearby.has(other) == @is_near(other, complaint, reach) }
 
   // The largest keeps its number, so that the fewest rows are rewritten.
   incident = nearby.max_by(other => (@complaint_count(other), -other)) else id
   merged = nearby.filter(other => other != incident)
+  prove every other: Int {
+    merged.has(other) == (other != incident and @is_near(other, complaint, reach))
+  }
+
   effect: Effect = if nearby.is_empty() {
     :opened
   } else if @open.has(incident) {
@@ -90,18 +100,51 @@ pub fn State.file(edit self, take complaint: Complaint, reach: Reach) -> Filing 
     :reopened
   }
 
-  for other in merged { @merge(other, into: incident) }
+  for done, other in merged {
+    invariant every at: Int {
+      @complaint_at(at) == (old self).complaint_at(at)
+        and @incident_at(at)
+          == if (old self).incident_at(at) is some(was) and merged[..done].has(was) {
+            some(incident)
+          } else {
+            (old self).incident_at(at)
+          }
+    }
+
+    invariant every at: Int {
+      @is_open(at) == ((old self).is_open(at) and not merged[..done].has(at))
+    }
+
+    @merge(other, into: incident)
+  }
 
   @complaints.insert(id, Filed { complaint, incident })
   @open.put(incident, Open {})
+  proof filing_leaves_no_strays(old self, self, old complaint, reach, id, incident)
   Filing { complaint: id, incident, effect, merged }
 }
 
 fn State.incidents_near(self, complaint: Complaint, reach: Reach) -> Set<IncidentId> {
-  var found = Set<IncidentId>()
+  claim every incident: Int { result.has(incident) == @is_near(incident, complaint, reach) }
+
   (first, last) = (complaint.heard_at - reach.gap, complaint.heard_at + reach.gap)
-  for row in @complaints.all_by(it => it.heard_at).from(first).through(last) {
-    filed = row.value()
+  within_gap = @complaints.all_by(it => it.heard_at).from(first).through(last).values()
+  prove every id: Int {
+    if @complaints.row(id) is some(filed) and reach.covers(complaint, filed.complaint) {
+      within_gap.has(filed)
+    }
+  }
+
+  var found = Set<IncidentId>()
+  for done, filed in within_gap {
+    invariant every incident: Int {
+      if found.has(incident) { @is_near(incident, complaint, reach) }
+    }
+
+    invariant every earlier in within_gap[..done] {
+      if reach.covers(complaint, earlier.complaint) { found.has(earlier.incident) }
+    }
+
     if reach.links(complaint, filed.complaint) { found.add(filed.incident) }
   }
 
@@ -109,8 +152,23 @@ fn State.incidents_near(self, complaint: Complaint, reach: Reach) -> Set<Inciden
 }
 
 fn State.merge(edit self, from: IncidentId, into: IncidentId) {
-  for id in @complaints.all_with_key(it => it.incident, from).keys() {
-    _ = @complaints.update(id, filed => { filed.incident = into })
+  claim every id: Int {
+    @complaint_at(id) == (old self).complaint_at(id)
+      and @incident_at(id)
+        == if (old self).incident_at(id) == from { some(into) } else { (old self).incident_at(id) }
+  }
+
+  claim every id: Int { @is_open(id) == ((old self).is_open(id) and id != from) }
+
+  ids = @complaints.all_with_key(it => it.incident, from).keys()
+  for done, moved in ids {
+    invariant every id: Int {
+      @complaint_at(id) == (old self).complaint_at(id)
+        and @incident_at(id)
+          == if ids[..done].has(id) { some(into) } else { (old self).incident_at(id) }
+    }
+
+    _ = @complaints.update(moved, filed => { filed.incident = into })
   }
 
   @open.remove(from)
@@ -120,8 +178,148 @@ fn State.merge(edit self, from: IncidentId, into: IncidentId) {
 
 // The number of a merged incident is refused, since whoever sent it may not have seen the rest.
 pub fn State.close(edit self, id: IncidentId) {
+  claim succeeds == ((old self).incident_at(id) == id and (old self).is_open(id))
+  claim every other: Int {
+    @is_open(other) == ((old self).is_open(other) and not (succeeds and other == id))
+  }
+
+  claim identical(@complaints, old @complaints)
+  claim if (old self).is_well_formed() { @is_well_formed() }
+
   incident = @incident_of(id) else fail Refusal.missing
   if incident != id { fail Refusal.merged }
   if not @open.has(id) { fail Refusal.closed }
   @open.remove(id)
+}
+
+// ## The rules, for proofs
+
+spec fn State.complaint_at(self, id: Int) -> Complaint? { @complaints.row(id)?.complaint }
+
+spec fn State.incident_at(self, id: Int) -> Int? { @complaints.row(id)?.incident }
+
+spec fn State.is_open(self, id: Int) -> Bool { @open.row(id) is not none }
+
+// Whether `incident` has a complaint that's within reach of this one.
+spec fn State.is_near(self, incident: Int, complaint: Complaint, reach: Reach) -> Bool {
+  any id: Int {
+    @complaints.row(id) is some(filed)
+      and filed.incident == incident
+      and reach.covers(complaint, filed.complaint)
+  }
+}
+
+// What it means to file `complaint` as number `id` of `incident`.
+spec fn is_filing(
+  before: State,
+  after: State,
+  complaint: Complaint,
+  reach: Reach,
+  id: Int,
+  incident: Int,
+) -> Bool {
+  // It's added under a new number, and the others stay as they were.
+  is_added = before.complaint_at(id) is none and every at: Int {
+    after.complaint_at(at) == if at == id { some(complaint) } else { before.complaint_at(at) }
+  }
+
+  // Its incident takes in those that it's near, and no others.
+  is_placed = after.incident_at(id) == incident
+    and (incident == id or before.is_near(incident, complaint, reach))
+  is_merged = every at: Int {
+    if before.incident_at(at) is some(was) {
+      after.incident_at(at) == if before.is_near(was, complaint, reach) { incident } else { was }
+    }
+  }
+
+  // Its incident is open, and only those that were merged into it leave the open list.
+  is_listed = every at: Int {
+    after.is_open(at)
+      == (at == incident or (before.is_open(at) and not before.is_near(at, complaint, reach)))
+  }
+
+  is_added and is_placed and is_merged and is_listed
+}
+
+spec fn State.are_neighbors(self, a: Int, b: Int, reach: Reach) -> Bool {
+  a != b
+    and @complaint_at(a) is some(first)
+    and @complaint_at(b) is some(second)
+    and reach.covers(first, second)
+}
+
+// Each complaint's incident exists and hasn't been merged away, and so does each open one.
+spec fn State.is_well_formed(self) -> Bool {
+  every id: Int {
+    (if @incident_at(id) is some(incident) { @incident_at(incident) == incident })
+      and (if @is_open(id) { @incident_at(id) == id })
+  }
+}
+
+spec fn State.keeps_neighbors_together(self, reach: Reach) -> Bool {
+  every a: Int, b: Int {
+    if @are_neighbors(a, b, reach) { @incident_at(a) == @incident_at(b) }
+  }
+}
+
+spec fn State.has_neighbor(self, id: Int, reach: Reach) -> Bool {
+  any other: Int {
+    @incident_at(other) == @incident_at(id) and @are_neighbors(id, other, reach)
+  }
+}
+
+// A complaint that shares its incident is within the gap and distance of another in it.
+spec fn State.has_no_strays(self, reach: Reach) -> Bool {
+  every a: Int, b: Int {
+    if a != b and @incident_at(a) is some(incident) and @incident_at(b) == incident {
+      @has_neighbor(a, reach)
+    }
+  }
+}
+
+pub proof fn rules_hold_at_first(reach: Reach) {
+  claim State {}.is_well_formed()
+  claim State {}.keeps_neighbors_together(reach) and State {}.has_no_strays(reach)
+}
+
+proof fn filing_leaves_no_strays(
+  before: State,
+  after: State,
+  complaint: Complaint,
+  reach: Reach,
+  id: Int,
+  incident: Int,
+) {
+  require is_filing(before, after, complaint, reach, id, incident)
+  claim if before.is_well_formed() and before.has_no_strays(reach) { after.has_no_strays(reach) }
+
+  if not (before.is_well_formed() and before.has_no_strays(reach)) { return }
+
+  // No complaint loses a neighbor, and those that are near the new one gain it.
+  prove every at: Int {
+    if before.has_neighbor(at, reach) { after.has_neighbor(at, reach) }
+  }
+
+  prove every at: Int {
+    if before.complaint_at(at) is some(other) and reach.covers(complaint, other) {
+      after.are_neighbors(at, id, reach)
+        and after.are_neighbors(id, at, reach)
+        and after.incident_at(at) == incident
+        and after.has_neighbor(at, reach)
+        and after.has_neighbor(id, reach)
+    }
+  }
+
+  // In an incident that it joins, a complaint either had a neighbor or is the one that it's near.
+  prove every at: Int {
+    if before.incident_at(at) is some(was) and before.is_near(was, complaint, reach) {
+      after.has_neighbor(at, reach) and after.has_neighbor(id, reach)
+    }
+  }
+
+  prove every at: Int {
+    if at != id and after.incident_at(at) == incident {
+      before.incident_at(at) is some(was) and before.is_near(was, complaint, reach)
+    }
+  }
 }

@@ -55,7 +55,13 @@ pub fn Position.text(self) -> Text { "{@latitude},{@longitude}" }
 // This measures a straight line. Over 10 km, that's a millimeter shorter than the way along the
 // ground.
 pub fn Position.is_within(self, distance: Meters, other: Position) -> Bool {
+  claim result
+    == (squared_gap(@x, other.x) + squared_gap(@y, other.y) + squared_gap(@z, other.z)
+      <= 10_000 * distance * distance)
+
   (x, y, z) = (@x - other.x, @y - other.y, @z - other.z)
   limit = distance * 100
   x * x + y * y + z * z <= limit * limit
 }
+
+spec fn squared_gap(a: Int, b: Int) -> Int { (a - b) * (a - b) }

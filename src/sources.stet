@@ -1,7 +1,7 @@
 // A source is an address, and its incidents are those in which a complaint names it. A flag is
 // worked out when it's asked for and never saved, so it lapses by itself.
 import ./addresses { Address, AddressKey }
-import ./incidents { IncidentId, State }
+import ./incidents { ComplaintId, IncidentId, State }
 import ./positions { Meters, Position }
 
 const thirty_days = 720h
@@ -15,18 +15,61 @@ pub data RepeatRule { threshold: Threshold, now: Moment }
 pub type Standing { pub readonly recent_incidents: Int, pub readonly is_repeat: Bool }
 
 pub fn standing(state: State, address: AddressKey, rule: RepeatRule) -> Standing {
+  claim result.is_repeat == (result.recent_incidents >= rule.threshold)
+  claim any incidents: Set<IncidentId> {
+    incidents.size == result.recent_incidents and every incident: Int {
+      incidents.has(incident) == is_recent_at(state, address, rule.now, incident)
+    }
+  }
+
   count = recent_incidents(state, address, rule.now).size
   Standing { recent_incidents: count, is_repeat: count >= rule.threshold }
 }
 
 fn recent_incidents(state: State, address: AddressKey, now: Moment) -> Set<IncidentId> {
+  claim every incident: Int {
+    result.has(incident) == is_recent_at(state, address, now, incident)
+  }
+
   var found = Set<IncidentId>()
-  rows = state.complaints
-    .all_by(it => it.source)
-    .from((address, now - thirty_days))
-    .through((address, now))
-  for row in rows { found.add(row.value().incident) }
+  ids = complaints_since(state, address, now - thirty_days)
+  for done, id in ids {
+    invariant every incident: Int {
+      if found.has(incident) { is_recent_at(state, address, now, incident) }
+    }
+
+    invariant every earlier in ids[..done] {
+      if state.complaints.row(earlier) is some(row) and row.complaint.heard_at <= now {
+        found.has(row.incident)
+      }
+    }
+
+    filed = state.complaints.get(id) else panic("the index has only saved complaints")
+    if filed.complaint.heard_at <= now { found.add(filed.incident) }
+  }
+
   found
+}
+
+fn complaints_since(state: State, address: AddressKey, since: Moment) -> List<ComplaintId> {
+  claim every id: Int {
+    result.has(id)
+      == (state.complaints.row(id) is some(filed)
+        and filed.complaint.address.key == address
+        and since <= filed.complaint.heard_at)
+  }
+
+  state.complaints.all_by(it => it.source).from((address, since)).through(address).keys()
+}
+
+// Whether a complaint in `incident` named `address` in the thirty days up to `now`.
+spec fn is_recent_at(state: State, address: AddressKey, now: Moment, incident: Int) -> Bool {
+  any id: Int {
+    state.complaints.row(id) is some(filed)
+      and filed.incident == incident
+      and filed.complaint.address.key == address
+      and 0 <= now.micros() - filed.complaint.heard_at.micros() <= 30 * 86_400 * 1_000_000
+  }
 }
 
 // Every incident that there has been at an address, in order of number.
