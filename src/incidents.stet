@@ -295,31 +295,15 @@ proof fn filing_leaves_no_strays(
 
   if not (before.is_well_formed() and before.has_no_strays(reach)) { return }
 
-  // No complaint loses a neighbor, and those that are near the new one gain it.
+  // No complaint loses a neighbor.
   prove every at: Int {
     if before.has_neighbor(at, reach) { after.has_neighbor(at, reach) }
-  }
-
-  prove every at: Int {
-    if before.complaint_at(at) is some(other) and reach.covers(complaint, other) {
-      after.are_neighbors(at, id, reach)
-        and after.are_neighbors(id, at, reach)
-        and after.incident_at(at) == incident
-        and after.has_neighbor(at, reach)
-        and after.has_neighbor(id, reach)
-    }
   }
 
   // In an incident that it joins, a complaint either had a neighbor or is the one that it's near.
   prove every at: Int {
     if before.incident_at(at) is some(was) and before.is_near(was, complaint, reach) {
       after.has_neighbor(at, reach) and after.has_neighbor(id, reach)
-    }
-  }
-
-  prove every at: Int {
-    if at != id and after.incident_at(at) == incident {
-      before.incident_at(at) is some(was) and before.is_near(was, complaint, reach)
     }
   }
 }
