@@ -1,4 +1,4 @@
-// Who complained. This is the only module that can look at a name or a phone number.
+// Who complained. Once a line is parsed, only this module can look at its name or phone number.
 import server/store
 import ./addresses
 import ./refusal { Refusal }
