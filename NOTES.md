@@ -27,8 +27,11 @@
 ## Other rules
 - Two addresses are one source if they differ only in case, spacing, punctuation or a usual English
   abbreviation, such as St for Street. A different apartment is a different source.
+- A complaint is refused if its address could have anyone's phone number: seven digits with no letter
+  between them, so a ZIP+4 code counts. A comma and a space end a number, and so does an ordinal such
+  as 68th. If such an address was saved earlier, those digits are shown as #.
 - A complaint is refused if its address has the caller's own number, or every word of their name. The
-  server can't recognize anyone else's, so intake has to keep those out of addresses.
+  server can't recognize anyone else's name, so intake has to keep those out of addresses.
 - A complaint's time may be any time in the past, or up to five minutes ahead of the server's clock.
 - A connection is closed if its first line isn't a command, if a line has over 1,024 bytes, or after
   30 idle minutes. Blank lines get no reply.

@@ -1,19 +1,26 @@
 // Street addresses, and when two of them are the same source.
 import unicode
+import server/store
+import ./phone_numbers
 
 const max_address_size = 200
 
 // Addresses with the same key are the same source.
 pub type AddressKey = Text
 
-pub data Address { text: Text, key: AddressKey }
+pub type Address { written: Text, pub readonly key: AddressKey }
+
+pub Address is store.Row { written as "text" }
+
+// The address as it's printed. An earlier release may have saved one with a phone number in it.
+pub fn Address.text(self) -> Text { phone_numbers.hide(@written) }
 
 pub fn parse(text: Str) -> Address? {
   // An address is printed on other people's terminals.
   if text.size > max_address_size or text.chars.any(c => c.is_unsafe_to_print()) { return none }
   words = plain_words(text)
   if words.is_empty() { return none }
-  Address { text, key: words.map(word => abbreviation(word)).join(" ") }
+  Address { written: text, key: words.map(word => abbreviation(word)).join(" ") }
 }
 
 // The words of a text, without case or punctuation. "St. Mark's" has "st" and "marks".

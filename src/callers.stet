@@ -1,9 +1,9 @@
 // Who complained. Once a line is parsed, only this module can look at its name or phone number.
 import server/store
 import ./addresses
+import ./phone_numbers
 import ./refusal { Refusal }
 
-const min_phone_digits = 7
 const max_phone_digits = 15
 
 // It has no `to` list, so it can't be passed to the network, the log or the disk.
@@ -21,10 +21,12 @@ pub Complainant is store.Row
 pub fn Caller.new(name: Str, phone: Str) -> Caller {
   digits = phone.bytes.filter(byte => byte.is_digit())
   is_phone = phone.bytes.all(byte => byte.is_digit() or " +-.()".has(byte))
-  if not is_phone or not min_phone_digits <= digits.size <= max_phone_digits { fail Refusal.phone }
+  if not is_phone or not phone_numbers.min_digits <= digits.size <= max_phone_digits {
+    fail Refusal.phone
+  }
 
   // These are the same whether or not the number was given with its area or country code.
-  last_digits = digits.last_items(min_phone_digits).utf8_lossy()
+  last_digits = digits.last_items(phone_numbers.min_digits).utf8_lossy()
   Caller { name: Hidden(Text(name)), last_digits: Hidden(last_digits) }
 }
 

@@ -229,3 +229,14 @@ test "no reply or log line has a name or a number, whatever is sent and whatever
     expect scenarios.count_files_containing("Zelda") == 0
   })
 }
+
+test "a number in an address gets the same refusal before and after its owner has complained" {
+  with_server(() => {
+    bo_reports = "report Bo Diaz | 555-0102 | now | 0,0 | 12 Oak St, call 212-555-0101 | music"
+    refusal = send("intake", bo_reports)
+    expect refusal.starts_with("ERR private")
+
+    expect send("intake", ann_reports) == "OK complaint 1 opened incident 1"
+    expect send("intake", bo_reports) == refusal
+  })
+}

@@ -5,6 +5,7 @@ import ./addresses
 import ./callers { Caller }
 import ./complaints { Complaint, Kind }
 import ./incidents { ComplaintId, IncidentId }
+import ./phone_numbers
 import ./positions { Meters }
 import ./refusal { Refusal }
 import ./sources { Area }
@@ -71,7 +72,7 @@ fn parse_complaint(text: Str, now: Moment) -> Complaint {
   caller = Caller(name, phone)
 
   // The address is the only free text that's ever shown.
-  if caller.is_identified_by(address) { fail Refusal.private }
+  if caller.is_identified_by(address) or phone_numbers.are_in(address) { fail Refusal.private }
 
   Complaint {
     complainant: caller.complainant(),

@@ -8,7 +8,7 @@ test "a report ignores case and spacing, and its time may have any offset" {
   ) else panic("not a report")
   expect complaint.heard_at == at("2027-01-07T04:10:00Z")
   expect complaint.position.text() == "1.000000,2.000000"
-  expect complaint.address.text == "12 Oak St"
+  expect complaint.address.text() == "12 Oak St"
   expect complaint.kind == :music
 }
 
@@ -34,6 +34,22 @@ test "a bad report is refused for the field that's wrong" {
 test "an address that would give the caller away is refused" {
   address = each("12 Oak St, says Ann Lee", "12 Oak St, call 555 0101")
   expect parse_at_noon("report Ann Lee | 555-0101 | now | 1,2 | {address} | music") fails :private
+}
+
+type Digit = Int where 0 <= it <= 9
+type Separator = Int where 0 <= it <= 6
+
+test "any number that a caller could have is refused in someone else's address" (
+  digits: [(Digit, Separator); 7],
+  before: Text,
+  after: Text,
+) {
+  separators = ["", " ", "+", "-", ".", "(", ") "]
+  number = digits.map(((digit, separator)) => "{separators[separator]}{digit}").join("")
+  expect Caller("Ann", number) succeeds
+
+  address = "{before}{number} {after}".replace("|", " ")
+  expect parse_at_noon("report Bo | 555-0102 | now | 1,2 | {address} | music") fails :private
 }
 
 test "the advice on kinds names them all" {

@@ -8,7 +8,7 @@ pub table Refusal | advice: Str {
   future          | "that time is in the future"
   position        | "give the position as latitude,longitude in degrees, like 40.7306,-73.9866"
   address         | "an address needs a word or a number, in up to 200 bytes of printable text"
-  private         | "the address has the caller's name or number in it; if that's by chance, leave the name blank"
+  private         | "the address has the caller's name or a phone number in it; if that's by chance, leave the name blank, or put a comma and a space between the address's numbers"
   kind            | "the kinds are music, party, voices, animal, construction, machinery, vehicle, alarm and other"
   number          | "give a whole number"
   radius          | "give the radius in whole meters, up to 20000000"

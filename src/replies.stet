@@ -75,7 +75,7 @@ pub fn show(state: State, id: ComplaintId, rule: RepeatRule, after: ComplaintId)
   page = rest.first_items(page_size)
   for (number, Filed { complaint, .. }) in page {
     reply.add("  complaint {number}: {timestamp(complaint.heard_at)}, {complaint.kind.name}")
-    reply.add(" at {complaint.address.text} ({complaint.position.text()})\n")
+    reply.add(" at {complaint.address.text()} ({complaint.position.text()})\n")
   }
 
   for address in addresses_named(page.map(((_, row)) => row.complaint)) {
@@ -88,7 +88,7 @@ pub fn show(state: State, id: ComplaintId, rule: RepeatRule, after: ComplaintId)
 fn source_line(state: State, address: Address, rule: RepeatRule, shown: IncidentId) -> Text {
   standing = sources.standing(state, address.key, rule)
   label = if standing.is_repeat { "repeat source" } else { "source" }
-  var line = "  {label}: {address.text}, {recent_text(standing)}"
+  var line = "  {label}: {address.text()}, {recent_text(standing)}"
 
   linked = sources.linked_incidents(state, address.key).filter(other => other != shown)
   if not linked.is_empty() {
@@ -108,7 +108,7 @@ pub fn repeats(state: State, area: Area, rule: RepeatRule, after: Int) -> Text {
   rest = List.filled_by(found.size, at => at + 1).filter(rank => rank > after)
   for rank in rest.first_items(page_size) {
     repeat = found[rank - 1]
-    reply.add("repeat {rank}: {repeat.address.text}, {recent_text(repeat.standing)}\n")
+    reply.add("repeat {rank}: {repeat.address.text()}, {recent_text(repeat.standing)}\n")
   }
 
   reply + end_of_page("repeats {area.center.text()} {area.radius}", rest)
@@ -147,8 +147,8 @@ fn addresses_named(complaints: [Complaint]) -> List<Address> {
 }
 
 fn and_others(address: Address, others: Int) -> Text {
-  if others == 0 { return address.text }
-  "{address.text} and {others.with_noun("other address", "other addresses")}"
+  if others == 0 { return address.text() }
+  "{address.text()} and {others.with_noun("other address", "other addresses")}"
 }
 
 fn period(complaints: [Complaint]) -> Text {

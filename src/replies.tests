@@ -30,6 +30,15 @@ test "the number of a complaint or of a merged incident leads to the incident th
   expect show(state, each(0, 4), at_one_am(), after: 0) fails :missing
 }
 
+test "a phone number that an earlier release saved in an address is never printed" {
+  state = filed_in_order([noise(0m, 0, "12 Oak St, call 212-555-0101")])
+  rule = RepeatRule { ..at_one_am(), threshold: 1 }
+  area = Area { center: noise(0m, 0).position, radius: 10 }
+  for reply in [show(state, 1, rule, 0), list(state, rule, 0), repeats(state, area, rule, 0)] {
+    expect reply.contains("12 Oak St, call ###-###-####") and not reply.contains("555")
+  }
+}
+
 type FewCallers = Int where 0 <= it <= 4
 
 test "an incident's text depends on its callers only by a count of three or more" (

@@ -63,5 +63,5 @@ test "the repeats in an area agree with a count of each house's nights" (
 
   area = Area { center: noise(0s, 0).position, radius: 1_200 }
   found = repeats_in(state, area, RepeatRule { threshold, now: midnight() })
-  expect found.map(it => (-it.standing.recent_incidents, it.address.text)) == expected.sorted()
+  expect found.map(it => (-it.standing.recent_incidents, it.address.text())) == expected.sorted()
 }
