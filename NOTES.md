@@ -1,6 +1,10 @@
 # Notes
 
 ## Open questions
+- **May an address be free text?** While it is, rule 3 depends on intake for one case: an address with
+  the name of someone other than its caller, or of a caller who left their name blank, is printed.
+  Names aren't saved, and refusing those of earlier callers would tell anyone who had complained.
+  Closing this takes a list of the city's addresses to choose from.
 - **Should closing be final?** The spec groups complaints by time and distance, with no exception
   for closed incidents. So a complaint that belongs to a closed incident joins it and reopens it.
   Otherwise one party would count twice toward a repeat flag if staff closed it early.
@@ -30,8 +34,9 @@
 - A complaint is refused if its address could have anyone's phone number: seven digits with no letter
   between them, so a ZIP+4 code counts. A comma and a space end a number, and so does an ordinal such
   as 68th. If such an address was saved earlier, those digits are shown as #.
-- A complaint is refused if its address has the caller's own number, or every word of their name. The
-  server can't recognize anyone else's name, so intake has to keep those out of addresses.
+- A complaint is refused if its address has the caller's own number, all of their name, or any word of
+  it but a title, an initial or a particle such as "de". One word may be in the street's name, as when
+  Ann Park reports 12 Park Ave.
 - A complaint's time may be any time in the past, or up to five minutes ahead of the server's clock.
 - A connection is closed if its first line isn't a command, if a line has over 1,024 bytes, or after
   30 idle minutes. Blank lines get no reply.

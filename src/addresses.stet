@@ -33,7 +33,7 @@ pub fn plain_words(text: Str) -> List<Text> {
 }
 
 // Keys are saved, so a new row here wouldn't apply to the complaints that are already filed.
-fn abbreviation(word: Str) -> Text {
+pub fn abbreviation(word: Str) -> Text {
   match word {
     "street" => "st"
     "avenue" => "ave"

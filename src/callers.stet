@@ -1,6 +1,6 @@
 // Who complained. Once a line is parsed, only this module can look at its name or phone number.
 import server/store
-import ./addresses
+import ./names
 import ./phone_numbers
 import ./refusal { Refusal }
 
@@ -32,12 +32,10 @@ pub fn Caller.new(name: Str, phone: Str) -> Caller {
 
 pub fn Caller.complainant(self) -> Complainant { Complainant { last_digits: reveal @last_digits } }
 
-// Whether `text` has the caller's number, or every word of their name, even as a possessive.
+// Whether `text` has the caller's name, or their number even with words among its digits.
 pub fn Caller.is_identified_by(self, text: Str) -> Bool {
-  name = addresses.plain_words(reveal @name)
-  words = addresses.plain_words(text)
-  has_name = not name.is_empty() and name.all(word => words.has(word) or words.has("{word}s"))
-  has_name or text.bytes.filter(byte => byte.is_digit()).contains(reveal @last_digits)
+  names.is_in(reveal @name, text)
+    or text.bytes.filter(byte => byte.is_digit()).contains(reveal @last_digits)
 }
 
 pub type ShownCount = Int where it >= 3

@@ -32,8 +32,14 @@ test "a bad report is refused for the field that's wrong" {
 }
 
 test "an address that would give the caller away is refused" {
-  address = each("12 Oak St, says Ann Lee", "12 Oak St, call 555 0101")
-  expect parse_at_noon("report Ann Lee | 555-0101 | now | 1,2 | {address} | music") fails :private
+  name = each("Ann Lee", "Mrs Ann Lee")
+  address = each(
+    "12 Oak St, says Ann Lee",
+    "12 Oak St, above Ann Lee",
+    "12 Oak St, call 555 0101",
+    "555 Oak St, 0101",
+  )
+  expect parse_at_noon("report {name} | 555-0101 | now | 1,2 | {address} | music") fails :private
 }
 
 type Digit = Int where 0 <= it <= 9

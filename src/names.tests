@@ -1,0 +1,56 @@
+test "a name is found without its title, its middle name or its initials" {
+  name = each("Mrs Ann Lee", "Ann Marie Lee", "Dr. Ann B. Lee, Jr.", "Lee, Ann", "Ann Lee-Smith")
+  expect is_in(name, each("12 Oak St, above Ann Lee", "Ann Lee, 12 Oak St", "12 Ann Lee St"))
+}
+
+test "a first name or a surname is enough" {
+  expect is_in(
+    "Ann Lee",
+    each("12 Oak St, says Ann", "12 Oak St above Mrs Lee", "Lee's, 12 Oak St"),
+  )
+  expect is_in("Ann Park", "12 Oak St, above Mrs Park")
+  expect is_in("Ann Lee", "12 Lee St, above Lee")
+}
+
+test "a name is found if it's run together, or its accents or its width differ" {
+  expect is_in("Ann Lee", "12 Oak St, {each("AnnLee", "A.Lee", "alee@example.com", "ＬＥＥ")}")
+  expect is_in("José Núñez", "12 Oak St, above Nunez") and is_in("Jose Nunez", "12 Oak St, José")
+  expect is_in("Pat O'Brien", "12 Oak St, above {each("OBrien", "O’Brien's")}")
+  expect is_in(each("李明", "李 明"), "中山路12号李明楼上")
+}
+
+test "a name that's only initials or titles is found if all of it is there" {
+  expect is_in("J. K.", "12 Oak St, above J K") and not is_in("J. K.", "12 Oak St, Apt K")
+}
+
+test "a street may share one word with the caller" {
+  expect not is_in("Ann Park", each("12 Park Ave", "Apt 2, 12b Park Avenue", "555 Annapolis Park"))
+  expect not is_in("Mrs Ann Lee", each("12 Lee St", "12 W Lee St", "12 Lee Hill Road"))
+}
+
+test "a title, an initial or a piece of a longer word isn't the caller's name" {
+  expect not is_in("Dr A. de la Cruz", "Oak Dr, Apt A, by Plaza de la Paz")
+  expect not is_in("Ann Lee", "Annapolis Rd, Leeds") and not is_in("", "12 Oak St")
+  expect not is_in("李明", "明光路12号")
+}
+
+type Part = ann | marie | lee | park
+type Filler = mrs | above | st | ave
+
+test "two parts of a name are found whatever else is in the name or the address" (
+  name: List<Filler>,
+  address: [List<Filler>; 3],
+) {
+  (first, second) = (each(Part.all).name, each(Part.all).name)
+  [before, between, after] =
+    address.map(words => words.map(word => word.name).join(" ")) else panic("there are three")
+  expect is_in(
+    "{name.map(word => word.name).join(" ")} Ann Marie Lee Park",
+    "12 {before} {first} {between} {second} {after}",
+  )
+}
+
+test "no name or address makes it panic" (name: Text, address: Text) {
+  _ = is_in(name, address)
+  expect is_in("{name} Lee", "{address} 12 Oak St, above Lee")
+}
