@@ -1,5 +1,6 @@
 // These tests run the real main on a simulated network, disk and clock.
 import tasks
+import time
 import server/scenarios {
   checkpoint, day, move_clock, power_loss, set_disk_fault, start, write_bytes,
 }
@@ -239,4 +240,122 @@ test "a number in an address gets the same refusal before and after its owner ha
     expect send("intake", ann_reports) == "OK complaint 1 opened incident 1"
     expect send("intake", bo_reports) == refusal
   })
+}
+
+// ## Generated sessions
+
+type Person = Int where 0 <= it <= 3
+type Block = Int where 0 <= it <= 3
+type Number = Int where 1 <= it <= 6
+
+// The last is too long ago to count toward a flag.
+table Night | ago: Duration {
+  last      | 24h
+  earlier   | 240h
+  long_ago  | 744h
+}
+
+data Call { who: Person, block: Block, night: Night }
+
+type Action =
+  | report(Call)
+  | report_to_full_disk(Call)
+  | report_bad_kind(Call)
+  | report_with_number_of(Person)
+  | report_with_name_of(Person)
+  | close(Number)
+  | show(Number)
+  | list
+  | repeats
+  | restart
+
+type Actions = List<Action> where it.size <= 24
+
+fn name_of(who: Int) -> Text { ["Ann Lee", "Bo Diaz", "Cy Wu", "Di Roy", "Zelda Quux"][who] }
+
+fn phone_of(who: Int) -> Text { "555-010{who}" }
+
+fn Call.line(self, who: Int, kind: Str = "party") -> Text {
+  heard_at = (time.parse("2027-03-01T00:00:00Z") else panic("not a time")) - @night.ago
+  place = "0,{F64(@block) / 1000.0} | {@block} Oak St"
+  "report {name_of(who)} | {phone_of(who)} | {heard_at} | {place} | {kind}"
+}
+
+// Returns every reply, and then every log line. `caller` says who really makes each call.
+fn transcript(actions: [Action], caller: fn(Person) -> Int) -> List<Text> {
+  var seen = List<Text>()
+  with_options(["--threshold", "2"], () => {
+    since = checkpoint()
+    _ = send("client", "help")
+    for action in actions {
+      if action is :report_to_full_disk(_) { set_disk_fault(:full) }
+      probe = "report Eve | 555-0199 | 2027-02-28T00:00:00Z | 0,0 | 0 Oak St,"
+      line = match action {
+        :report(call) | :report_to_full_disk(call) => call.line(caller(call.who))
+        :report_bad_kind(call) => call.line(caller(call.who), kind: "loud")
+        :report_with_number_of(who) => "{probe} call {phone_of(who)} | party"
+        :report_with_name_of(who) => "{probe} above {name_of(who)} | party"
+        :close(number) => "close {number}"
+        :show(number) => "show {number}"
+        :list => "list"
+        :repeats => "repeats 0,0 200"
+        :restart => {
+          restart()
+          "help"
+        }
+      }
+
+      seen.push(send("client", line))
+      if action is :report_to_full_disk(_) { set_disk_fault(:ok) }
+    }
+
+    for line in ["list", "show 1", "show 2", "repeats 0,0 999"] { seen.push(send("client", line)) }
+    seen.extend(since.log_lines())
+    seen.push(since.output())
+  })
+
+  seen
+}
+
+fn restart() {
+  scenarios.close("client")
+  power_loss()
+  start([])
+}
+
+fn without_counts(text: Str) -> Text {
+  var hidden = Text(text)
+  for count in 3..=5 {
+    hidden = hidden.replace("complainants: {count}\n", "complainants: fewer than three\n")
+  }
+
+  hidden
+}
+
+// The same calls are made in two worlds. In the second, one stranger makes them all.
+fn expect_callers_hidden(actions: [Action]) {
+  (real, other) = (transcript(actions, who => who), transcript(actions, _ => 4))
+  expect real.map(text => without_counts(text)) == other.map(text => without_counts(text))
+}
+
+test "no reply, refusal or log line depends on who called, but for a count of three or more" (
+  actions: Actions,
+) {
+  set_time_limit(120s)
+  expect_callers_hidden(actions)
+}
+
+test "nor does one when callers repeat, incidents merge and reopen, and sources are flagged" {
+  calls = [(0, 0), (0, 0), (1, 0), (0, 3), (1, 2), (2, 1), (3, 1)]
+  var actions = List<Action>()
+  for night in Night.all {
+    for (who, block) in calls {
+      call = Call { who, block, night }
+      actions.extend([:report_bad_kind(call), :report_to_full_disk(call), :report(call)])
+      actions.extend([:list, :repeats, :show(1), :show(4), :close(1)])
+    }
+  }
+
+  actions.extend([:restart, :report_with_number_of(0), :report_with_name_of(0)])
+  expect_callers_hidden(actions)
 }
