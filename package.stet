@@ -5,3 +5,5 @@ limits src/main.stet
   may listen on $--listen
   may read $BACKUP_SENT
   may edit $--data, data
+  // Every change has to be proved to keep the rules in src/store_rules.stet.
+  nobody may use saved_state.Tx.skip_proof

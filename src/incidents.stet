@@ -1,4 +1,6 @@
 // The saved complaints, and how they're grouped into incidents. Only this module can change them.
+part store_rules
+
 import server/saved_state
 import server/store
 import ./addresses { AddressKey }
@@ -39,21 +41,13 @@ pub State is store.Tables
 
 pub const database = saved_state.Database<State>.new()
 
-pub State is saved_state.Stored {
-  fn rules(before: State, after: State, edit tx: saved_state.Tx) {
-    are_kept = after.complaints.all_changes(before.complaints, (_, was, now) => {
-      was is none or was?.complaint == now?.complaint
-    })
-
-    tx.guard_rule("a complaint is never changed or removed", are_kept)
-  }
-}
-
 pub fn State.new() -> State { State {} }
 
 pub fn State.incident_of(self, id: ComplaintId) -> IncidentId? { @complaints.get(id)?.incident }
 
 pub fn State.complaint_count(self, incident: IncidentId) -> Int {
+  claim if every id: Int { @incident_at(id) != incident } { result == 0 }
+
   @complaints.count_by(it => it.incident, incident)
 }
 

@@ -84,3 +84,58 @@ test "in any order, complaints share an incident exactly when a chain links them
     expect incidents.map(other => other == incident) == reachable(spots, at)
   }
 }
+
+// ## The store's rules
+
+// The rule that the store would refuse a change for. Incident 1 has complaints 1 and 2, incident 3
+// has 3, and incident 4 has 4 and is closed.
+fn rule_broken_by(change: fn(edit State) fails Refusal) -> Text? {
+  var before = filed_in_order([noise(0m, 0), noise(0m, 1), noise(0m, 4), noise(0m, 9)])
+  before.close(4)
+  var after = copy before, tx = saved_state.fake_tx("", samples.midnight())
+  change(edit after)
+  saved_state.run_rules(before, after, edit tx)
+  tx.broken_rule.map(rule => "{rule}")
+}
+
+fn State.move(edit self, id: ComplaintId, into: IncidentId) {
+  _ = @complaints.update(id, filed => { filed.incident = into })
+}
+
+test "the store accepts a close, and a complaint that opens, joins, merges or reopens" {
+  expect rule_broken_by((edit state) => state.close(1)) is none
+  block = each(20, 0, 2, 9, 6)
+  expect rule_broken_by((edit state) => { _ = state.file(noise(0m, block), reach) }) is none
+}
+
+test "the store refuses to change or remove a complaint" {
+  rule = "a complaint is never changed or removed"
+  expect rule_broken_by((edit state) => state.complaints.remove(2)) == rule
+  other = Filed { complaint: each(noise(1m, 1), noise(0m, 1, caller: 1)), incident: 1 }
+  expect rule_broken_by((edit state) => state.complaints.put(2, other)) == rule
+}
+
+test "the store refuses a complaint in an incident that doesn't exist" {
+  stray = Filed { complaint: noise(0m, 0), incident: each(2, 9) }
+  expect rule_broken_by((edit state) => state.complaints.insert(5, stray))
+    == "a complaint's incident exists"
+}
+
+test "the store refuses to split an incident" {
+  (id, into) = each((2, 2), (2, 3), (1, 3))
+  expect rule_broken_by((edit state) => state.move(id, into)) == "an incident is never split"
+}
+
+test "the store refuses to hide a complaint in a closed incident" {
+  rule = "an incident that gains a complaint is open"
+  expect rule_broken_by((edit state) => state.merge(3, into: 4)) == rule
+  late = Filed { complaint: noise(0m, 9), incident: 4 }
+  expect rule_broken_by((edit state) => state.complaints.insert(5, late)) == rule
+}
+
+test "the store refuses to list what isn't an incident" {
+  rule = "only an incident can be on the open list"
+  id = each(2, 9)
+  expect rule_broken_by((edit state) => state.open.put(id, Open {})) == rule
+  expect rule_broken_by((edit state) => state.move(3, into: 1)) == rule
+}

@@ -1,0 +1,47 @@
+// The rules that the store checks on every write. Each is also proved of every change.
+part of incidents
+
+pub State is saved_state.Stored {
+  fn rules(before: State, after: State, edit tx: saved_state.Tx) {
+    State { complaints, open } = after
+
+    are_kept = complaints.all_changes(before.complaints, (_, was, now) => {
+      was is none or was?.complaint == now?.complaint
+    })
+
+    have_incidents = complaints.all_new_values(
+      before.complaints,
+      filed => filed.incident,
+      incident => after.incident_of(incident) == incident,
+    )
+
+    move_together = complaints.all_changes(before.complaints, (_, was, now) => {
+      (some(from), some(into)) = (was?.incident, now?.incident) else return true
+      from == into or (after.incident_of(from) == into and after.complaint_count(from) == 0)
+    })
+
+    join_open_incidents =
+      complaints.all_new_values(before.complaints, filed => filed.incident, id => open.has(id))
+
+    lists_incidents = open.all_changes(before.open, (id, _, _) => after.is_listed_rightly(id))
+      and complaints.all_changes(before.complaints, (id, _, _) => after.is_listed_rightly(id))
+
+    kept = tx.keeps_rule("a complaint is never changed or removed", are_kept)
+    proved require kept
+
+    tx.guard_rule("a complaint's incident exists", have_incidents)
+    tx.guard_rule("an incident is never split", move_together)
+    tx.guard_rule("an incident that gains a complaint is open", join_open_incidents)
+    tx.guard_rule("only an incident can be on the open list", lists_incidents)
+
+    // A new store is well formed, by `rules_hold_at_first`.
+    if not tx.skips_proof {
+      proved require if before.is_well_formed() { after.is_well_formed() }
+      proved require if before.is_well_formed() {
+        have_incidents and move_together and join_open_incidents and lists_incidents
+      }
+    }
+  }
+}
+
+fn State.is_listed_rightly(self, id: Int) -> Bool { not @open.has(id) or @incident_of(id) == id }
