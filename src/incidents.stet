@@ -1,6 +1,7 @@
 // The saved complaints, and how they're grouped into incidents. Only this module can change them.
 part store_rules
 
+import server/rules
 import server/saved_state
 import server/store
 import ./addresses { AddressKey }
@@ -53,6 +54,37 @@ pub fn State.complaint_count(self, incident: IncidentId) -> Int {
 
 pub fn State.complaints_in(self, incident: IncidentId) -> List<Complaint> {
   @complaints.all_with_key(it => it.incident, incident).map(row => row.value().complaint)
+}
+
+// ## Changes
+
+pub type Change = file(Complaint) | close(IncidentId)
+pub type Outcome = filed(Filing) | closed(IncidentId)
+
+// Makes a change, and returns once it's on disk. main.stet claims that nothing else writes. The
+// rules here depend on the settings and the request, which the store's own rules can't see.
+pub fn save(change: Change, reach: Reach) -> Outcome {
+  claim if succeeds {
+    any saved_state.Database<State>.change<Outcome>(_, _) returned saved { saved == result }
+  }
+
+  database.change(rules.no_caller(), (state, _) => {
+    claim if succeeds { has_made(state, change, result) }
+    claim keeps_grouping(old state, state, reach)
+    claim keeps_open(old state, state, change)
+
+    state.apply(change, reach)
+  })
+}
+
+pub fn State.apply(edit self, change: Change, reach: Reach) -> Outcome {
+  match change {
+    :file(complaint) => :filed(@file(complaint, reach))
+    :close(id) => {
+      @close(id)
+      :closed(id)
+    }
+  }
 }
 
 // ## Filing
@@ -271,10 +303,36 @@ spec fn State.has_no_strays(self, reach: Reach) -> Bool {
   }
 }
 
-pub proof fn rules_hold_at_first(reach: Reach) {
-  claim State {}.is_well_formed()
-  claim State {}.keeps_neighbors_together(reach) and State {}.has_no_strays(reach)
+// Whether `state` has what `outcome` confirms.
+spec fn has_made(state: State, change: Change, outcome: Outcome) -> Bool {
+  match change {
+    :file(complaint) => outcome is :filed(filing)
+      and state.complaint_at(filing.complaint) == complaint
+      and state.incident_at(filing.complaint) == filing.incident
+      and state.is_open(filing.incident)
+    :close(id) => outcome is :closed(closed) and closed == id and not state.is_open(id)
+  }
 }
+
+spec fn State.is_grouped(self, reach: Reach) -> Bool {
+  @is_well_formed() and @keeps_neighbors_together(reach) and @has_no_strays(reach)
+}
+
+spec fn keeps_grouping(before: State, after: State, reach: Reach) -> Bool {
+  not before.is_grouped(reach) or after.is_grouped(reach)
+}
+
+// A complaint in an open incident is still in an open one, unless staff asked to close that.
+spec fn keeps_open(before: State, after: State, change: Change) -> Bool {
+  every id: Int {
+    if before.incident_at(id) is some(was) and before.is_open(was) {
+      (change is :close(closed) and closed == was)
+        or (after.incident_at(id) is some(now) and after.is_open(now))
+    }
+  }
+}
+
+pub proof fn rules_hold_at_first(reach: Reach) { claim State {}.is_grouped(reach) }
 
 proof fn filing_leaves_no_strays(
   before: State,

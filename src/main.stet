@@ -9,8 +9,24 @@ import server/saved_state
 import ./complaints { Gap, Reach }
 import ./incidents { database }
 import ./positions { Meters }
+import ./protocol
+import ./replies
 import ./sources { Threshold }
 import ./talk { Policy }
+
+// All writes go through the function that keeps the rules.
+claim never uses saved_state.Database.change except [incidents.save]
+
+// Each write is the one that a client's line asked for, so only staff close an incident.
+claim before incidents.save(change, _) inside talk.respond {
+  match change {
+    :file(complaint) => protocol.parse returned :report(complaint)
+    :close(id) => protocol.parse returned :close(id)
+  }
+}
+
+// A write isn't confirmed until it has been saved.
+claim before replies.confirmed(outcome) inside talk.respond { incidents.save returned outcome }
 
 // Groups noise complaints into incidents, and flags repeat sources.
 data Options is cli.Cli {

@@ -3,7 +3,7 @@ import time
 import ./addresses { Address, AddressKey }
 import ./callers { Headcount }
 import ./complaints { Complaint, Kind, Reach }
-import ./incidents { ComplaintId, Filed, Filing, IncidentId, State }
+import ./incidents { ComplaintId, Filed, Filing, IncidentId, Outcome, State }
 import ./refusal { Refusal }
 import ./sources { Area, RepeatRule, Standing, Threshold }
 
@@ -30,7 +30,14 @@ pub fn help(reach: Reach, threshold: Threshold) -> Text {
 
 pub fn refused(refusal: Refusal) -> Text { "ERR {refusal.name}: {refusal.advice}\n" }
 
-pub fn filed(filing: Filing) -> Text {
+pub fn confirmed(outcome: Outcome) -> Text {
+  match outcome {
+    :filed(filing) => filed(filing)
+    :closed(incident) => "OK closed incident {incident}\n"
+  }
+}
+
+fn filed(filing: Filing) -> Text {
   var reply = "OK complaint {filing.complaint} {filing.effect.name} incident {filing.incident}"
   if not filing.merged.is_empty() { reply.add(", and merged {numbers(filing.merged)} into it") }
   reply + "\n"

@@ -4,9 +4,8 @@ import error
 import logging
 import net
 import server/listener
-import server/rules
-import ./complaints { Complaint, Reach }
-import ./incidents { database, IncidentId, State }
+import ./complaints { Reach }
+import ./incidents { Change, database, Outcome, State }
 import ./protocol
 import ./refusal { Refusal }
 import ./replies { refused }
@@ -57,13 +56,15 @@ pub fn send_goodbye(socket: net.Conn, reason: listener.EndReason) {
 
 // Returns none if the client has quit.
 fn respond(line: Str, policy: Policy) -> Text? {
+  claim before incidents.save(_, reach) { reach == policy.reach }
+
   now = Clock.now()
   rule = RepeatRule { threshold: policy.threshold, now }
   match protocol.parse(line, now) {
-    :report(complaint) => report(complaint, policy.reach)
+    :report(complaint) => write(:file(complaint), policy.reach)
     :list(after) => query(state => replies.list(state, rule, after))
     :show(id, after) => query(state => replies.show(state, id, rule, after))
-    :close(id) => close(id)
+    :close(id) => write(:close(id), policy.reach)
     :repeats(area, after) => query(state => replies.repeats(state, area, rule, after))
     :help => replies.help(policy.reach, policy.threshold)
     :quit => none
@@ -76,23 +77,25 @@ fn query(reply: pure fn(State) -> Text fails Refusal) -> Text {
   cores.compute(() => reply(state)) else fail Refusal.busy
 }
 
-fn report(complaint: Complaint, reach: Reach) -> Text {
-  filing = database.change(rules.no_caller(), (state, _) => state.file(complaint, reach))
-  for merged in filing.merged {
-    logging.info("incident merged", [("incident", "{merged}"), ("into", "{filing.incident}")])
-  }
-
-  logging.info("complaint filed", [
-    ("complaint", "{filing.complaint}"),
-    ("incident", "{filing.incident}"),
-    ("effect", "{filing.effect}"),
-  ])
-
-  replies.filed(filing)
+fn write(change: Change, reach: Reach) -> Text {
+  outcome = incidents.save(change, reach)
+  log(outcome)
+  replies.confirmed(outcome)
 }
 
-fn close(incident: IncidentId) -> Text {
-  database.change(rules.no_caller(), (state, _) => state.close(incident))
-  logging.info("incident closed", [("incident", "{incident}")])
-  "OK closed incident {incident}\n"
+fn log(outcome: Outcome) {
+  match outcome {
+    :filed(filing) => {
+      for merged in filing.merged {
+        logging.info("incident merged", [("incident", "{merged}"), ("into", "{filing.incident}")])
+      }
+
+      logging.info("complaint filed", [
+        ("complaint", "{filing.complaint}"),
+        ("incident", "{filing.incident}"),
+        ("effect", "{filing.effect}"),
+      ])
+    }
+    :closed(incident) => logging.info("incident closed", [("incident", "{incident}")])
+  }
 }
