@@ -52,11 +52,9 @@ pub fn headcount(complainants: [Complainant]) -> Headcount {
     }
   }
 
-  claim if result is :exactly(shown) {
-    shown == Set.of(complainants.map(each => each.last_digits)).size
-  }
+  claim if result is :exactly(shown) { shown == Set.of(complainants).size }
 
-  count = Set.of(complainants.map(complainant => complainant.last_digits)).size
+  count = Set.of(complainants).size
   if count >= 3 { :exactly(count) } else { :fewer_than_three }
 }
 

@@ -14,6 +14,13 @@ pub data Complaint {
   kind: Kind,
 }
 
+// A complaint without who made it.
+pub data Noise { heard_at: Moment, position: Position, address: Address, kind: Kind }
+
+pub fn Complaint.noise(self) -> Noise {
+  Noise { heard_at: @heard_at, position: @position, address: @address, kind: @kind }
+}
+
 pub type Gap = Duration where it >= 0s
 
 // How close two complaints have to be, in time and on the ground, to be in the same incident.

@@ -1,11 +1,12 @@
 // The saved complaints, and how they're grouped into incidents. Only this module can change them.
-part store_rules
+part reading, store_rules
 
 import server/rules
 import server/saved_state
 import server/store
 import ./addresses { AddressKey }
-import ./complaints { Complaint, Reach }
+import ./callers { Complainant, Headcount }
+import ./complaints { Complaint, Noise, Reach }
 import ./refusal { Refusal }
 
 // Complaints are numbered from 1, in the order that they arrive.
@@ -50,10 +51,6 @@ pub fn State.complaint_count(self, incident: IncidentId) -> Int {
   claim if every id: Int { @incident_at(id) != incident } { result == 0 }
 
   @complaints.count_by(it => it.incident, incident)
-}
-
-pub fn State.complaints_in(self, incident: IncidentId) -> List<Complaint> {
-  @complaints.all_with_key(it => it.incident, incident).map(row => row.value().complaint)
 }
 
 // ## Changes

@@ -6,6 +6,7 @@ import system
 import tasks
 import server/listener
 import server/saved_state
+import ./callers
 import ./complaints { Gap, Reach }
 import ./incidents { database }
 import ./positions { Meters }
@@ -27,6 +28,10 @@ claim before incidents.save(change, _) inside talk.respond {
 
 // A write isn't confirmed until it has been saved.
 claim before replies.confirmed(outcome) inside talk.respond { incidents.save returned outcome }
+
+// Complainants are counted only for a whole incident, and a count is printed only in its summary.
+claim never uses callers.headcount except [incidents.State.incident]
+claim never uses replies.headcount_text except [replies.summary]
 
 // Groups noise complaints into incidents, and flags repeat sources.
 data Options is cli.Cli {

@@ -2,8 +2,8 @@
 import time
 import ./addresses { Address, AddressKey }
 import ./callers { Headcount }
-import ./complaints { Complaint, Kind, Reach }
-import ./incidents { ComplaintId, Filed, Filing, IncidentId, Outcome, State }
+import ./complaints { Kind, Noise, Reach }
+import ./incidents { ComplaintId, Filing, Incident, IncidentId, Outcome, State }
 import ./refusal { Refusal }
 import ./sources { Area, RepeatRule, Standing, Threshold }
 
@@ -49,11 +49,11 @@ pub fn list(state: State, rule: RepeatRule, after: IncidentId) -> Text {
 
   var reply = "", standings = Map<AddressKey, Standing>()
   rest = state.open.all().after(after).limit(page_size + 1).keys()
-  for incident in rest.first_items(page_size) {
-    complaints = state.complaints_in(incident)
-    reply.add(summary(state, incident, complaints))
+  for id in rest.first_items(page_size) {
+    incident = state.incident(id)
+    reply.add(summary(incident))
 
-    flagged = addresses_named(complaints).filter(address => {
+    flagged = addresses_named(incident.noises).filter(address => {
       standings.get_or_insert_by(
         address.key,
         () => sources.standing(state, address.key, rule),
@@ -70,26 +70,20 @@ pub fn list(state: State, rule: RepeatRule, after: IncidentId) -> Text {
 
 // Shows the incident that has complaint `id`, with a page of its complaints and their sources.
 pub fn show(state: State, id: ComplaintId, rule: RepeatRule, after: ComplaintId) -> Text {
-  incident = state.incident_of(id) else fail Refusal.missing
-  var reply = if incident == id { "" } else { "{id} is part of incident {incident}\n" }
-  reply.add(summary(state, incident, state.complaints_in(incident)))
+  incident = state.incident(state.incident_of(id) else fail Refusal.missing)
+  var reply = if incident.id == id { "" } else { "{id} is part of incident {incident.id}\n" }
+  reply.add(summary(incident))
 
-  rest = state.complaints
-    .all_with_key(it => it.incident, incident)
-    .after(after)
-    .limit(page_size + 1)
-    .to_list()
+  rest = incident.noises[incident.noises.partition_point(((number, _)) => number <= after)..]
   page = rest.first_items(page_size)
-  for (number, Filed { complaint, .. }) in page {
-    reply.add("  complaint {number}: {timestamp(complaint.heard_at)}, {complaint.kind.name}")
-    reply.add(" at {complaint.address.text()} ({complaint.position.text()})\n")
+  for (number, noise) in page {
+    reply.add("  complaint {number}: {timestamp(noise.heard_at)}, {noise.kind.name}")
+    reply.add(" at {noise.address.text()} ({noise.position.text()})\n")
   }
 
-  for address in addresses_named(page.map(((_, row)) => row.complaint)) {
-    reply.add(source_line(state, address, rule, incident))
-  }
+  for address in addresses_named(page) { reply.add(source_line(state, address, rule, incident.id)) }
 
-  reply + end_of_page("show {incident}", rest.map(((number, _)) => number))
+  reply + end_of_page("show {incident.id}", rest.map(((number, _)) => number))
 }
 
 fn source_line(state: State, address: Address, rule: RepeatRule, shown: IncidentId) -> Text {
@@ -127,24 +121,30 @@ fn end_of_page(command: Str, rest: [Int]) -> Text {
   "OK for more, send: {command} after {rest[page_size - 1]}\n"
 }
 
-fn summary(state: State, incident: IncidentId, complaints: [Complaint]) -> Text {
-  kinds = Kind.all
-    .filter(kind => complaints.any(complaint => complaint.kind == kind))
-    .map(kind => kind.name)
-  status = if state.open.has(incident) { "open" } else { "closed" }
-  named = addresses_named(complaints)
-  place = and_others(named[0], named.size - 1)
-  headcount = callers.headcount(complaints.map(complaint => complaint.complainant))
+fn summary(incident: Incident) -> Text {
+  // The count is printed under the number of the incident that it was taken from.
+  claim result.starts_with("incident {incident.id} (")
+  claim match incident.headcount {
+    :fewer_than_three => result.ends_with("complainants: fewer than three\n")
+    :exactly(count) => result.ends_with("complainants: {count.with_commas()}\n")
+  }
 
-  "incident {incident} ({status}): {kinds.join(", ")} at {place}\n"
-    + "  {period(complaints)}, {complaints.size.with_noun("complaint", "complaints")}, "
-    + "complainants: {headcount_text(headcount)}\n"
+  noises = incident.noises
+  kinds =
+    Kind.all.filter(kind => noises.any(((_, noise)) => noise.kind == kind)).map(kind => kind.name)
+  status = if incident.is_open { "open" } else { "closed" }
+  named = addresses_named(noises)
+  place = and_others(named[0], named.size - 1)
+
+  "incident {incident.id} ({status}): {kinds.join(", ")} at {place}\n"
+    + "  {period(noises)}, {noises.size.with_noun("complaint", "complaints")}, "
+    + "complainants: {headcount_text(incident.headcount)}\n"
 }
 
 // Each address once, as it was first written, with those that were named most at the front.
-fn addresses_named(complaints: [Complaint]) -> List<Address> {
+fn addresses_named(noises: [(ComplaintId, Noise)]) -> List<Address> {
   var mentions = Map<AddressKey, Int>(), named = List<Address>()
-  for Complaint { address, .. } in complaints {
+  for (_, Noise { address, .. }) in noises {
     if not mentions.has(address.key) { named.push(address) }
     mentions.increment(address.key)
   }
@@ -158,8 +158,8 @@ fn and_others(address: Address, others: Int) -> Text {
   "{address.text()} and {others.with_noun("other address", "other addresses")}"
 }
 
-fn period(complaints: [Complaint]) -> Text {
-  times = complaints.map(complaint => complaint.heard_at)
+fn period(noises: [(ComplaintId, Noise)]) -> Text {
+  times = noises.map(((_, noise)) => noise.heard_at)
   (some(first), some(last)) = (times.min(), times.max()) else panic("an incident has a complaint")
   if first == last { timestamp(first) } else { "{timestamp(first)} to {timestamp(last)}" }
 }

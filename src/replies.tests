@@ -1,3 +1,4 @@
+import ./complaints { Complaint }
 import ./samples { filed_in_order, noise }
 
 fn at_one_am() -> RepeatRule { RepeatRule { threshold: 3, now: samples.midnight() + 1h } }
