@@ -34,8 +34,9 @@ pub Indexes is store.Indexes<ComplaintId, Filed> {
   }
 }
 
+// The complaints are private, since they say who called. reading.stet gives out the rest.
 pub type State {
-  pub readonly complaints: store.Table<ComplaintId, Filed, store.InMemory, Indexes> = store.Table(),
+  complaints: store.Table<ComplaintId, Filed, store.InMemory, Indexes> = store.Table(),
   pub readonly open: store.Table<IncidentId, Open> = store.Table(),
 }
 
@@ -45,9 +46,7 @@ pub const database = saved_state.Database<State>.new()
 
 pub fn State.new() -> State { State {} }
 
-pub fn State.incident_of(self, id: ComplaintId) -> IncidentId? { @complaints.get(id)?.incident }
-
-pub fn State.complaint_count(self, incident: IncidentId) -> Int {
+fn State.complaint_count(self, incident: IncidentId) -> Int {
   claim if every id: Int { @incident_at(id) != incident } { result == 0 }
 
   @complaints.count_by(it => it.incident, incident)
@@ -219,7 +218,7 @@ pub fn State.close(edit self, id: IncidentId) {
 
 spec fn State.complaint_at(self, id: Int) -> Complaint? { @complaints.row(id)?.complaint }
 
-spec fn State.incident_at(self, id: Int) -> Int? { @complaints.row(id)?.incident }
+pub spec fn State.incident_at(self, id: Int) -> Int? { @complaints.row(id)?.incident }
 
 spec fn State.is_open(self, id: Int) -> Bool { @open.row(id) is not none }
 

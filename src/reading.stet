@@ -13,7 +13,7 @@ pub fn State.incident(self, id: IncidentId) -> Incident {
   claim result.id == id and result.is_open == @is_open(id)
 
   // It has just this incident's complaints, in order of number.
-  claim result.noises.map(it => it.0).strictly_sorted((a, b) => a < b)
+  claim is_ascending(result.noises.map(it => it.0))
   claim every at: Int {
     result.noises.map(it => it.0).has(at) == (@incident_at(at) == id)
   }
@@ -46,6 +46,79 @@ pub fn State.incident(self, id: IncidentId) -> Incident {
     headcount: callers.headcount(complainants),
   }
 }
+
+pub fn State.incident_of(self, id: ComplaintId) -> IncidentId? { @complaints.get(id)?.incident }
+
+// What a complaint says, and the incident that it's in.
+pub data Entry { noise: Noise, incident: IncidentId }
+
+pub fn State.entry(self, id: ComplaintId) -> Entry {
+  claim @noise_at(id) == result.noise and @incident_at(id) == result.incident
+
+  @complaints.read(id, filed => Entry { noise: filed.complaint.noise(), incident: filed.incident })
+    else panic("the number is that of a saved complaint")
+}
+
+// The complaints from `first` through `last`, across the city.
+pub fn State.heard_between(self, first: Moment, last: Moment) -> List<ComplaintId> {
+  claim every id: Int {
+    result.has(id) == (@noise_at(id) is some(noise) and first <= noise.heard_at <= last)
+  }
+
+  claim is_ascending(result)
+
+  ids = @complaints.all_by(it => it.heard_at).from(first).through(last).keys()
+  prove every id: Int {
+    ids.has(id)
+      == (@complaints.row(id) is some(filed) and first <= filed.complaint.heard_at <= last)
+  }
+
+  ascending(ids)
+}
+
+// The complaints that name an address.
+pub fn State.naming(self, address: AddressKey) -> List<ComplaintId> {
+  claim every id: Int { result.has(id) == (@noise_at(id)?.address.key == address) }
+  claim is_ascending(result)
+
+  ids = @complaints.all_by(it => it.source).under(address).keys()
+  prove every id: Int {
+    ids.has(id) == (@complaints.row(id) is some(filed) and filed.complaint.address.key == address)
+  }
+
+  ascending(ids)
+}
+
+pub fn State.naming_since(self, address: AddressKey, since: Moment) -> List<ComplaintId> {
+  claim every id: Int {
+    result.has(id)
+      == (@noise_at(id) is some(noise) and noise.address.key == address and since <= noise.heard_at)
+  }
+
+  claim is_ascending(result)
+
+  ids = @complaints.all_by(it => it.source).from((address, since)).through(address).keys()
+  prove every id: Int {
+    ids.has(id)
+      == (@complaints.row(id) is some(filed)
+        and filed.complaint.address.key == address
+        and since <= filed.complaint.heard_at)
+  }
+
+  ascending(ids)
+}
+
+// A proof doesn't know how an index orders its ties, so numbers are given in their own order.
+fn ascending(take ids: List<Int>) -> List<Int> {
+  claim is_ascending(result)
+  claim every id: Int { result.has(id) == (old ids).has(id) }
+
+  ids.sort()
+  ids.dedup()
+  ids
+}
+
+pub spec fn is_ascending(ids: [Int]) -> Bool { ids.strictly_sorted((a, b) => a < b) }
 
 pub spec fn State.noise_at(self, id: Int) -> Noise? { @complaint_at(id)?.noise() }
 

@@ -1,7 +1,8 @@
 // A source is an address, and its incidents are those in which a complaint names it. A flag is
 // worked out when it's asked for and never saved, so it lapses by itself.
 import ./addresses { Address, AddressKey }
-import ./incidents { ComplaintId, IncidentId, State }
+import ./complaints { Noise }
+import ./incidents { IncidentId, State }
 import ./positions { Meters, Position }
 
 const thirty_days = 720h
@@ -32,54 +33,38 @@ fn recent_incidents(state: State, address: AddressKey, now: Moment) -> Set<Incid
   }
 
   var found = Set<IncidentId>()
-  ids = complaints_since(state, address, now - thirty_days)
+  ids = state.naming_since(address, now - thirty_days)
   for done, id in ids {
     invariant every incident: Int {
       if found.has(incident) { is_recent_at(state, address, now, incident) }
     }
 
     invariant every earlier in ids[..done] {
-      if state.complaints.row(earlier) is some(row) and row.complaint.heard_at <= now {
-        found.has(row.incident)
+      if state.noise_at(earlier) is some(noise) and noise.heard_at <= now {
+        state.incident_at(earlier) is some(incident) and found.has(incident)
       }
     }
 
-    filed = state.complaints.get(id) else panic("the index has only saved complaints")
-    if filed.complaint.heard_at <= now { found.add(filed.incident) }
+    entry = state.entry(id)
+    if entry.noise.heard_at <= now { found.add(entry.incident) }
   }
 
   found
 }
 
-fn complaints_since(state: State, address: AddressKey, since: Moment) -> List<ComplaintId> {
-  claim every id: Int {
-    result.has(id)
-      == (state.complaints.row(id) is some(filed)
-        and filed.complaint.address.key == address
-        and since <= filed.complaint.heard_at)
-  }
-
-  state.complaints.all_by(it => it.source).from((address, since)).through(address).keys()
-}
-
 // Whether a complaint in `incident` named `address` in the thirty days up to `now`.
 spec fn is_recent_at(state: State, address: AddressKey, now: Moment, incident: Int) -> Bool {
   any id: Int {
-    state.complaints.row(id) is some(filed)
-      and filed.incident == incident
-      and filed.complaint.address.key == address
-      and 0 <= now.micros() - filed.complaint.heard_at.micros() <= 30 * 86_400 * 1_000_000
+    state.noise_at(id) is some(noise)
+      and state.incident_at(id) == incident
+      and noise.address.key == address
+      and 0 <= now.micros() - noise.heard_at.micros() <= 30 * 86_400 * 1_000_000
   }
 }
 
 // Every incident that there has been at an address, in order of number.
 pub fn linked_incidents(state: State, address: AddressKey) -> List<IncidentId> {
-  var found = Set<IncidentId>()
-  for row in state.complaints.all_by(it => it.source).under(address) {
-    found.add(row.value().incident)
-  }
-
-  found.keys().sorted()
+  Set.of(state.naming(address).map(id => state.entry(id).incident)).keys().sorted()
 }
 
 pub data Area { center: Position, radius: Meters }
@@ -87,19 +72,20 @@ pub data Repeat { address: Address, standing: Standing }
 
 // The repeat sources that a recent complaint places in the area, with the most incidents first.
 pub fn repeats_in(state: State, area: Area, rule: RepeatRule) -> List<Repeat> {
-  var named = Map<AddressKey, Address>()
-  for row in state.complaints
-      .all_by(it => it.heard_at)
-      .from(rule.now - thirty_days)
-      .through(rule.now) {
-    complaint = row.value().complaint
-    if complaint.position.is_within(area.radius, area.center) {
-      _ = named.get_or_insert(complaint.address.key, complaint.address)
+  var earliest = Map<AddressKey, Noise>()
+  for id in state.heard_between(rule.now - thirty_days, rule.now) {
+    noise = state.entry(id).noise
+    if noise.position.is_within(area.radius, area.center) {
+      edit first = earliest.get_or_insert(noise.address.key, noise)
+      if noise.heard_at < first.heard_at { first = noise }
     }
   }
 
-  named.values()
-    .map(address => Repeat { address, standing: standing(state, address.key, rule) })
+  earliest.values()
+    .map((Noise { address, .. }) => Repeat {
+      address,
+      standing: standing(state, address.key, rule),
+    })
     .filter(repeat => repeat.standing.is_repeat)
     .sorted_by(repeat => (-repeat.standing.recent_incidents, repeat.address.key[..]))
 }

@@ -65,3 +65,16 @@ test "the repeats in an area agree with a count of each house's nights" (
   found = repeats_in(state, area, RepeatRule { threshold, now: midnight() })
   expect found.map(it => (-it.standing.recent_incidents, it.address.text())) == expected.sorted()
 }
+
+test "a repeat is spelled as in its earliest recent complaint, or the first filed of those" {
+  heard = [
+    (-day, "12 OAK ST"),
+    (day * -2, "12 Oak Street"),
+    (day * -2, "12 oak st."),
+    (day * -31, "12 oak st"),
+  ]
+  state = filed_in_order(heard.map(((after, address)) => noise(after, 0, address)))
+  area = Area { center: noise(0s, 0).position, radius: 10 }
+  found = repeats_in(state, area, RepeatRule { threshold: 2, now: midnight() })
+  expect found.map(it => it.address.text()) == ["12 Oak Street"]
+}
