@@ -1,5 +1,5 @@
 // The saved complaints, and how they're grouped into incidents. Only this module can change them.
-part reading, store_rules
+part privacy, reading, store_rules
 
 import server/rules
 import server/saved_state
