@@ -98,30 +98,14 @@ pub data Filing {
 // Adds a complaint to the incident that it's near, or to a new one. If it's near several, they
 // become one. Either way, that incident is then open.
 pub fn State.file(edit self, take complaint: Complaint, reach: Reach) -> Filing {
+  claim result == (old self).plan_filing(old complaint, reach)
   claim is_filing(old self, self, old complaint, reach, result.complaint, result.incident)
   claim if (old self).is_well_formed() { @is_well_formed() }
   claim if (old self).keeps_neighbors_together(reach) { @keeps_neighbors_together(reach) }
   claim if (old self).is_well_formed() and (old self).has_no_strays(reach) { @has_no_strays(reach) }
 
-  id = @complaints.size() + 1
-  nearby = @incidents_near(complaint, reach).keys().sorted()
-  prove every other: Int { nearby.has(other) == @is_near(other, complaint, reach) }
-
-  // The largest keeps its number, so that the fewest rows are rewritten.
-  incident = nearby.max_by(other => (@complaint_count(other), -other)) else id
-  merged = nearby.filter(other => other != incident)
-  prove every other: Int {
-    merged.has(other) == (other != incident and @is_near(other, complaint, reach))
-  }
-
-  effect: Effect = if nearby.is_empty() {
-    :opened
-  } else if @open.has(incident) {
-    :joined
-  } else {
-    :reopened
-  }
-
+  filing = @plan_filing(complaint, reach)
+  Filing { complaint: id, incident, merged, .. } = filing
   for done, other in merged {
     invariant every at: Int {
       @complaint_at(at) == (old self).complaint_at(at)
@@ -143,10 +127,39 @@ pub fn State.file(edit self, take complaint: Complaint, reach: Reach) -> Filing 
   @complaints.insert(id, Filed { complaint, incident })
   @open.put(incident, Open {})
   proof filing_leaves_no_strays(old self, self, old complaint, reach, id, incident)
-  Filing { complaint: id, incident, effect, merged }
+  filing
 }
 
-fn State.incidents_near(self, complaint: Complaint, reach: Reach) -> Set<IncidentId> {
+// Decides where a complaint goes.
+fn State.plan_filing(self, complaint: Complaint, reach: Reach) -> Filing {
+  claim if any other: Int { @is_near(other, complaint, reach) } {
+    @is_near(result.incident, complaint, reach)
+  } else {
+    result.incident == result.complaint
+  }
+
+  claim every other: Int {
+    result.merged.has(other) == (other != result.incident and @is_near(other, complaint, reach))
+  }
+
+  id = @complaints.size() + 1
+  nearby = @incidents_near(complaint, reach)
+
+  // The largest keeps its number, so that the fewest rows are rewritten.
+  incident = nearby.max_by(other => (@complaint_count(other), -other)) else id
+  effect: Effect = if nearby.is_empty() {
+    :opened
+  } else if @open.has(incident) {
+    :joined
+  } else {
+    :reopened
+  }
+
+  Filing { complaint: id, incident, effect, merged: nearby.filter(other => other != incident) }
+}
+
+fn State.incidents_near(self, complaint: Complaint, reach: Reach) -> List<IncidentId> {
+  claim is_ascending(result)
   claim every incident: Int { result.has(incident) == @is_near(incident, complaint, reach) }
 
   (first, last) = (complaint.heard_at - reach.gap, complaint.heard_at + reach.gap)
@@ -170,7 +183,7 @@ fn State.incidents_near(self, complaint: Complaint, reach: Reach) -> Set<Inciden
     if reach.links(complaint, filed.complaint) { found.add(filed.incident) }
   }
 
-  found
+  ascending(found.keys())
 }
 
 fn State.merge(edit self, from: IncidentId, into: IncidentId) {

@@ -346,13 +346,13 @@ test "no reply, refusal or log line depends on who called, but for a count of th
 }
 
 test "nor does one when callers repeat, incidents merge and reopen, and sources are flagged" {
-  calls = [(0, 0), (0, 0), (1, 0), (0, 3), (1, 2), (2, 1), (3, 1)]
+  calls = [(0, 0), (0, 0), (1, 0), (1, 3), (0, 3), (2, 2), (2, 1), (3, 1)]
   var actions = List<Action>()
   for night in Night.all {
     for (who, block) in calls {
       call = Call { who, block, night }
       actions.extend([:report_bad_kind(call), :report_to_full_disk(call), :report(call)])
-      actions.extend([:list, :repeats, :show(1), :show(4), :close(1)])
+      actions.extend([:list, :repeats, :show(1), :show(4), :close(1), :close(4), :close(4)])
     }
   }
 

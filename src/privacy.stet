@@ -38,6 +38,65 @@ pub proof fn reads_hide_callers(
   }
 }
 
+// The same change, but perhaps from another caller.
+spec fn are_alike_changes(x: Change, y: Change) -> Bool {
+  match x {
+    :file(complaint) => y is :file(other) and complaint.noise() == other.noise()
+    :close(_) => x == y
+  }
+}
+
+type Answer = made(Outcome) | refused(Refusal)
+
+fn answer(edit state: State, change: Change, reach: Reach) -> Answer {
+  :made(state.apply(change, reach) catch refusal { return :refused(refusal) })
+}
+
+// A write's reply and its log lines are made from its outcome or its refusal. Those don't depend on
+// who called, now or earlier, and nor does anything else that the write leaves for later reads.
+pub fn writes_hide_callers(
+  edit a: State,
+  edit b: State,
+  x: Change,
+  y: Change,
+  reach: Reach,
+) -> ProofOnly<Bool> fails nothing {
+  proved require are_alike(a, b) and are_alike_changes(x, y)
+  claim result
+
+  if x is :file(first) and y is :file(second) {
+    proof plans_agree(a, b, first, second, reach)
+  }
+
+  are_equal = answer(edit a, x, reach) == answer(edit b, y, reach)
+  proof_only(are_equal and are_alike(a, b))
+}
+
+proof fn plans_agree(a: State, b: State, x: Complaint, y: Complaint, reach: Reach) {
+  require are_alike(a, b), x.noise() == y.noise()
+  claim every id: Int { a.is_near(id, x, reach) == b.is_near(id, y, reach) }
+  claim a.plan_filing(x, reach) == b.plan_filing(y, reach)
+
+  prove every id: Int { a.is_near(id, x, reach) == b.is_near(id, y, reach) }
+
+  are_same(a.incidents_near(x, reach), b.incidents_near(y, reach))
+  have_same_size(a.complaints.contents(), b.complaints.contents())
+  prove every id: Int { a.complaint_count(id) == b.complaint_count(id) } by {
+    have_same_size(
+      a.complaints.rows_with(it => it.incident, id),
+      b.complaints.rows_with(it => it.incident, id),
+    )
+  }
+}
+
+proof fn have_same_size(a: SpecMap<Int, Filed>, b: SpecMap<Int, Filed>) {
+  require every id: Int { a.has(id) == b.has(id) }
+  claim a.size() == b.size()
+
+  pigeonhole(a.keys(), id => id, b.keys())
+  pigeonhole(b.keys(), id => id, a.keys())
+}
+
 proof fn are_same(a: [Int], b: [Int]) {
   require is_ascending(a), is_ascending(b), every id: Int { a.has(id) == b.has(id) }
   claim a == b

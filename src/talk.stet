@@ -4,6 +4,7 @@ import error
 import logging
 import net
 import server/listener
+import server/saved_state
 import ./complaints { Reach }
 import ./incidents { Change, database, Outcome, State }
 import ./protocol
@@ -57,6 +58,9 @@ pub fn send_goodbye(socket: net.Conn, reason: listener.EndReason) {
 // Returns none if the client has quit.
 fn respond(line: Str, policy: Policy) -> Text? {
   claim before incidents.save(_, reach) { reach == policy.reach }
+
+  // Apart from the store's own lines, a request logs only its outcome.
+  claim never uses Log except [log, saved_state.Database.change]
 
   now = Clock.now()
   rule = RepeatRule { threshold: policy.threshold, now }
