@@ -33,6 +33,11 @@ claim before replies.confirmed(outcome) inside talk.respond { incidents.save ret
 claim never uses callers.headcount except [incidents.State.incident]
 claim never uses replies.headcount_text except [replies.summary]
 
+// Each kind of flag is printed only by the reply that claims it's deserved.
+claim never uses replies.flag_line except [replies.list]
+claim never uses replies.source_line except [replies.show]
+claim never uses replies.repeat_line except [replies.repeats]
+
 // Groups noise complaints into incidents, and flags repeat sources.
 data Options is cli.Cli {
   listen: net.Address,       // where clients connect, as HOST:PORT

@@ -5,7 +5,7 @@ import ./callers { Headcount }
 import ./complaints { Kind, Noise, Reach }
 import ./incidents { ComplaintId, Filing, Incident, IncidentId, Outcome, State }
 import ./refusal { Refusal }
-import ./sources { Area, RepeatRule, Standing, Threshold }
+import ./sources { Area, has_reached_threshold, Repeat, RepeatRule, Standing, Threshold }
 
 const page_size = 100
 const max_links = 20
@@ -45,31 +45,77 @@ fn filed(filing: Filing) -> Text {
 
 // Lists a page of the open incidents.
 pub fn list(state: State, rule: RepeatRule, after: IncidentId) -> Text {
+  claim before flag_line(flagged) {
+    every address in flagged { has_reached_threshold(state, address.key, rule) }
+  }
+
   if state.open.size() == 0 { return "OK no incidents are open\n" }
 
   var reply = "", standings = Map<AddressKey, Standing>()
   rest = state.open.all().after(after).limit(page_size + 1).keys()
   for id in rest.first_items(page_size) {
+    invariant are_right(standings, state, rule)
+
     incident = state.incident(id)
     reply.add(summary(incident))
-
-    flagged = addresses_named(incident.noises).filter(address => {
-      standings.get_or_insert_by(
-        address.key,
-        () => sources.standing(state, address.key, rule),
-      ).is_repeat
-    })
-
-    if flagged.first() is some(first) {
-      reply.add("  repeat source: {and_others(first, flagged.size - 1)}\n")
-    }
+    reply.add(
+      flag_line(repeats_among(addresses_named(incident.noises), state, rule, edit standings))
+    )
   }
 
   reply + end_of_page("list", rest)
 }
 
+// Many incidents may name one source, so `standings` keeps those that have been worked out.
+fn repeats_among(
+  addresses: [Address],
+  state: State,
+  rule: RepeatRule,
+  edit standings: Map<AddressKey, Standing>,
+) -> List<Address> {
+  proved require are_right(standings, state, rule)
+  claim are_right(standings, state, rule)
+  claim result == addresses.filter(address => has_reached_threshold(state, address.key, rule))
+
+  var flagged = List<Address>()
+  for done, address in addresses {
+    invariant are_right(standings, state, rule)
+    invariant flagged
+      == addresses[..done].filter(address => has_reached_threshold(state, address.key, rule))
+
+    if not standings.has(address.key) {
+      standings[address.key] = sources.standing(state, address.key, rule)
+    }
+
+    if standings[address.key].is_repeat { flagged.push(address) }
+  }
+
+  flagged
+}
+
+spec fn are_right(standings: Map<AddressKey, Standing>, state: State, rule: RepeatRule) -> Bool {
+  every address, standing in standings {
+    standing.is_repeat == has_reached_threshold(state, address, rule)
+  }
+}
+
+fn flag_line(flagged: [Address]) -> Text {
+  claim if flagged.first() is some(first) {
+    result.starts_with("  repeat source: {first.text()}")
+  } else {
+    result.is_empty()
+  }
+
+  first = flagged.first() else return ""
+  "  repeat source: {and_others(first, flagged.size - 1)}\n"
+}
+
 // Shows the incident that has complaint `id`, with a page of its complaints and their sources.
 pub fn show(state: State, id: ComplaintId, rule: RepeatRule, after: ComplaintId) -> Text {
+  claim before source_line(address, standing, _) {
+    standing.is_repeat == has_reached_threshold(state, address.key, rule)
+  }
+
   incident = state.incident(state.incident_of(id) else fail Refusal.missing)
   var reply = if incident.id == id { "" } else { "{id} is part of incident {incident.id}\n" }
   reply.add(summary(incident))
@@ -81,17 +127,23 @@ pub fn show(state: State, id: ComplaintId, rule: RepeatRule, after: ComplaintId)
     reply.add(" at {noise.address.text()} ({noise.position.text()})\n")
   }
 
-  for address in addresses_named(page) { reply.add(source_line(state, address, rule, incident.id)) }
+  for address in addresses_named(page) {
+    linked = sources.linked_incidents(state, address.key).filter(other => other != incident.id)
+    reply.add(source_line(address, sources.standing(state, address.key, rule), linked))
+  }
 
   reply + end_of_page("show {incident.id}", rest.map(((number, _)) => number))
 }
 
-fn source_line(state: State, address: Address, rule: RepeatRule, shown: IncidentId) -> Text {
-  standing = sources.standing(state, address.key, rule)
+fn source_line(address: Address, standing: Standing, linked: [IncidentId]) -> Text {
+  claim if standing.is_repeat {
+    result.starts_with("  repeat source: {address.text()}, ")
+  } else {
+    result.starts_with("  source: {address.text()}, ")
+  }
+
   label = if standing.is_repeat { "repeat source" } else { "source" }
   var line = "  {label}: {address.text()}, {recent_text(standing)}"
-
-  linked = sources.linked_incidents(state, address.key).filter(other => other != shown)
   if not linked.is_empty() {
     line.add(", linked to {numbers(linked.last_items(max_links))}")
   }
@@ -102,17 +154,22 @@ fn source_line(state: State, address: Address, rule: RepeatRule, shown: Incident
 
 // Lists a page of the repeat sources in an area. They're numbered by rank.
 pub fn repeats(state: State, area: Area, rule: RepeatRule, after: Int) -> Text {
+  claim before repeat_line(_, repeat) { has_reached_threshold(state, repeat.address.key, rule) }
+
   found = sources.repeats_in(state, area, rule)
   if found.is_empty() { return "OK no repeat sources in that area\n" }
 
   var reply = ""
   rest = List.filled_by(found.size, at => at + 1).filter(rank => rank > after)
-  for rank in rest.first_items(page_size) {
-    repeat = found[rank - 1]
-    reply.add("repeat {rank}: {repeat.address.text()}, {recent_text(repeat.standing)}\n")
-  }
+  for rank in rest.first_items(page_size) { reply.add(repeat_line(rank, found[rank - 1])) }
 
   reply + end_of_page("repeats {area.center.text()} {area.radius}", rest)
+}
+
+fn repeat_line(rank: Int, repeat: Repeat) -> Text {
+  claim result.starts_with("repeat {rank}: {repeat.address.text()}, ")
+
+  "repeat {rank}: {repeat.address.text()}, {recent_text(repeat.standing)}\n"
 }
 
 // `rest` has the numbers of this page's items, and of at least one more if there are any.

@@ -16,6 +16,7 @@ pub data RepeatRule { threshold: Threshold, now: Moment }
 pub type Standing { pub readonly recent_incidents: Int, pub readonly is_repeat: Bool }
 
 pub fn standing(state: State, address: AddressKey, rule: RepeatRule) -> Standing {
+  claim result.is_repeat == has_reached_threshold(state, address, rule)
   claim result.is_repeat == (result.recent_incidents >= rule.threshold)
   claim any incidents: Set<IncidentId> {
     incidents.size == result.recent_incidents and every incident: Int {
@@ -23,7 +24,16 @@ pub fn standing(state: State, address: AddressKey, rule: RepeatRule) -> Standing
     }
   }
 
-  count = recent_incidents(state, address, rule.now).size
+  recent = recent_incidents(state, address, rule.now)
+  prove every other: Set<IncidentId> {
+    if every incident: Int { other.has(incident) == recent.has(incident) } {
+      other.size <= recent.size
+    }
+  } by {
+    pigeonhole(other.keys(), incident => incident, recent.keys())
+  }
+
+  count = recent.size
   Standing { recent_incidents: count, is_repeat: count >= rule.threshold }
 }
 
@@ -52,13 +62,22 @@ fn recent_incidents(state: State, address: AddressKey, now: Moment) -> Set<Incid
   found
 }
 
+// The spec's "its incidents in the last thirty days reach the threshold".
+pub spec fn has_reached_threshold(state: State, address: AddressKey, rule: RepeatRule) -> Bool {
+  any incidents: Set<IncidentId> {
+    incidents.size >= rule.threshold and every incident: Int {
+      incidents.has(incident) == is_recent_at(state, address, rule.now, incident)
+    }
+  }
+}
+
 // Whether a complaint in `incident` named `address` in the thirty days up to `now`.
 spec fn is_recent_at(state: State, address: AddressKey, now: Moment, incident: Int) -> Bool {
   any id: Int {
     state.noise_at(id) is some(noise)
       and state.incident_at(id) == incident
       and noise.address.key == address
-      and 0 <= now.micros() - noise.heard_at.micros() <= 30 * 86_400 * 1_000_000
+      and is_recent(noise, now)
   }
 }
 
@@ -72,20 +91,76 @@ pub data Repeat { address: Address, standing: Standing }
 
 // The repeat sources that a recent complaint places in the area, with the most incidents first.
 pub fn repeats_in(state: State, area: Area, rule: RepeatRule) -> List<Repeat> {
-  var earliest = Map<AddressKey, Noise>()
-  for id in state.heard_between(rule.now - thirty_days, rule.now) {
-    noise = state.entry(id).noise
-    if noise.position.is_within(area.radius, area.center) {
-      edit first = earliest.get_or_insert(noise.address.key, noise)
-      if noise.heard_at < first.heard_at { first = noise }
-    }
+  claim every repeat in result { has_reached_threshold(state, repeat.address.key, rule) }
+  claim every address: AddressKey {
+    result.any(repeat => repeat.address.key == address)
+      == (is_in_area(state, address, area, rule.now)
+        and has_reached_threshold(state, address, rule))
   }
 
-  earliest.values()
-    .map((Noise { address, .. }) => Repeat {
-      address,
-      standing: standing(state, address.key, rule),
-    })
-    .filter(repeat => repeat.standing.is_repeat)
-    .sorted_by(repeat => (-repeat.standing.recent_incidents, repeat.address.key[..]))
+  var found = List<Repeat>()
+  named = addresses_in(state, area, rule.now)
+  for done, address in named {
+    invariant every repeat in found {
+      is_in_area(state, repeat.address.key, area, rule.now)
+        and has_reached_threshold(state, repeat.address.key, rule)
+    }
+
+    invariant every earlier in named[..done] {
+      if has_reached_threshold(state, earlier.key, rule) {
+        found.any(repeat => repeat.address.key == earlier.key)
+      }
+    }
+
+    repeat = Repeat { address, standing: standing(state, address.key, rule) }
+    if repeat.standing.is_repeat { found.push(repeat) }
+  }
+
+  found.sorted_by(repeat => (-repeat.standing.recent_incidents, repeat.address.key[..]))
+}
+
+// Each is spelled as in its earliest recent complaint there.
+fn addresses_in(state: State, area: Area, now: Moment) -> List<Address> {
+  claim every address: AddressKey {
+    result.any(found => found.key == address) == is_in_area(state, address, area, now)
+  }
+
+  var earliest = Map<AddressKey, Noise>()
+  ids = state.heard_between(now - thirty_days, now)
+  for done, id in ids {
+    invariant every key, noise in earliest {
+      noise.address.key == key and is_in_area(state, key, area, now)
+    }
+
+    invariant every earlier in ids[..done] {
+      if state.noise_at(earlier) is some(noise)
+          and noise.position.is_within(area.radius, area.center) {
+        earliest.has(noise.address.key)
+      }
+    }
+
+    noise = state.entry(id).noise
+    if not noise.position.is_within(area.radius, area.center) { continue }
+    if earliest.get(noise.address.key) is some(first) and first.heard_at <= noise.heard_at {
+      continue
+    }
+
+    earliest[noise.address.key] = noise
+  }
+
+  earliest.values().map(noise => noise.address)
+}
+
+// Whether a complaint from the thirty days up to `now` places `address` in the area.
+spec fn is_in_area(state: State, address: AddressKey, area: Area, now: Moment) -> Bool {
+  any id: Int {
+    state.noise_at(id) is some(noise)
+      and noise.address.key == address
+      and is_recent(noise, now)
+      and noise.position.is_within(area.radius, area.center)
+  }
+}
+
+spec fn is_recent(noise: Noise, now: Moment) -> Bool {
+  0 <= now.micros() - noise.heard_at.micros() <= 30 * 86_400 * 1_000_000
 }

@@ -59,6 +59,11 @@ pub fn send_goodbye(socket: net.Conn, reason: listener.EndReason) {
 fn respond(line: Str, policy: Policy) -> Text? {
   claim before incidents.save(_, reach) { reach == policy.reach }
 
+  // Sources are flagged by the office's threshold, and the time of the request.
+  claim before replies.list(_, rule, _) { is_in_force(rule, policy) }
+  claim before replies.show(_, _, rule, _) { is_in_force(rule, policy) }
+  claim before replies.repeats(_, _, rule, _) { is_in_force(rule, policy) }
+
   // Apart from the store's own lines, a request logs only its outcome.
   claim never uses Log except [log, saved_state.Database.change]
 
@@ -73,6 +78,10 @@ fn respond(line: Str, policy: Policy) -> Text? {
     :help => replies.help(policy.reach, policy.threshold)
     :quit => none
   }
+}
+
+spec fn is_in_force(rule: RepeatRule, policy: Policy) -> Bool {
+  rule.threshold == policy.threshold and Clock.now returned rule.now
 }
 
 // Builds a reply from the saved state at one moment. Other clients are served meanwhile.
