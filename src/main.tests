@@ -359,3 +359,112 @@ test "nor does one when callers repeat, incidents merge and reopen, and sources 
   actions.extend([:restart, :report_with_number_of(0), :report_with_name_of(0)])
   expect_callers_hidden(actions)
 }
+
+// ## A plain model
+
+data ModelComplaint { number: Int, call: Call, incident: Int }
+data Model { complaints: List<ModelComplaint> = [], open: Set<Int> = Set() }
+
+fn Model.members(self, incident: Int) -> List<ModelComplaint> {
+  @complaints.filter(it => it.incident == incident)
+}
+
+// Calls are linked if they're on the same night, and at most a block apart.
+fn Model.file(edit self, call: Call) {
+  number = @complaints.size + 1
+  near = @complaints
+    .filter(it => it.call.night == call.night and (it.call.block - call.block).abs() <= 1)
+    .map(it => it.incident)
+  incident = near.max_by(other => (@members(other).size, -other)) else number
+  for edit other in @complaints {
+    if near.has(other.incident) { other.incident = incident }
+  }
+
+  @complaints.push(ModelComplaint { number, call, incident })
+  @open.retain(other => not near.has(other))
+  @open.add(incident)
+}
+
+// The threshold is two, which is every recent night.
+fn Model.is_repeat(self, block: Int) -> Bool {
+  [Night.last, :earlier].all(night => {
+    @complaints.any(it => it.call.block == block and it.call.night == night)
+  })
+}
+
+// Checks an incident's own reply, and returns the lines that `list` should have for it.
+fn Model.expect_shown(self, incident: Int) -> List<Text> {
+  members = @members(incident)
+  callers = Set.of(members.map(it => it.call.who)).size
+  reply = send("staff", "show {incident}")
+  lines = reply.lines()
+  expect lines[0].starts_with(
+    "incident {incident} ({if @open.has(incident) { "open" } else { "closed" }})"
+  )
+  expect lines[1].ends_with(
+    if callers < 3 { "complainants: fewer than three" } else { "complainants: {callers}" }
+  )
+  for it in @complaints {
+    expect reply.contains("  complaint {it.number}:") == (it.incident == incident)
+  }
+
+  for block in 0..=3 {
+    is_flagged = members.any(it => it.call.block == block) and @is_repeat(block)
+    expect reply.contains("repeat source: {block} Oak St") == is_flagged
+  }
+
+  var listed: List<Text> = [lines[0], lines[1]]
+  blocks = members.map(it => it.call.block).filter(block => @is_repeat(block))
+  if blocks.max_by(block => blocks.count(other => other == block)) is some(most_named) {
+    others = Set.of(blocks).size - 1
+    rest = if others == 0 {
+      ""
+    } else {
+      " and {others.with_noun("other address", "other addresses")}"
+    }
+
+    listed.push("  repeat source: {most_named} Oak St{rest}")
+  }
+
+  listed
+}
+
+fn Model.expect_served(self) {
+  var listed = List<Text>()
+  for it in @complaints.filter(it => it.incident == it.number) {
+    lines = @expect_shown(it.incident)
+    if @open.has(it.incident) { listed.extend(lines) }
+  }
+
+  expect items_of(send("staff", "list")) == listed
+
+  repeats = [0, 1, 2].filter(block => @is_repeat(block))
+  expect items_of(send("staff", "repeats 0,0 250")) == List.filled_by(
+    repeats.size,
+    at => "repeat {at + 1}: {repeats[at]} Oak St, 2 incidents in the last 30 days",
+  )
+}
+
+fn items_of(reply: Str) -> List<Text> {
+  reply.lines().filter(line => not line.starts_with("OK")).map(line => Text(line))
+}
+
+// Each step files a complaint, and may then try to close an incident.
+type Steps = List<(Call, Number?)> where it.size <= 20
+
+test "the counts, the flags and the open list agree with a plain model" (steps: Steps) {
+  set_time_limit(120s)
+  with_options(["--threshold", "2"], () => {
+    var model = Model {}
+    for (call, closing) in steps {
+      expect send("intake", call.line(call.who)).starts_with("OK")
+      model.file(call)
+      if closing is some(number) {
+        expect send("staff", "close {number}").starts_with("OK") == model.open.has(number)
+        model.open.retain(other => other != number)
+      }
+
+      model.expect_served()
+    }
+  })
+}
