@@ -77,8 +77,6 @@ proof fn plans_agree(a: State, b: State, x: Complaint, y: Complaint, reach: Reac
   claim every id: Int { a.is_near(id, x, reach) == b.is_near(id, y, reach) }
   claim a.plan_filing(x, reach) == b.plan_filing(y, reach)
 
-  prove every id: Int { a.is_near(id, x, reach) == b.is_near(id, y, reach) }
-
   are_same(a.incidents_near(x, reach), b.incidents_near(y, reach))
   have_same_size(a.complaints.contents(), b.complaints.contents())
   prove every id: Int { a.complaint_count(id) == b.complaint_count(id) } by {
@@ -92,14 +90,12 @@ proof fn plans_agree(a: State, b: State, x: Complaint, y: Complaint, reach: Reac
 proof fn have_same_size(a: SpecMap<Int, Filed>, b: SpecMap<Int, Filed>) {
   require every id: Int { a.has(id) == b.has(id) }
   claim a.size() == b.size()
-
-  pigeonhole(a.keys(), id => id, b.keys())
-  pigeonhole(b.keys(), id => id, a.keys())
 }
 
 proof fn are_same(a: [Int], b: [Int]) {
   require is_ascending(a), is_ascending(b), every id: Int { a.has(id) == b.has(id) }
   claim a == b
 
+  // The same numbers have only one ascending order.
   same_members_sorted(a, b, (x, y) => x < y)
 }

@@ -54,8 +54,6 @@ pub fn list(state: State, rule: RepeatRule, after: IncidentId) -> Text {
   var reply = "", standings = Map<AddressKey, Standing>()
   rest = state.open.all().after(after).limit(page_size + 1).keys()
   for id in rest.first_items(page_size) {
-    invariant are_right(standings, state, rule)
-
     incident = state.incident(id)
     reply.add(summary(incident))
     reply.add(
@@ -78,11 +76,7 @@ fn repeats_among(
   claim result == addresses.filter(address => has_reached_threshold(state, address.key, rule))
 
   var flagged = List<Address>()
-  for done, address in addresses {
-    invariant are_right(standings, state, rule)
-    invariant flagged
-      == addresses[..done].filter(address => has_reached_threshold(state, address.key, rule))
-
+  for address in addresses {
     if not standings.has(address.key) {
       standings[address.key] = sources.standing(state, address.key, rule)
     }

@@ -29,8 +29,6 @@ pub fn standing(state: State, address: AddressKey, rule: RepeatRule) -> Standing
     if every incident: Int { other.has(incident) == recent.has(incident) } {
       other.size <= recent.size
     }
-  } by {
-    pigeonhole(other.keys(), incident => incident, recent.keys())
   }
 
   count = recent.size
