@@ -15,7 +15,7 @@ const street_kinds: List<Text> = [
 // Whether `address` has all of the name, or any part that could tell who it is. One word may be in
 // the name of the street, as when Ann Park reports 12 Park Ave.
 pub fn is_in(name: Str, address: Str) -> Bool {
-  has_every_word(address, name) or has_telling_part(words_of(address), words_of(name))
+  has_every_word(address, name) or has_telling_part(address, words_of(name))
 }
 
 fn has_every_word(address: Str, name: Str) -> Bool {
@@ -23,15 +23,18 @@ fn has_every_word(address: Str, name: Str) -> Bool {
   not wanted.is_empty() and wanted.all(word => words.has(word) or words.has("{word}s"))
 }
 
-fn has_telling_part(words: [Text], name: [Text]) -> Bool {
+fn has_telling_part(address: Str, name: [Text]) -> Bool {
   telling = name.filter(part => is_telling(part))
   joined = run_together(name)
   var is_street_named = false
-  for at, word in words {
-    if joined.any(both => spells(word, both)) { return true }
-    if telling.any(part => spells(word, part)) {
-      if is_street_named or not is_in_street_name(words, at) { return true }
-      is_street_named = true
+  for phrase in unicode.split_where(address, c => c is ',' | ';' | '(' | ')') {
+    words = words_of(phrase)
+    for at, word in words {
+      if joined.any(both => spells(word, both)) { return true }
+      if telling.any(part => spells(word, part)) {
+        if is_street_named or not is_in_street_name(words, at) { return true }
+        is_street_named = true
+      }
     }
   }
 

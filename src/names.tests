@@ -12,6 +12,10 @@ test "a first name or a surname is enough" {
   expect is_in("Ann Lee", "12 Lee St, above Lee")
 }
 
+test "a name that only stands between a number and a street isn't the street's" {
+  expect is_in("Ann Lee", each("Apt 2 (Lee), Oak St", "Flat 2, Lee, Oak St"))
+}
+
 test "a name is found if it's run together, or its accents or its width differ" {
   expect is_in("Ann Lee", "12 Oak St, {each("AnnLee", "A.Lee", "alee@example.com", "ＬＥＥ")}")
   expect is_in("José Núñez", "12 Oak St, above Nunez") and is_in("Jose Nunez", "12 Oak St, José")
