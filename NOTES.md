@@ -5,6 +5,8 @@
   the name of someone other than its caller, or of a caller who left their name blank, is printed.
   Names aren't saved, and refusing those of earlier callers would tell anyone who had complained.
   Closing this takes a list of the city's addresses to choose from.
+- **Did an earlier release save a name in an address?** It accepted one that had only part of the
+  caller's name. Those can't be found now, so they're still printed, and no command edits an address.
 - **Should closing be final?** The spec groups complaints by time and distance, with no exception
   for closed incidents. So a complaint that belongs to a closed incident joins it and reopens it.
   Otherwise one party would count twice toward a repeat flag if staff closed it early.

@@ -32,10 +32,11 @@ Connect with any line client, such as `nc` or `telnet`. The last line of a reply
 | `help`, `quit` | |
 
 NAME may be blank. TIME is `now`, or like `2027-01-06T23:10:00-05:00`. The position and the address
-are those of the noise. KIND is `music`, `party`, `voices`, `animal`, `construction`, `machinery`,
-`vehicle`, `alarm` or `other`. An incident has the number of the complaint that opened it, and a
-complaint that's near several incidents merges them. A listing stops after 100 items, and its `OK`
-line then gives the command for the next page.
+are those of the noise, and an address with the caller's name or a phone number in it is refused.
+KIND is `music`, `party`, `voices`, `animal`, `construction`, `machinery`, `vehicle`, `alarm` or
+`other`. An incident has the number of the complaint that opened it, and a complaint that's near
+several incidents merges them. A listing stops after 100 items, and its `OK` line then gives the
+command for the next page.
 
 This session was on 7 January 2027. `>` marks what was typed.
 
@@ -62,25 +63,53 @@ This session was on 7 January 2027. `>` marks what was typed.
     OK closed incident 3
 
 ## What's proved
-These take the store library's word for its tables and indexes.
-- Filing adds the complaint to exactly one incident, and loses no other complaint. It merges just
-  the incidents that have a complaint within the gap and distance of it.
+These take the store library's word for its tables and indexes, and start from an empty store.
+
+**Of every change that the program can save,** including any that's added later:
+- No complaint is changed or removed, each is in exactly one incident, and no incident is split.
 - As long as the gap and distance stay the same, a complaint that shares its incident is within them
   of another in it, and two complaints that are that close always share one.
-- Filing leaves its incident open, and takes off the open list only those that were merged into it.
-  Closing succeeds exactly for an open incident, and changes nothing else.
-- Counting a list of complainants gives a number exactly when three or more are different.
-- A source counts as a repeat exactly when the incidents that named it in the last thirty days reach
-  the threshold.
+- A complaint in an open incident stays in an open one, unless a client asked to close that incident.
+- The change is the one that a client's line was parsed as. Its `OK` is only made once the store has
+  saved it.
+
+**Of filing and closing:**
+- Filing merges just the incidents that have a complaint within the gap and distance of the new one,
+  and leaves the result open.
+- Closing succeeds exactly for an open incident, and changes nothing else.
+
+**Of counts and flags:**
+- The count that's printed under an incident's number is that of its own different complainants if
+  there are three or more, and otherwise it reads "fewer than three".
+- `list`, `show` and `repeats` print a flag only for a source whose incidents in the thirty days up
+  to the request reach the threshold. A source's line in `show` is flagged whenever they do, and the
+  search behind `repeats` misses no such source in the area.
+- These proofs stop at the functions that write those lines. Putting lines together into a page is
+  only tested, and so is that no other text looks like a count or a flag.
+
+**Of who called:**
+- Whoever made the complaints, `list`, `show` and `repeats` get the same answers from the saved data,
+  apart from an incident's count.
+- Whoever made this complaint or any earlier one, a `report` or a `close` has the same outcome, or is
+  refused for the same reason once it's parsed.
+- These proofs, in src/privacy.stet, stop before the text of the replies and the log. They cover the
+  ways to read the data that exist today, so a new one has to be added there. They say nothing of how
+  long a reply takes.
 
 ## What's checked in other ways
-- **By the compiler:** names and numbers are sealed as a line is parsed, and only src/callers.stet can
-  look inside them or at the digits that are saved.
-- **On every write:** no saved complaint is changed or removed, apart from moving to another incident.
-- **Only tested:** parsing, turning degrees into meters, matching addresses and phone numbers, finding
-  the sources in an area, and that each reply prints the right complaints, count and flags. So is
-  that no reply or log line repeats a name or a number from the request, and that confirmed writes
-  survive crashes, full disks and clients that act at once.
+- **By the compiler:** names and numbers are sealed as a line is parsed. Only src/callers.stet can
+  open them or read the digits that are saved, and it lends the name to src/names.stet. Only the
+  module src/incidents.stet can read the table that says who made each complaint.
+- **On every write,** as well as by proof: no complaint is changed or removed, its incident exists and
+  isn't split, an incident that gains a complaint is open, and only incidents are on the open list.
+- **Only tested, about callers:** that an address with the caller's name or anyone's phone number is
+  refused, and that no reply or log line repeats either from a request. Whole sessions are also played
+  twice with different callers, and every reply and log line has to match but for the counts.
+- **Only tested, otherwise:** parsing, turning degrees into meters, matching addresses and phone
+  numbers, an incident's links, which incident keeps its number, and the rest of each reply's text. So
+  is that confirmed writes survive crashes, full disks and clients that act at once.
+- **Not checked:** an address is printed even if it has the name of someone other than its caller, a
+  nickname or a misspelling, or a number that's spelled out. NOTES.md has that as an open question.
 
 Filing takes longer the more complaints there are within the gap, across the whole city. It's under
 a millisecond with 1,000, and about 10 ms with 30,000.
