@@ -42,6 +42,17 @@ test "an address that would give the caller away is refused" {
   expect parse_at_noon("report {name} | 555-0101 | now | 1,2 | {address} | music") fails :private
 }
 
+test "a caller's name is refused after an apartment's number, even if it reads like a street" {
+  (name, address) = each(
+    ("Ann Lee", "12 Oak St apt 3 Lee's place"),
+    ("Ann Lee", "12 Oak St, 2nd floor Ann's place"),
+    ("Ann Lee", "Flat 2 - Lee - Oak St"),
+    ("Ann Park", "12 Oak St, apt 2 Mrs Park"),
+    ("Ann Lane", "12 Oak St, 2 below Lane"),
+  )
+  expect parse_at_noon("report {name} | 555-0101 | now | 1,2 | {address} | music") fails :private
+}
+
 type Digit = Int where 0 <= it <= 9
 type Separator = Int where 0 <= it <= 6
 
