@@ -54,6 +54,39 @@ test "two parts of a name are found whatever else is in the name or the address"
   )
 }
 
+// What a caller might add to an address, to say where in the building the noise is.
+table Aside | text: Str {
+  number    | "3"
+  lettered  | "3B"
+  ordinal   | "2nd"
+  apartment | "apt"
+  floor     | "floor"
+  above     | "above"
+  title     | "Mrs"
+  place     | "place"
+  way       | "way"
+  dash      | "-"
+  comma     | ","
+}
+
+type Asides = List<Aside> where it.size <= 3
+
+fn spaced(asides: [Aside]) -> Text { asides.map(aside => aside.text).join(" ") }
+
+test "a name is found wherever it's added to an address that has its street already" (
+  before: Asides,
+  after: Asides,
+) {
+  added = "{spaced(before)} {each("Ann", "Ann's", "Park")} {spaced(after)}"
+  street = each("12 Oak St", "Apt 2 12 W Oak Ave", "104-20 68th Dr")
+  expect is_in("Ann Park", each("{street} {added}", "{added} {street}"))
+}
+
+test "only a house's number begins a street" (after: Asides) {
+  number = each("Apt 3", "Apartment 3B", "flat 3", "Unit #3", "Suite 3", "room 3", "floor 3", "3rd")
+  expect is_in("Ann Park", "{number} {each("Ann", "Mrs Park")} {spaced(after)} Oak St")
+}
+
 test "no name or address makes it panic" (name: Text, address: Text) {
   _ = is_in(name, address)
   expect is_in("{name} Lee", "{address} 12 Oak St, above Lee")
