@@ -1,6 +1,7 @@
 // Recognizes a person's name in an address, even if it isn't written just as they gave it.
 import unicode
 import ./addresses
+import ./phone_numbers
 
 // These don't tell one person from another.
 const titles_and_particles: List<Text> = [
@@ -11,6 +12,9 @@ const titles_and_particles: List<Text> = [
 const street_kinds: List<Text> = [
   "st", "ave", "rd", "blvd", "dr", "ln", "pl", "ct", "sq", "way", "park", "terrace",
 ]
+
+// A number after one of these isn't a house's.
+const unit_kinds: List<Text> = ["apt", "flat", "unit", "suite", "room", "floor"]
 
 // Whether `address` has all of the name, or any part that could tell who it is. One word may be in
 // the name of the street, as when Ann Park reports 12 Park Ave.
@@ -26,15 +30,14 @@ fn has_every_word(address: Str, name: Str) -> Bool {
 fn has_telling_part(address: Str, name: [Text]) -> Bool {
   telling = name.filter(part => is_telling(part))
   joined = run_together(name)
+  words = phrased_words(address)
+  street = street_in(words)
   var is_street_named = false
-  for phrase in unicode.split_where(address, c => c is ',' | ';' | '(' | ')') {
-    words = words_of(phrase)
-    for at, word in words {
-      if joined.any(both => spells(word, both)) { return true }
-      if telling.any(part => spells(word, part)) {
-        if is_street_named or not is_in_street_name(words, at) { return true }
-        is_street_named = true
-      }
+  for at, word in words {
+    if joined.any(both => spells(word, both)) { return true }
+    if telling.any(part => spells(word, part)) {
+      if is_street_named or not street.has(at) { return true }
+      is_street_named = true
     }
   }
 
@@ -67,16 +70,41 @@ fn run_together(name: [Text]) -> Set<Text> {
   joined
 }
 
-// A street is a house number, one or two words, and a kind such as St.
-fn is_in_street_name(words: [Text], at: Int) -> Bool {
-  for number in max(at - 3, 0)..at {
-    if not words[number].bytes[0].is_digit() { continue }
-    for kind in max(at, number + 2)..min(number + 4, words.size) {
-      if street_kinds.has(addresses.abbreviation(words[kind])) { return true }
+// The places of the words that name the address's street: one or two after a house number, and a
+// kind such as St. If two phrases look like that, either could be a person, so neither counts.
+fn street_in(words: [Text]) -> List<Int> {
+  var street = List<Int>(), ends = Set<Int>()
+  for number, word in words {
+    if not word.bytes[0].is_digit() { continue }
+    end = street_end(words, number) else continue
+    ends.add(end)
+    if is_house_number(words, number) {
+      for at in number + 1..=end { street.push_unique(at) }
     }
   }
 
-  false
+  if ends.size == 1 { street } else { [] }
+}
+
+fn street_end(words: [Text], number: Int) -> Int? {
+  for at in number + 1..min(number + 4, words.size) {
+    if words[at] == "," { break }
+    if at > number + 1 and street_kinds.has(addresses.abbreviation(words[at])) { return at }
+  }
+
+  none
+}
+
+fn is_house_number(words: [Text], at: Int) -> Bool {
+  is_unit = words.get(at - 1) is some(before) and unit_kinds.has(addresses.abbreviation(before))
+  not is_unit and not phone_numbers.starts_with_ordinal(words[at])
+}
+
+// The words of an address, with a "," after each phrase.
+fn phrased_words(address: Str) -> List<Text> {
+  unicode
+    .split_where(address, c => c is ',' | ';' | '(' | ')')
+    .flat_map(phrase => words_of(phrase) + [","])
 }
 
 // The words of a text without their accents. A period ends one, as in A.Lee.

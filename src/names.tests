@@ -30,6 +30,7 @@ test "a name that's only initials or titles is found if all of it is there" {
 test "a street may share one word with the caller" {
   expect not is_in("Ann Park", each("12 Park Ave", "Apt 2, 12b Park Avenue", "555 Annapolis Park"))
   expect not is_in("Mrs Ann Lee", each("12 Lee St", "12 W Lee St", "12 Lee Hill Road"))
+  expect not is_in("Ann Lee", each("12-14 Lee St", "Flat 2 12 Lee St", "12 Lee St, Oak Park"))
 }
 
 test "a title, an initial or a piece of a longer word isn't the caller's name" {

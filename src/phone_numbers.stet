@@ -28,7 +28,7 @@ fn ends_number(rest: Str) -> Bool {
     or (rest.strip_prefix(" ") is some(word) and starts_with_ordinal(word))
 }
 
-fn starts_with_ordinal(text: Str) -> Bool {
+pub fn starts_with_ordinal(text: Str) -> Bool {
   (digits, rest) = unicode.split_prefix_where(text, c => c.is_digit())
   (suffix, _) = unicode.split_prefix_where(rest, c => unicode.is_letter(c))
   1 <= digits.size <= 3 and suffix.lower_ascii() is "st" | "nd" | "rd" | "th"
