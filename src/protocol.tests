@@ -53,6 +53,25 @@ test "a caller's name is refused after an apartment's number, even if it reads l
   expect parse_at_noon("report {name} | 555-0101 | now | 1,2 | {address} | music") fails :private
 }
 
+test "a caller's name is refused even if its words are divided differently" {
+  (name, written) = each(
+    ("Ann Lee", "annlee84@example.com"),
+    ("Ann Lee", "annleenyc@example.com"),
+    ("Ann Lee", "Apt2Lee"),
+    ("Ann Lee", "Lee'll buzz you in"),
+    ("Ann Marie Lee", "AnnMarieLee"),
+    ("Pat O'Brien", "above O Brien"),
+    ("Pat O'Brien", "above OʼBrien"),
+    ("Al McDonald", "above Mc Donald"),
+    ("Maria de la Cruz", "above Delacruz"),
+    ("Jean d'Arc", "above Arc"),
+    ("Søren Yıldız", "above Soren Yildiz"),
+    ("สมชาย ใจดี", "บ้านสมชายใจดี"),
+  )
+  line = "report {name} | 555-0101 | now | 1,2 | 12 Oak St, {written} | music"
+  expect parse_at_noon(line) fails :private
+}
+
 type Digit = Int where 0 <= it <= 9
 type Separator = Int where 0 <= it <= 6
 
