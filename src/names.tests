@@ -88,6 +88,37 @@ test "only a house's number begins a street" (after: Asides) {
   expect is_in("Ann Park", "{number} {each("Ann", "Mrs Park")} {spaced(after)} Oak St")
 }
 
+table Divider | text: Str {
+  nothing     | ""
+  space       | " "
+  hyphen      | "-"
+  period      | "."
+  underscore  | "_"
+  straight    | "'"
+  curly       | "’"
+  modifier    | "ʼ"
+}
+
+type Cut = Int where 0 <= it <= 8
+
+// A surname that's divided once, at any letter, and perhaps with nothing.
+data Spelling { cut: Cut, divider: Divider }
+
+fn Spelling.text(self) -> Text { "{"McDonald"[..@cut]}{@divider.text}{"McDonald"[@cut..]}" }
+
+test "a name is found however it's divided, in the address or by the caller" (
+  given: Spelling,
+  written: Spelling,
+) {
+  (before, after) = (each("", "apt2", "d'"), each("", "84", "'s", "'ll", "@example.com"))
+  expect is_in("Ann {given.text()}", "12 Oak St, {before}{written.text()}{after}")
+}
+
+test "a whole name is found whatever it's run together with" (before: Text, after: Text) {
+  (name, written) = each(("Ann Lee", "AnnLee"), ("李 明", "李明"), ("สมชาย ใจดี", "สมชายใจดี"))
+  expect is_in(name, "{before}{written}{after}")
+}
+
 test "no name or address makes it panic" (name: Text, address: Text) {
   _ = is_in(name, address)
   expect is_in("{name} Lee", "{address} 12 Oak St, above Lee")
