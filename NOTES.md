@@ -37,9 +37,11 @@
   between them, so a ZIP+4 code counts. A comma and a space end a number, and so does an ordinal such
   as 68th. If such an address was saved earlier, those digits are shown as #.
 - A complaint is refused if its address has the caller's own number, all of their name, or any word of
-  it but a title, an initial or a particle such as "de". One word may be in the street's name, as when
-  Ann Park reports 12 Park Ave. The street is what follows a house number, up to a word such as Ave,
-  and that exception is off if the address seems to have two streets.
+  it but a title, an initial or a particle such as "de". Case, accents, spaces and punctuation make no
+  difference, so "Mc Donald" and "mcdonald84" both have the name McDonald.
+- But one word of the name may be in the street's, as when Ann Park reports 12 Park Ave. The street is
+  what follows a house number, up to a word such as Ave. The exception is off if the address seems to
+  have two streets.
 - A complaint's time may be any time in the past, or up to five minutes ahead of the server's clock.
 - A connection is closed if its first line isn't a command, if a line has over 1,024 bytes, or after
   30 idle minutes. Blank lines get no reply.

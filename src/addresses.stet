@@ -23,8 +23,20 @@ pub fn parse(text: Str) -> Address? {
   Address { written: text, key: words.map(word => abbreviation(word)).join(" ") }
 }
 
+// Puts a space on each side of every number.
+pub fn space_numbers(text: Str) -> Text {
+  var spaced = "", is_in_number = false
+  for c in text.chars {
+    if unicode.is_digit(c) != is_in_number { spaced.push(' ') }
+    is_in_number = unicode.is_digit(c)
+    spaced.push_char(c)
+  }
+
+  spaced
+}
+
 // The words of a text, without case or punctuation. "St. Mark's" has "st" and "marks".
-pub fn plain_words(text: Str) -> List<Text> {
+fn plain_words(text: Str) -> List<Text> {
   folded = unicode.name_key(text).replace(".", "").replace("'", "").replace("’", "")
   unicode
     .split_where(folded, c => c.is_space() or unicode.is_punctuation_or_symbol(c))

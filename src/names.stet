@@ -1,4 +1,5 @@
 // Recognizes a person's name in an address, even if it isn't written just as they gave it.
+import text_search
 import unicode
 import ./addresses
 import ./phone_numbers
@@ -16,32 +17,66 @@ const street_kinds: List<Text> = [
 // A number after one of these isn't a house's.
 const unit_kinds: List<Text> = ["apt", "flat", "unit", "suite", "room", "floor"]
 
+// A surname may have this many pieces, as "van de Water-Smith" does.
+const max_pieces = 4
+
+// A shorter name turns up inside other words by chance.
+const min_embedded_size = 6
+
 // Whether `address` has all of the name, or any part that could tell who it is. One word may be in
 // the name of the street, as when Ann Park reports 12 Park Ave.
 pub fn is_in(name: Str, address: Str) -> Bool {
-  has_every_word(address, name) or has_telling_part(address, words_of(name))
+  (given, words) = (words_of(name), phrased_words(address))
+  parts = pieces_of(given.map(word => word.replace("'", "")))
+  has_every_part(words, parts)
+    or has_run_together(words, parts)
+    or has_part_outside_street(words, parts.filter(part => is_telling(part)) + runs_of(given))
 }
 
-fn has_every_word(address: Str, name: Str) -> Bool {
-  (wanted, words) = (addresses.plain_words(name), addresses.plain_words(address))
-  not wanted.is_empty() and wanted.all(word => words.has(word) or words.has("{word}s"))
+fn has_every_part(words: [Text], parts: [Text]) -> Bool {
+  not parts.is_empty()
+    and parts.all(part => words.has(part) or (is_telling(part) and has_any(words, [part])))
 }
 
-fn has_telling_part(address: Str, name: [Text]) -> Bool {
-  telling = name.filter(part => is_telling(part))
-  joined = run_together(name)
-  words = phrased_words(address)
-  street = street_in(words)
-  var is_street_named = false
-  for at, word in words {
-    if joined.any(both => spells(word, both)) { return true }
-    if telling.any(part => spells(word, part)) {
-      if is_street_named or not street.has(at) { return true }
-      is_street_named = true
+// Whether one word has two parts of the name, as AnnLee and alee@example.com do. Each part is tried
+// with the next one and with the last.
+fn has_run_together(words: [Text], parts: [Text]) -> Bool {
+  var alone = Set<Text>(), anywhere = Set<Text>()
+  for at in 1..parts.size {
+    first = parts[at - 1]
+    for second in [parts[at], parts[parts.size - 1]] {
+      joined = [first + second, second + first].filter(both => is_telling(both))
+      alone.extend(joined)
+      if not is_telling(second) { continue }
+      alone.add(unicode.first_graphemes(first, 1) + second)
+      if is_telling(first) {
+        anywhere.extend(joined.filter(both => both.char_count() >= min_embedded_size))
+      }
     }
   }
 
-  false
+  pieces_of(words).any(piece => {
+    alone.any(both => spells(piece, both)) or anywhere.any(both => piece.contains(both))
+  })
+}
+
+fn has_part_outside_street(words: [Text], parts: [Text]) -> Bool {
+  has_any(words, parts)
+    and street_in(words).all(at => has_any(words[..at], parts) or has_any(words[at + 1..], parts))
+}
+
+// Each telling piece of a name, alone and joined to its neighbors: Cruz, Lacruz and Delacruz.
+fn runs_of(name: [Text]) -> List<Text> {
+  pieces = pieces_of(name)
+  var runs = List<Text>()
+  for start in 0..pieces.size {
+    for end in start + 1..=min(start + max_pieces, pieces.size) {
+      run = pieces[start..end]
+      if run.any(piece => is_telling(piece)) { runs.push(run.join("")) }
+    }
+  }
+
+  runs
 }
 
 // An initial, a number or a title isn't.
@@ -49,25 +84,36 @@ fn is_telling(part: Str) -> Bool {
   part.chars.filter(c => unicode.is_letter(c)).size >= 2 and not titles_and_particles.has(part)
 }
 
-// It may be a possessive. Chinese and Japanese, whose characters are wide, have no spaces.
-fn spells(word: Str, part: Str) -> Bool {
-  word == part
-    or word.strip_suffix("s") == part
-    or (word.contains(part) and part.chars.any(c => unicode.char_width(c) == 2))
-}
-
-// Each part of the name joined to the next one and to the last, as in AnnLee or alee@example.com.
-fn run_together(name: [Text]) -> Set<Text> {
-  var joined = Set<Text>()
-  for at in 1..name.size {
-    first = name[at - 1]
-    for second in [name[at], name[name.size - 1]] {
-      joined.extend([first + second, second + first].filter(both => is_telling(both)))
-      if is_telling(second) { joined.add(unicode.first_graphemes(first, 1) + second) }
-    }
+// Whether the words have one of `parts`, in one piece or spread over several, as in Mc Donald.
+fn has_any(words: [Text], parts: [Text]) -> Bool {
+  pieces = pieces_of(words)
+  for start in 0..pieces.size {
+    if parts.any(part => begins_with(pieces[start..], part)) { return true }
   }
 
-  joined
+  false
+}
+
+fn begins_with(pieces: [Text], part: Str) -> Bool {
+  var rest = part
+  for piece in pieces {
+    if spells(piece, rest) { return true }
+    rest = rest.strip_prefix(piece) else break
+  }
+
+  false
+}
+
+// It may be a possessive, or among other words in a script that has no spaces.
+fn spells(piece: Str, part: Str) -> Bool {
+  piece == part
+    or piece.strip_suffix("s") == part
+    or (piece.contains(part) and part.chars.any(c => is_unspaced(c)))
+}
+
+// The characters of Chinese and Japanese are wide.
+fn is_unspaced(c: Char) -> Bool {
+  unicode.char_width(c) == 2 or unicode.script(c) is :thai | :lao | :khmer | :myanmar
 }
 
 // The places of the words that name the address's street: one or two after a house number, and a
@@ -107,12 +153,22 @@ fn phrased_words(address: Str) -> List<Text> {
     .flat_map(phrase => words_of(phrase) + [","])
 }
 
-// The words of a text without their accents. A period ends one, as in A.Lee.
+// The words of a text, without case or accents. Any punctuation but an apostrophe ends one.
 fn words_of(text: Str) -> List<Text> {
   var bare = ""
   for c in unicode.nfkd(text).chars {
     if unicode.char_width(c) > 0 or unicode.is_letter(c) or c.is_space() { bare.push_char(c) }
   }
 
-  addresses.plain_words(unicode.nfc(bare).replace(".", " "))
+  folded = text_search.fold(unicode.name_key(bare)).replace("’", "'")
+  unicode
+    .split_where(folded, c => c.is_space() or (c != '\'' and unicode.is_punctuation_or_symbol(c)))
+    .map(word => Text(word.trim_chars("'")))
+    .filter(word => not word.is_empty())
+}
+
+// Divides words at their apostrophes and numbers, as in O'Brien and apt2lee.
+fn pieces_of(words: [Text]) -> List<Text> {
+  spaced = addresses.space_numbers(words.join(" ")).replace("'", " ")
+  unicode.words(spaced).map(piece => Text(piece))
 }

@@ -31,11 +31,14 @@ test "a street may share one word with the caller" {
   expect not is_in("Ann Park", each("12 Park Ave", "Apt 2, 12b Park Avenue", "555 Annapolis Park"))
   expect not is_in("Mrs Ann Lee", each("12 Lee St", "12 W Lee St", "12 Lee Hill Road"))
   expect not is_in("Ann Lee", each("12-14 Lee St", "Flat 2 12 Lee St", "12 Lee St, Oak Park"))
+  expect not is_in("Pat O'Brien", each("12 O'Brien St", "12 O Brien St"))
+  expect not is_in("Mark Van Buren", each("12 Van Buren St", "12 St Mark's Pl"))
 }
 
 test "a title, an initial or a piece of a longer word isn't the caller's name" {
   expect not is_in("Dr A. de la Cruz", "Oak Dr, Apt A, by Plaza de la Paz")
   expect not is_in("Ann Lee", "Annapolis Rd, Leeds") and not is_in("", "12 Oak St")
+  expect not is_in("Al Ton", "Dalton Rd") and not is_in("N/A", "12 N Oak St Apt 2A")
   expect not is_in("李明", "明光路12号")
 }
 
