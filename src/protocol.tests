@@ -38,6 +38,7 @@ test "an address that would give the caller away is refused" {
     "12 Oak St, above Ann Lee",
     "12 Oak St, call 555 0101",
     "555 Oak St, 0101",
+    "12 Oak St, call ５５５, ０１０１",
   )
   expect parse_at_noon("report {name} | 555-0101 | now | 1,2 | {address} | music") fails :private
 }
