@@ -89,6 +89,23 @@ test "any number that a caller could have is refused in someone else's address" 
   expect parse_at_noon("report Bo | 555-0102 | now | 1,2 | {address} | music") fails :private
 }
 
+// ASCII, wide, Arabic, Persian, Devanagari and Thai.
+const zeros: List<Char> = ['0', '０', '٠', '۰', '०', '๐']
+
+type Script = Int where 0 <= it <= 5
+
+test "a caller's own number is refused in any digits, whatever is between them" (
+  digits: [(Digit, Script); 7],
+) {
+  number = digits.map(((digit, _)) => "{digit}").join("")
+  written = digits.map(((digit, script)) => {
+    "{Char.of(u32(Int(zeros[script]) + digit)) else panic("not a digit")}"
+  })
+
+  address = "12 Oak St, call {written.join(each("", ", ", " then "))}"
+  expect parse_at_noon("report Ann | {number} | now | 1,2 | {address} | music") fails :private
+}
+
 test "the advice on kinds names them all" {
   expect Refusal.kind.advice.contains(each(Kind.all).name)
 }
