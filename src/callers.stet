@@ -1,4 +1,5 @@
 // Who complained. Once a line is parsed, only this module can look at its name or phone number.
+import unicode
 import server/store
 import ./names
 import ./phone_numbers
@@ -34,8 +35,8 @@ pub fn Caller.complainant(self) -> Complainant { Complainant { last_digits: reve
 
 // Whether `text` has the caller's name, or their number even with words among its digits.
 pub fn Caller.is_identified_by(self, text: Str) -> Bool {
-  names.is_in(reveal @name, text)
-    or text.bytes.filter(byte => byte.is_digit()).contains(reveal @last_digits)
+  digits = text.chars.filter_map(c => unicode.digit_value(c)).map(digit => "{digit}").join("")
+  names.is_in(reveal @name, text) or digits.contains(reveal @last_digits)
 }
 
 pub type ShownCount = Int where it >= 3
