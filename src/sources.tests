@@ -41,6 +41,23 @@ test "a neighbor isn't flagged for a source's incidents, even if its address beg
   expect linked_incidents(state, "12 oak st") == [1, 2]
 }
 
+// Whether `usual` is flagged after two nights there, and a third at `other`.
+fn is_flagged_with(usual: Str, other: Str) -> Bool {
+  heard = [noise(-day, 0, usual), noise(day * -2, 0, usual), noise(day * -3, 0, other)]
+  standing(filed_in_order(heard), heard[0].address.key, three_by_midnight()).is_repeat
+}
+
+test "a home isn't flagged for one whose number has the same digits around a period" {
+  expect not is_flagged_with("Flat 12, 9 Oak St", "Flat 1.2, 9 Oak St")
+  expect not is_flagged_with("125 Oak St", "12.5 Oak St")
+}
+
+test "a home is flagged though a clerk left out a space" {
+  expect is_flagged_with("12 Oak St Apt 2", each("12 Oak St Apt.2", "12 Oak St.Apt 2"))
+  expect is_flagged_with("12 W. Oak St", "12 W.Oak St")
+  expect is_flagged_with("12 Oak St Apt 2-B", "12 Oak St Apt 2B")
+}
+
 type House = Int where 0 <= it <= 3
 type Night = Int where 0 <= it <= 7
 type SmallThreshold = Int where 1 <= it <= 3
