@@ -64,16 +64,3 @@ pub fn abbreviation(word: Str) -> Text {
     else => word
   }
 }
-
-test "case, spacing, punctuation and the usual abbreviations don't make a different source" {
-  spelling = each("12 West St. Mark's Place", "12  w st marks pl", "12, W. ST MARK’S PL.")
-  expect parse(spelling)?.key == "12 w st marks pl"
-}
-
-test "a different number, street or apartment is a different source" {
-  other = each("1 2 Oak St", "120 Oak St", "12 Oak Ave", "12 Oak St Apt 2")
-  expect parse(other)?.key != parse("12 Oak St")?.key
-}
-
-expect parse(each("", " - ", "12 Oak\u{1b}[2J St", "12 Oak\rSt", "\u{202e}12 Oak St")) is none
-expect parse("a".repeat(200)) is not none and parse("a".repeat(201)) is none

@@ -1,0 +1,82 @@
+test "case, spacing, punctuation and the usual abbreviations don't make a different source" {
+  spelling = each("12 West St. Mark's Place", "12  w st marks pl", "12, W. ST MARK’S PL.")
+  expect parse(spelling)?.key == "12 w st marks pl"
+}
+
+test "a different number, street or apartment is a different source" {
+  other = each("1 2 Oak St", "120 Oak St", "12 Oak Ave", "12 Oak St Apt 2")
+  expect parse(other)?.key != parse("12 Oak St")?.key
+}
+
+expect parse(each("", " - ", "12 Oak\u{1b}[2J St", "12 Oak\rSt", "\u{202e}12 Oak St")) is none
+expect parse("a".repeat(200)) is not none and parse("a".repeat(201)) is none
+
+// A word or a number of an address, in full and abbreviated.
+table Part  | full: Str   | short: Str {
+  one       | "1"         | "1"
+  two       | "2"         | "2"
+  twelve    | "12"        | "12"
+  oak       | "Oak"       | "OAK"
+  west      | "West"      | "W"
+  street    | "Street"    | "St"
+  apartment | "Apartment" | "Apt"
+}
+
+table Divider  | text: Str {
+  nothing      | ""
+  space        | " "
+  period       | "."
+  period_space | ". "
+  comma        | ", "
+  hyphen       | "-"
+  hash         | " #"
+}
+
+data Typed { part: Part, is_short: Bool, divider: Divider }
+
+type Typing = List<Typed> where it.size <= 6
+
+// Whether two parts would read as one: as a longer word or number, or as initials like J.F.K.
+fn run_together(before: Str, divider: Divider, after: Str) -> Bool {
+  (is_word_before, is_word_after) = (before.to_int() is none, after.to_int() is none)
+  match divider {
+    :nothing => is_word_before == is_word_after
+    :period => is_word_before and is_word_after and before.size == 1 and after.size == 1
+    else => false
+  }
+}
+
+fn key_as_typed(typing: [Typed]) -> AddressKey? {
+  var text = "Elm", last: Text = "Elm"
+  for Typed { part, is_short, divider } in typing {
+    next = if is_short { part.short } else { part.full }
+    text.add(if run_together(last, divider, next) { " " } else { divider.text })
+    text.add(next)
+    last = next
+  }
+
+  parse(text)?.key
+}
+
+test "an address's words and numbers decide its source, and not how they're typed" (
+  typing: Typing,
+) {
+  plain = typing.map(typed => Typed { ..typed, is_short: false, divider: :space })
+  expect key_as_typed(typing) == key_as_typed(plain)
+}
+
+test "addresses with different words or numbers are different sources" (a: Typing, b: Typing) {
+  are_same = a.map(typed => typed.part) == b.map(typed => typed.part)
+  expect (key_as_typed(a) == key_as_typed(b)) == are_same
+}
+
+type Small = Int where 0 <= it <= 999
+
+test "no punctuation makes one number out of two" (first: Small, second: Small) {
+  between = each(".", "'", "’", "-", "/", ",", ":", " ")
+  expect parse("Flat {first}{between}{second}")?.key != parse("Flat {first}{second}")?.key
+}
+
+test "initials may have periods" {
+  expect parse(each("12 E M.L.K. Blvd", "12 E. M.L.K Blvd"))?.key == parse("12 E MLK Blvd")?.key
+}
