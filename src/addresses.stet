@@ -10,7 +10,19 @@ pub type AddressKey = Text
 
 pub type Address { written: Text, pub readonly key: AddressKey }
 
-pub Address is store.Row { written as "text" }
+// Keys are saved, so a change to `key_of` needs a new version, whose upgrade works them out again.
+pub Address is store.Row {
+  written as "text"
+  version = 2
+  fn upgrade(take old: AddressV1) -> Address {
+    _ = old.key
+    Address { key: key_of(old.text), written: old.text }
+  }
+}
+
+data AddressV1 { text: Text, key: AddressKey }
+
+pub AddressV1 is store.Row
 
 // The address as it's printed. An earlier release may have saved one with a phone number in it.
 pub fn Address.text(self) -> Text { phone_numbers.hide(@written) }
@@ -18,10 +30,11 @@ pub fn Address.text(self) -> Text { phone_numbers.hide(@written) }
 pub fn parse(text: Str) -> Address? {
   // An address is printed on other people's terminals.
   if text.size > max_address_size or text.chars.any(c => c.is_unsafe_to_print()) { return none }
-  words = plain_words(text)
-  if words.is_empty() { return none }
-  Address { written: text, key: words.map(word => abbreviation(word)).join(" ") }
+  key = key_of(text)
+  if key.is_empty() { none } else { Address { written: text, key } }
 }
+
+fn key_of(text: Str) -> AddressKey { plain_words(text).map(word => abbreviation(word)).join(" ") }
 
 // Puts a space on each side of every number.
 pub fn space_numbers(text: Str) -> Text {
@@ -35,16 +48,35 @@ pub fn space_numbers(text: Str) -> Text {
   spaced
 }
 
-// The words of a text, without case or punctuation. "St. Mark's" has "st" and "marks".
+// The words and numbers of a text, without case or punctuation. "St.Mark's 2B" has "st", "marks",
+// "2" and "b".
 fn plain_words(text: Str) -> List<Text> {
-  folded = unicode.name_key(text).replace(".", "").replace("'", "").replace("’", "")
-  unicode
-    .split_where(folded, c => c.is_space() or unicode.is_punctuation_or_symbol(c))
-    .filter(word => not word.is_empty())
-    .map(word => Text(word))
+  folded = space_numbers(unicode.name_key(text)).replace("'", "").replace("’", "")
+  unicode.split_where(folded, c => is_divider(c)).flat_map(dotted => split_at_periods(dotted))
 }
 
-// Keys are saved, so a new row here wouldn't apply to the complaints that are already filed.
+fn is_divider(c: Char) -> Bool {
+  c.is_space() or (c != '.' and unicode.is_punctuation_or_symbol(c))
+}
+
+// A period ends a word, except among initials such as "j.f.k."
+fn split_at_periods(dotted: Str) -> List<Text> {
+  var words = List<Text>(), is_after_initial = false
+  for piece in dotted.split('.') {
+    if piece.is_empty() { continue }
+    is_initial = piece.char_count() == 1
+    if is_initial and is_after_initial and words.pop() is some(initials) {
+      words.push(initials + piece)
+    } else {
+      words.push(piece)
+    }
+
+    is_after_initial = is_initial
+  }
+
+  words
+}
+
 pub fn abbreviation(word: Str) -> Text {
   match word {
     "street" => "st"

@@ -80,3 +80,8 @@ test "no punctuation makes one number out of two" (first: Small, second: Small) 
 test "initials may have periods" {
   expect parse(each("12 E M.L.K. Blvd", "12 E. M.L.K Blvd"))?.key == parse("12 E MLK Blvd")?.key
 }
+
+test "an address that an earlier release saved gets today's key" {
+  saved = AddressV1 { text: "12 Oak St Apt.2", key: "12 oak st apt2" }
+  expect Address.upgrade(saved) == parse("12 Oak St Apt.2")
+}
