@@ -58,6 +58,18 @@ test "a home is flagged though a clerk left out a space" {
   expect is_flagged_with("12 Oak St Apt 2-B", "12 Oak St Apt 2B")
 }
 
+test "a home is flagged though a clerk used a usual abbreviation" {
+  (usual, other) = each(
+    ("12 Oak Parkway", "12 Oak Pkwy"),
+    ("12 Oak Terrace", "12 Oak Ter"),
+    ("12 Oak St Suite 2", "12 Oak St Ste 2"),
+    ("12 Saint Marks Pl", "12 St Marks Pl"),
+    ("12 K St Northwest", "12 K St N. W."),
+    ("350 Fifth Avenue", "350 5th Av"),
+  )
+  expect is_flagged_with(usual, other)
+}
+
 type House = Int where 0 <= it <= 3
 type Night = Int where 0 <= it <= 7
 type SmallThreshold = Int where 1 <= it <= 3
