@@ -32,8 +32,9 @@
 
 ## Other rules
 - Two addresses are one source if they differ only in case, spacing, punctuation or a usual English
-  abbreviation, such as St for Street. But a division within a word or a number counts, so 1.2 isn't
-  12, and Oak Wood isn't Oakwood. A different apartment is a different source.
+  abbreviation from the list in src/addresses.stet, such as St for Street or 5th for Fifth. But a
+  division within a word or a number counts, so 1.2 isn't 12, and Oak Wood isn't Oakwood. A different
+  apartment is a different source.
 - A complaint is refused if its address could have anyone's phone number: seven digits with no letter
   between them, so a ZIP+4 code counts. A comma and a space end a number, and so does an ordinal such
   as 68th. If such an address was saved earlier, those digits are shown as #.

@@ -77,10 +77,11 @@ fn split_at_periods(dotted: Str) -> List<Text> {
   words
 }
 
+// The short form of a word, as `plain_words` would divide it.
 pub fn abbreviation(word: Str) -> Text {
   match word {
     "street" => "st"
-    "avenue" => "ave"
+    "avenue" | "av" => "ave"
     "road" => "rd"
     "boulevard" => "blvd"
     "drive" => "dr"
@@ -88,11 +89,46 @@ pub fn abbreviation(word: Str) -> Text {
     "place" => "pl"
     "court" => "ct"
     "square" => "sq"
+    "terrace" | "terr" => "ter"
+    "circle" => "cir"
+    "crescent" => "cres"
+    "alley" => "aly"
+    "plaza" => "plz"
+    "trail" => "trl"
+    "route" => "rte"
+    "highway" => "hwy"
+    "parkway" => "pkwy"
+    "freeway" => "fwy"
+    "expressway" => "expy"
+    "turnpike" => "tpke"
+    "saint" => "st"
+    "mount" => "mt"
+    "fort" => "ft"
     "apartment" => "apt"
+    "building" => "bldg"
+    "floor" => "fl"
+    "room" => "rm"
+    "suite" => "ste"
     "north" => "n"
     "south" => "s"
     "east" => "e"
     "west" => "w"
+    "northeast" | "ne" => "n e"
+    "northwest" | "nw" => "n w"
+    "southeast" | "se" => "s e"
+    "southwest" | "sw" => "s w"
+    "first" => "1 st"
+    "second" => "2 nd"
+    "third" => "3 rd"
+    "fourth" => "4 th"
+    "fifth" => "5 th"
+    "sixth" => "6 th"
+    "seventh" => "7 th"
+    "eighth" => "8 th"
+    "ninth" => "9 th"
+    "tenth" => "10 th"
+    "eleventh" => "11 th"
+    "twelfth" => "12 th"
     else => word
   }
 }

@@ -10,12 +10,13 @@ const titles_and_particles: List<Text> = [
   "and", "of", "the", "da", "de", "del", "der", "di", "el", "la", "st", "van", "von",
 ]
 
+// This list and the next have words as `addresses.abbreviation` gives them.
 const street_kinds: List<Text> = [
-  "st", "ave", "rd", "blvd", "dr", "ln", "pl", "ct", "sq", "way", "park", "terrace",
+  "st", "ave", "rd", "blvd", "dr", "ln", "pl", "ct", "sq", "way", "park", "ter",
 ]
 
 // A number after one of these isn't a house's.
-const unit_kinds: List<Text> = ["apt", "flat", "unit", "suite", "room", "floor"]
+const unit_kinds: List<Text> = ["apt", "flat", "unit", "ste", "rm", "fl"]
 
 // A surname may have this many pieces, as "van de Water-Smith" does.
 const max_pieces = 4

@@ -29,7 +29,10 @@ test "a name that's only initials or titles is found if all of it is there" {
 
 test "a street may share one word with the caller" {
   expect not is_in("Ann Park", each("12 Park Ave", "Apt 2, 12b Park Avenue", "555 Annapolis Park"))
-  expect not is_in("Mrs Ann Lee", each("12 Lee St", "12 W Lee St", "12 Lee Hill Road"))
+  expect not is_in(
+    "Mrs Ann Lee",
+    each("12 Lee St", "12 W Lee St", "12 Lee Hill Road", "12 Lee Terrace"),
+  )
   expect not is_in("Ann Lee", each("12-14 Lee St", "Flat 2 12 Lee St", "12 Lee St, Oak Park"))
   expect not is_in("Pat O'Brien", each("12 O'Brien St", "12 O Brien St"))
   expect not is_in("Mark Van Buren", each("12 Van Buren St", "12 St Mark's Pl"))
