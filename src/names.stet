@@ -28,15 +28,17 @@ const min_embedded_size = 6
 // the name of the street, as when Ann Park reports 12 Park Ave.
 pub fn is_in(name: Str, address: Str) -> Bool {
   (given, words) = (words_of(name), phrased_words(address))
-  parts = pieces_of(given.map(word => word.replace("'", "")))
-  has_every_part(words, parts)
+  parts = pieces_of(without_apostrophes(given))
+  has_every_word(words, given)
     or has_run_together(words, parts)
     or has_part_outside_street(words, parts.filter(part => is_telling(part)) + runs_of(given))
 }
 
-fn has_every_part(words: [Text], parts: [Text]) -> Bool {
-  not parts.is_empty()
-    and parts.all(part => words.has(part) or (is_telling(part) and has_any(words, [part])))
+fn has_every_word(words: [Text], name: [Text]) -> Bool {
+  whole = without_apostrophes(words)
+  not name.is_empty() and without_apostrophes(name).all(word => {
+    whole.has(word) or whole.has("{word}s") or (is_telling(word) and has_any(words, [word]))
+  })
 }
 
 // Whether one word has two parts of the name, as AnnLee and alee@example.com do. Each part is tried
@@ -173,3 +175,5 @@ fn pieces_of(words: [Text]) -> List<Text> {
   spaced = addresses.space_numbers(words.join(" ")).replace("'", " ")
   unicode.words(spaced).map(piece => Text(piece))
 }
+
+fn without_apostrophes(words: [Text]) -> List<Text> { words.map(word => word.replace("'", "")) }

@@ -27,6 +27,11 @@ test "a name that's only initials or titles is found if all of it is there" {
   expect is_in("J. K.", "12 Oak St, above J K") and not is_in("J. K.", "12 Oak St, Apt K")
 }
 
+test "a name of one word is found, even if it's a particle, has digits or is the street's" {
+  expect is_in("Di", "12 Oak St, above Di's") and is_in("2B", "12 Oak St, Apt 2B")
+  expect is_in("annlee84", "12 annlee84 St") and is_in("AnnLee", "12 Ann Lee St")
+}
+
 test "a street may share one word with the caller" {
   expect not is_in("Ann Park", each("12 Park Ave", "Apt 2, 12b Park Avenue", "555 Annapolis Park"))
   expect not is_in(
