@@ -1,15 +1,28 @@
 # Notes
 
 ## Open questions
-- **May an address be free text?** While it is, rule 3 depends on intake for one case: an address with
-  the name of someone other than its caller, or of a caller who left their name blank, is printed.
-  Names aren't saved, and refusing those of earlier callers would tell anyone who had complained.
-  Closing this takes a list of the city's addresses to choose from.
-- **Did an earlier release save a name in an address?** It accepted one that had only part of the
-  caller's name. Those can't be found now, so they're still printed, and no command edits an address.
+- **May an address be free text?** While it is, rule 3 depends on intake, since these are printed:
+  - The name of someone other than the caller, or of a caller who left their name blank. Names aren't
+    saved, and refusing those of earlier callers would tell anyone who had complained.
+  - Someone else's number, if words or commas and spaces divide it, as in "555, 0101". That
+    can't be told from "Apt 204, 1200 Oak St".
+  - The caller's name in another form, such as a nickname or a Russian case ending, or where it reads
+    as the only street, as in "12 Broadway Lee's place".
+
+  Closing these takes a list of the city's addresses to choose from.
+- **What makes two addresses one source?** Here it's their words, wherever they are on the map. So
+  1 Main St in two districts adds up toward one flag, unless the district is written. And "#2" and
+  "Apt 2", Peña and Pena, or an address with and without its town are counted apart, so a flag can be
+  missed. A list of addresses would settle this too.
+- **Did earlier releases save a name in an address?** They accepted some that had part of the
+  caller's name, or had it spelled differently. Those can't be found now, so they're still printed,
+  and no command edits an address.
 - **Should closing be final?** The spec groups complaints by time and distance, with no exception
   for closed incidents. So a complaint that belongs to a closed incident joins it and reopens it.
   Otherwise one party would count twice toward a repeat flag if staff closed it early.
+- **Should a new `--gap` or `--distance` regroup the past?** It doesn't, so that incidents keep their
+  numbers and staff's decisions. After either is lowered, an old incident may have complaints that
+  are further apart than `help` says. The alternative is to split and merge incidents at the start.
 - **Who may connect?** The spec has no sign-in, so anyone who can reach the port can do everything.
   Someone who both files and reads could file false complaints under a number that they suspect,
   and learn from the count whether it had already called. If that matters, intake and staff need
@@ -17,7 +30,8 @@
 - **Should the complaints of a small incident be hidden too?** Staff have to see which complaints
   belong together, so they're listed, and anyone can tell that a lone complaint has one complainant.
 - **What makes two complainants the same?** Here it's the last seven digits of the phone number, so
-  that an area or country code makes no difference. One person with two phones counts as two.
+  that an area or country code makes no difference. One person with two phones counts as two, and
+  two people whose numbers differ only in the area code count as one.
 - **How long should complaints be kept?** The spec doesn't say, so none is ever removed.
 
 ## Rules that must always hold
@@ -57,5 +71,5 @@
 - An incident, open or closed, counts for each address that one of its complaints names, if that
   complaint's time is in the last 720 hours. A time that's still ahead of the clock doesn't count yet.
 - A source is in an area if any of its complaints from the last thirty days is. All of its incidents
-  count, so one address in two parts of town needs the district written in it.
+  count, wherever they are.
 - `show` names the twenty highest-numbered incidents that are linked to a source, and counts the rest.

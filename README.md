@@ -17,6 +17,7 @@ incidents, links the incidents at one address, and flags repeat sources. It neve
 
 There's no sign-in or encryption, so listen only where the office alone can connect. A caller's name
 isn't saved, but the last seven digits of their number are, so keep the data folder private.
+Back that folder up before an upgrade, since an older release may refuse what a newer one has saved.
 
 ## Using it
 Connect with any line client, such as `nc` or `telnet`. The last line of a reply begins with `OK` or
@@ -84,15 +85,19 @@ These take the store library's word for its tables and indexes, and start from a
 - `list`, `show` and `repeats` print a flag only for a source whose incidents in the thirty days up
   to the request reach the threshold. A source's line in `show` is flagged whenever they do, and the
   search behind `repeats` misses no such source in the area.
-- These proofs stop at the functions that write those lines. Putting lines together into a page is
-  only tested, and so is that no other text looks like a count or a flag.
+- These proofs take it as given which addresses are one source, and which phone numbers are one
+  complainant. Deciding that is only tested, and a mistake there would give a wrong flag or count.
+- They stop at the functions that write those lines. Putting lines together into a page is only
+  tested, and so is that no other text looks like a count or a flag.
 
 **Of who called:**
 - Whoever made the complaints, `list`, `show` and `repeats` get the same answers from the saved data,
   apart from an incident's count.
 - Whoever made this complaint or any earlier one, a `report` or a `close` has the same outcome, or is
   refused for the same reason once it's parsed.
-- These proofs, in src/privacy.stet, stop before the text of the replies and the log. They cover the
+- These proofs say nothing of a name or a number that's typed into an address. Refusing those is
+  only tested, and misses some.
+- The proofs, in src/privacy.stet, stop before the text of the replies and the log. They cover the
   ways to read the data that exist today, so a new one has to be added there. They say nothing of how
   long a reply takes.
 
@@ -109,7 +114,8 @@ These take the store library's word for its tables and indexes, and start from a
   numbers, an incident's links, which incident keeps its number, and the rest of each reply's text. So
   is that confirmed writes survive crashes, full disks and clients that act at once.
 - **Not checked:** an address is printed even if it has the name of someone other than its caller, a
-  nickname or a misspelling, or a number that's spelled out. NOTES.md has that as an open question.
+  nickname or a misspelling, a name that reads as its street, or a number that's spelled out. So is
+  one with someone else's number in parts, like "555, 0101". NOTES.md has that as an open question.
 
 Filing takes longer the more complaints there are within the gap, across the whole city. It's under
 a millisecond with 1,000, and about 10 ms with 30,000.
