@@ -288,7 +288,13 @@ fn transcript(actions: [Action], caller: fn(Person) -> Int) -> List<Text> {
     since = checkpoint()
     _ = send("client", "help")
     for action in actions {
-      if action is :report_to_full_disk(_) { set_disk_fault(:full) }
+      if action is :report_to_full_disk(_) {
+        // The store logs a full disk at most once a second, and the worlds' timing differs a
+        // little.
+        _ = tasks.sleep(2s)
+        set_disk_fault(:full)
+      }
+
       probe = "report Eve | 555-0199 | 2027-02-28T00:00:00Z | 0,0 | 0 Oak St,"
       line = match action {
         :report(call) | :report_to_full_disk(call) => call.line(caller(call.who))
