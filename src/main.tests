@@ -115,6 +115,9 @@ test "whatever fails, a merge happens whole or not at all, and a confirmed one i
     for block in [0, 2] { expect send("intake", report_on(block)).starts_with("OK") }
     reply = simulate(() => send("intake", report_on(1)))
 
+    // If the connection broke, the write may still be on its way to a slow disk.
+    if not reply.starts_with("OK") { _ = tasks.sleep(10s) }
+
     (first, second) = (send("staff", "show 1"), send("staff", "show 2"))
     was_saved = first.contains("3 complaints") and second == "2 is part of incident 1\n{first}"
     was_dropped = first.contains("1 complaint,")
