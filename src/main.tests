@@ -477,3 +477,54 @@ test "the counts, the flags and the open list agree with a plain model" (steps: 
     }
   })
 }
+
+// ## Buildings that share an address
+
+// Files a complaint of Ann's from `days` ago.
+fn file_at(address: Str, days: Int, position: Str = "40.73,-73.98") {
+  line = "report Ann Lee | 867-5309 | {Clock.now() - day * days} | {position} | {address} | music"
+  expect send("intake", line).starts_with("OK")
+}
+
+fn source_lines(command: Str) -> List<Text> {
+  items_of(send("staff", command)).filter(line => line.contains("source: "))
+}
+
+test "a house isn't flagged for the incidents at its address in another district" {
+  with_server(() => {
+    file_at("100 Broadway", 3, "40.7081,-74.0110")
+    file_at("100 Broadway", 2, "40.7081,-74.0110")
+    file_at("100 Broadway", 1, "40.7104,-73.9650")
+    expect source_lines("show 3") == ["  source: 100 Broadway, 1 incident in the last 30 days"]
+    expect source_lines("show 1")
+      == ["  source: 100 Broadway, 2 incidents in the last 30 days, linked to 2"]
+    expect source_lines("list").is_empty()
+    expect send("staff", "repeats 40.71,-73.99 10000") == "OK no repeat sources in that area"
+  })
+}
+
+test "a complaint of any age joins two that it's between" {
+  with_server(() => {
+    file_at("12 Oak St", 3, "40.730,-73.98")
+    file_at("12 Oak St", 2, "40.746,-73.98")
+    expect source_lines("show 1") == ["  source: 12 Oak St, 1 incident in the last 30 days"]
+
+    file_at("12 Oak St", 40, "40.738,-73.98")
+    expect source_lines("show 1")
+      == ["  source: 12 Oak St, 2 incidents in the last 30 days, linked to 2, 3"]
+  })
+}
+
+test "complaints 988 m apart are one source, and those 1,011 m apart aren't" {
+  with_server(() => {
+    file_at("12 Oak St", 3, "40.73,-73.98")
+    file_at("12 Oak St", 2, "40.7389,-73.98")
+    file_at("12 Oak St", 1, "40.7209,-73.98")
+    expect source_lines("show 1")
+      == ["  source: 12 Oak St, 2 incidents in the last 30 days, linked to 2"]
+    expect source_lines("show 2")
+      == ["  source: 12 Oak St, 2 incidents in the last 30 days, linked to 1"]
+    expect source_lines("show 3") == ["  source: 12 Oak St, 1 incident in the last 30 days"]
+    expect source_lines("list").is_empty()
+  })
+}
