@@ -131,3 +131,90 @@ test "only the latest twenty links are spelled out" {
   reply = show(state, 23, at_one_am(), after: 0)
   expect reply.contains("linked to 3, 4, ") and reply.contains(", 22 and 2 earlier\n")
 }
+
+// ## Buildings that share an address
+
+// Spots are 501 m apart, so only those next to each other are within 1,000 m. Nights are five days
+// apart, so each spot and night is one incident, and night 7 is too long ago to count.
+type Spot = Int where 0 <= it <= 5
+type Night = Int where 0 <= it <= 7
+type Street = oak | elm
+data Heard { street: Street, spot: Spot, night: Night }
+type History = List<Heard> where it.size <= 24
+
+fn Heard.address(self) -> Text { "1 {@street.name} St" }
+
+fn Heard.complaint(self) -> Complaint { noise(-120h * @night, @spot * 9, @address()) }
+
+// The complaints of its source: those with its address, if no spot on the way to them lacks one.
+// The order of `history` plays no part.
+fn Heard.source(self, history: [Heard]) -> List<Heard> {
+  named = history.filter(other => other.street == @street)
+  named.filter(other => {
+    (west, east) = (min(@spot, other.spot), max(@spot, other.spot))
+    List.filled_by(east - west, at => west + at).all(spot => named.any(it => it.spot == spot))
+  })
+}
+
+// An incident has the number of its first complaint.
+fn Heard.incident(self, history: [Heard]) -> Int {
+  1 + (history.find_where(it => it.spot == @spot and it.night == @night) else panic("not filed"))
+}
+
+fn Heard.recent_incidents(self, history: [Heard]) -> Int {
+  Set.of(@source(history).filter(it => it.night < 7).map(it => it.incident(history))).size
+}
+
+fn two_by_midnight() -> RepeatRule { RepeatRule { threshold: 2, now: samples.midnight() } }
+
+fn in_thirty_days(count: Int) -> Text {
+  "{count.with_noun("incident", "incidents")} in the last 30 days"
+}
+
+test "a building is counted, linked and flagged for its own incidents, in any order of filing" (
+  history: History,
+) {
+  state = filed_in_order(history.map(heard => heard.complaint()))
+  for heard in history {
+    (incident, count) = (heard.incident(history), heard.recent_incidents(history))
+    linked = Set.of(heard.source(history).map(it => it.incident(history)))
+      .keys()
+      .filter(other => other != incident)
+      .sorted()
+    label = if count >= 2 { "repeat source" } else { "source" }
+    links = if linked.is_empty() { "\n" } else { ", linked to {numbers(linked.last_items(20))}" }
+    expect show(state, incident, two_by_midnight(), after: 0)
+      .contains("  {label}: {heard.address()}, {in_thirty_days(count)}{links}")
+
+    has_repeat =
+      history.any(it => it.incident(history) == incident and it.recent_incidents(history) >= 2)
+    listed = list(state, two_by_midnight(), after: incident - 1)
+    expect listed.lines()[2].starts_with("  repeat source: ") == has_repeat
+  }
+}
+
+test "an area has each repeat building that a recent complaint places in it, once" (
+  history: History,
+  last_spot: Spot,
+) {
+  in_area = history.filter(it => it.night < 7 and it.spot <= last_spot)
+
+  // A source is known by its earliest complaint in the area, or the first filed of those.
+  var shown = List<Heard>()
+  for heard in in_area.sorted_by(it => -it.night) {
+    is_new = not shown.any(it => heard.source(history).has(it))
+    if is_new and heard.recent_incidents(history) >= 2 { shown.push(heard) }
+  }
+
+  shown.sort_by(it => (-it.recent_incidents(history), it.street.name, it.spot))
+  var expected = ""
+  for at, heard in shown {
+    count = heard.recent_incidents(history)
+    expected.add("repeat {at + 1}: {heard.address()}, {in_thirty_days(count)}\n")
+  }
+
+  state = filed_in_order(history.map(heard => heard.complaint()))
+  area = Area { center: noise(0m, 0).position, radius: 501 * last_spot + 10 }
+  expect repeats(state, area, two_by_midnight(), after: 0)
+    == if shown.is_empty() { "OK no repeat sources in that area\n" } else { "{expected}OK\n" }
+}
