@@ -10,8 +10,7 @@
     as the only street, as in "12 Broadway Lee's place".
 
   Closing these takes a list of the city's addresses to choose from.
-- **What makes two addresses one source?** Here it's their words, wherever they are on the map. So
-  1 Main St in two districts adds up toward one flag, unless the district is written. And "#2" and
+- **What makes two addresses one source?** Here it's their words and their distance. So "#2" and
   "Apt 2", Peña and Pena, or an address with and without its town are counted apart, so a flag can be
   missed. A list of addresses would settle this too.
 - **Did earlier releases save a name in an address?** They accepted some that had part of the
@@ -41,11 +40,16 @@
 3. No reply or log line has a complainant's name or phone number.
 4. An incident's count of complainants is shown only when it's three or more. Otherwise it reads
    "fewer than three".
-5. A source is flagged as a repeat only if its incidents in the last thirty days reach the threshold.
+5. A source is flagged as a repeat only if its own incidents in the last thirty days reach the
+   threshold. Those of a distant building with the same address never count.
 6. An incident stays on the open list until staff close it, or it's merged into one that's open.
+7. Which complaints are one source doesn't depend on the order in which they were filed.
 
 ## Other rules
-- Two addresses are one source if they differ only in case, spacing, punctuation or a usual English
+- Complaints whose addresses match are one source only if they're within 1,000 meters of each other,
+  directly or through other complaints with that address, of any age. Counts, links, flags and areas
+  all go by that source, whenever the complaints were saved.
+- Two addresses match if they differ only in case, spacing, punctuation or a usual English
   abbreviation from the list in src/addresses.stet, such as St for Street or 5th for Fifth. But a
   division within a word or a number counts, so 1.2 isn't 12, and Oak Wood isn't Oakwood. A different
   apartment is a different source.
@@ -65,10 +69,11 @@
 - When incidents merge, the one with the most complaints keeps its number, or the oldest if they tie.
 - A new `--gap` or `--distance` applies to the complaints that are filed from then on. Incidents that
   exist aren't regrouped, so rule 2 is about the values in force when the later of two complaints came.
-- An incident is headed by the address that its complaints name most, or first if they tie.
+- An incident is headed by the address that its complaints name most, or first if they tie. The
+  heading goes by address alone, but the incident's flags and source lines go by source.
 - Times are shown in UTC, to the second.
 - Only `close` closes an incident, however old it is. It refuses the number of one that was merged away.
-- An incident, open or closed, counts for each address that one of its complaints names, if that
+- An incident, open or closed, counts for the source of each of its complaints, if that
   complaint's time is in the last 720 hours. A time that's still ahead of the clock doesn't count yet.
 - A source is in an area if any of its complaints from the last thirty days is. All of its incidents
   count, wherever they are.

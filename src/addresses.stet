@@ -1,11 +1,11 @@
-// Street addresses, and when two of them are the same source.
+// Street addresses, and when two of them match.
 import unicode
 import server/store
 import ./phone_numbers
 
 const max_address_size = 200
 
-// Addresses with the same key are the same source.
+// Addresses with the same key match. sources.stet tells apart the buildings that share one.
 pub type AddressKey = Text
 
 pub type Address { written: Text, pub readonly key: AddressKey }

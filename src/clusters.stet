@@ -58,6 +58,7 @@ fn cells_around(cells: Map<Cell, List<Position>>, center: Cell) -> List<Int> {
 
 // Whether one of `these` is within a step of one of `those`. The two take turns to be halved, and
 // what's too far from the other's bounds is dropped.
+// allow(may-not-terminate): each call halves a side of one box, until that box is a point.
 fn are_touching(these: [Position], those: [Position]) -> Bool {
   bounds = bounds_of(those) else return false
   near = these.filter(position => bounds.is_near(position))

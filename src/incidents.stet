@@ -23,14 +23,14 @@ pub data Open {}
 pub data Indexes {
   heard_at: store.Index<Moment>,
   incident: store.Index<IncidentId>,
-  source: store.Index<(AddressKey, Moment)>,
+  address: store.Index<AddressKey>,
 }
 
 pub Indexes is store.Indexes<ComplaintId, Filed> {
   fn add_keys(edit self, _id: ComplaintId, filed: Filed) {
     @heard_at.add(filed.complaint.heard_at)
     @incident.add(filed.incident)
-    @source.add((filed.complaint.address.key, filed.complaint.heard_at))
+    @address.add(filed.complaint.address.key)
   }
 }
 

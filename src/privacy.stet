@@ -29,10 +29,6 @@ pub proof fn reads_hide_callers(
   }
 
   claim a.naming(address) == b.naming(address) by { are_same(a.naming(address), b.naming(address)) }
-  claim a.naming_since(address, first) == b.naming_since(address, first) by {
-    are_same(a.naming_since(address, first), b.naming_since(address, first))
-  }
-
   claim Incident { ..a.incident(id), headcount: b.incident(id).headcount } == b.incident(id) by {
     are_same(a.incident(id).noises.map(it => it.0), b.incident(id).noises.map(it => it.0))
   }

@@ -81,28 +81,9 @@ pub fn State.naming(self, address: AddressKey) -> List<ComplaintId> {
   claim every id: Int { result.has(id) == (@noise_at(id)?.address.key == address) }
   claim is_ascending(result)
 
-  ids = @complaints.all_by(it => it.source).under(address).keys()
+  ids = @complaints.all_with_key(it => it.address, address).keys()
   prove every id: Int {
     ids.has(id) == (@complaints.row(id) is some(filed) and filed.complaint.address.key == address)
-  }
-
-  ascending(ids)
-}
-
-pub fn State.naming_since(self, address: AddressKey, since: Moment) -> List<ComplaintId> {
-  claim every id: Int {
-    result.has(id)
-      == (@noise_at(id) is some(noise) and noise.address.key == address and since <= noise.heard_at)
-  }
-
-  claim is_ascending(result)
-
-  ids = @complaints.all_by(it => it.source).from((address, since)).through(address).keys()
-  prove every id: Int {
-    ids.has(id)
-      == (@complaints.row(id) is some(filed)
-        and filed.complaint.address.key == address
-        and since <= filed.complaint.heard_at)
   }
 
   ascending(ids)

@@ -1,11 +1,11 @@
 // The text of the replies. A reply's last line begins with OK or ERR, and no other line does.
 import time
-import ./addresses { Address, AddressKey }
+import ./addresses { Address }
 import ./callers { Headcount }
 import ./complaints { Kind, Noise, Reach }
 import ./incidents { ComplaintId, Filing, Incident, IncidentId, Outcome, State }
 import ./refusal { Refusal }
-import ./sources { Area, has_reached_threshold, Repeat, RepeatRule, Standing, Threshold }
+import ./sources { Area, has_reached_threshold, Repeat, RepeatRule, Sources, Standing, Threshold }
 
 const page_size = 100
 const max_links = 20
@@ -46,68 +46,62 @@ fn filed(filing: Filing) -> Text {
 // Lists a page of the open incidents.
 pub fn list(state: State, rule: RepeatRule, after: IncidentId) -> Text {
   claim before flag_line(flagged) {
-    every address in flagged { has_reached_threshold(state, address.key, rule) }
+    every mention in flagged { is_repeat(state, mention, rule) }
   }
 
   if state.open.size() == 0 { return "OK no incidents are open\n" }
 
-  var reply = "", standings = Map<AddressKey, Standing>()
   rest = state.open.all().after(after).limit(page_size + 1).keys()
-  for id in rest.first_items(page_size) {
-    incident = state.incident(id)
+  page = rest.first_items(page_size).map(id => state.incident(id))
+
+  // Many incidents may share an address, so their sources are found together.
+  found = sources.find(state, page.flat_map(incident => incident.noises.map(it => it.0)), rule)
+
+  var reply = ""
+  for incident in page {
     reply.add(summary(incident))
-    reply.add(
-      flag_line(repeats_among(addresses_named(incident.noises), state, rule, edit standings))
-    )
+    reply.add(flag_line(repeats_among(sources_named(incident.noises, found), found, state, rule)))
   }
 
   reply + end_of_page("list", rest)
 }
 
-// Many incidents may name one source, so `standings` keeps those that have been worked out.
 fn repeats_among(
-  addresses: [Address],
+  named: [Mention],
+  found: Sources,
   state: State,
   rule: RepeatRule,
-  edit standings: Map<AddressKey, Standing>,
-) -> List<Address> {
-  proved require are_right(standings, state, rule)
-  claim are_right(standings, state, rule)
-  claim result == addresses.filter(address => has_reached_threshold(state, address.key, rule))
-
-  var flagged = List<Address>()
-  for address in addresses {
-    if not standings.has(address.key) {
-      standings[address.key] = sources.standing(state, address.key, rule)
-    }
-
-    if standings[address.key].is_repeat { flagged.push(address) }
+) -> List<Mention> {
+  proved require every id, source in found {
+    source.standing.is_repeat == has_reached_threshold(state, id, rule)
   }
 
-  flagged
+  claim result == named.filter(mention => has_reached_threshold(state, mention.complaint, rule))
+
+  named.filter(mention => found[mention.complaint].standing.is_repeat)
 }
 
-spec fn are_right(standings: Map<AddressKey, Standing>, state: State, rule: RepeatRule) -> Bool {
-  every address, standing in standings {
-    standing.is_repeat == has_reached_threshold(state, address, rule)
-  }
+// Whether the mention is a saved complaint's, and that complaint's source deserves a flag.
+spec fn is_repeat(state: State, mention: Mention, rule: RepeatRule) -> Bool {
+  state.noise_at(mention.complaint)?.address == mention.address
+    and has_reached_threshold(state, mention.complaint, rule)
 }
 
-fn flag_line(flagged: [Address]) -> Text {
+fn flag_line(flagged: [Mention]) -> Text {
   claim if flagged.first() is some(first) {
-    result.starts_with("  repeat source: {first.text()}")
+    result.starts_with("  repeat source: {first.address.text()}")
   } else {
     result.is_empty()
   }
 
   first = flagged.first() else return ""
-  "  repeat source: {and_others(first, flagged.size - 1)}\n"
+  "  repeat source: {and_others(first.address, flagged.size - 1)}\n"
 }
 
 // Shows the incident that has complaint `id`, with a page of its complaints and their sources.
 pub fn show(state: State, id: ComplaintId, rule: RepeatRule, after: ComplaintId) -> Text {
-  claim before source_line(address, standing, _) {
-    standing.is_repeat == has_reached_threshold(state, address.key, rule)
+  claim before source_line(mention, standing, _) {
+    standing.is_repeat == is_repeat(state, mention, rule)
   }
 
   incident = state.incident(state.incident_of(id) else fail Refusal.missing)
@@ -121,23 +115,25 @@ pub fn show(state: State, id: ComplaintId, rule: RepeatRule, after: ComplaintId)
     reply.add(" at {noise.address.text()} ({noise.position.text()})\n")
   }
 
-  for address in addresses_named(page) {
-    linked = sources.linked_incidents(state, address.key).filter(other => other != incident.id)
-    reply.add(source_line(address, sources.standing(state, address.key, rule), linked))
+  found = sources.find(state, page.map(it => it.0), rule)
+  for mention in sources_named(page, found) {
+    source = found[mention.complaint]
+    linked = sources.linked_incidents(state, source).filter(other => other != incident.id)
+    reply.add(source_line(mention, source.standing, linked))
   }
 
   reply + end_of_page("show {incident.id}", rest.map(((number, _)) => number))
 }
 
-fn source_line(address: Address, standing: Standing, linked: [IncidentId]) -> Text {
+fn source_line(mention: Mention, standing: Standing, linked: [IncidentId]) -> Text {
   claim if standing.is_repeat {
-    result.starts_with("  repeat source: {address.text()}, ")
+    result.starts_with("  repeat source: {mention.address.text()}, ")
   } else {
-    result.starts_with("  source: {address.text()}, ")
+    result.starts_with("  source: {mention.address.text()}, ")
   }
 
   label = if standing.is_repeat { "repeat source" } else { "source" }
-  var line = "  {label}: {address.text()}, {recent_text(standing)}"
+  var line = "  {label}: {mention.address.text()}, {recent_text(standing)}"
   if not linked.is_empty() {
     line.add(", linked to {numbers(linked.last_items(max_links))}")
   }
@@ -148,7 +144,10 @@ fn source_line(address: Address, standing: Standing, linked: [IncidentId]) -> Te
 
 // Lists a page of the repeat sources in an area. They're numbered by rank.
 pub fn repeats(state: State, area: Area, rule: RepeatRule, after: Int) -> Text {
-  claim before repeat_line(_, repeat) { has_reached_threshold(state, repeat.address.key, rule) }
+  claim before repeat_line(_, repeat) {
+    state.noise_at(repeat.complaint) == repeat.noise
+      and has_reached_threshold(state, repeat.complaint, rule)
+  }
 
   found = sources.repeats_in(state, area, rule)
   if found.is_empty() { return "OK no repeat sources in that area\n" }
@@ -161,9 +160,9 @@ pub fn repeats(state: State, area: Area, rule: RepeatRule, after: Int) -> Text {
 }
 
 fn repeat_line(rank: Int, repeat: Repeat) -> Text {
-  claim result.starts_with("repeat {rank}: {repeat.address.text()}, ")
+  claim result.starts_with("repeat {rank}: {repeat.noise.address.text()}, ")
 
-  "repeat {rank}: {repeat.address.text()}, {recent_text(repeat.standing)}\n"
+  "repeat {rank}: {repeat.noise.address.text()}, {recent_text(repeat.standing)}\n"
 }
 
 // `rest` has the numbers of this page's items, and of at least one more if there are any.
@@ -184,23 +183,34 @@ fn summary(incident: Incident) -> Text {
   kinds =
     Kind.all.filter(kind => noises.any(((_, noise)) => noise.kind == kind)).map(kind => kind.name)
   status = if incident.is_open { "open" } else { "closed" }
-  named = addresses_named(noises)
-  place = and_others(named[0], named.size - 1)
+  named = most_named(noises, (_, address) => address.key)
+  place = and_others(named[0].address, named.size - 1)
 
   "incident {incident.id} ({status}): {kinds.join(", ")} at {place}\n"
     + "  {period(noises)}, {noises.size.with_noun("complaint", "complaints")}, "
     + "complainants: {headcount_text(incident.headcount)}\n"
 }
 
-// Each address once, as it was first written, with those that were named most at the front.
-fn addresses_named(noises: [(ComplaintId, Noise)]) -> List<Address> {
-  var mentions = Map<AddressKey, Int>(), named = List<Address>()
-  for (_, Noise { address, .. }) in noises {
-    if not mentions.has(address.key) { named.push(address) }
-    mentions.increment(address.key)
+// An address, as one complaint wrote it.
+data Mention { complaint: ComplaintId, address: Address }
+
+fn sources_named(noises: [(ComplaintId, Noise)], found: Sources) -> List<Mention> {
+  most_named(noises, (id, _) => found[id].first)
+}
+
+// The first mention with each key, with the keys that were named most at the front.
+fn most_named<K: Key + Copy>(
+  noises: [(ComplaintId, Noise)],
+  key_of: fn(ComplaintId, Address) -> K,
+) -> List<Mention> {
+  var counts = Map<K, Int>(), named = List<Mention>()
+  for (complaint, Noise { address, .. }) in noises {
+    key = key_of(complaint, address)
+    if not counts.has(key) { named.push(Mention { complaint, address }) }
+    counts.increment(key)
   }
 
-  named.sort_by_int(address => -mentions[address.key])
+  named.sort_by_int(it => -counts[key_of(it.complaint, it.address)])
   named
 }
 

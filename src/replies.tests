@@ -218,3 +218,17 @@ test "an area has each repeat building that a recent complaint places in it, onc
   expect repeats(state, area, two_by_midnight(), after: 0)
     == if shown.is_empty() { "OK no repeat sources in that area\n" } else { "{expected}OK\n" }
 }
+
+test "an incident that reaches two buildings with one address has one heading and two sources" {
+  street = List.filled_by(9, at => noise(0m, 2 + at * 2, "1 Elm St"))
+  state = filed_in_order([noise(0m, 0), noise(0m, 20, "12 Oak Street"), noise(-24h, 20)] + street)
+  reply = show(state, 1, two_by_midnight(), after: 0)
+  expect reply.starts_with("incident 1 (open): music at 1 Elm St and 1 other address\n")
+  expect reply.ends_with("""
+      source: 12 Oak St, 1 incident in the last 30 days
+      repeat source: 12 Oak Street, 2 incidents in the last 30 days, linked to 3
+    OK
+
+    """)
+  expect list(state, two_by_midnight(), after: 0).lines()[2] == "  repeat source: 12 Oak Street"
+}

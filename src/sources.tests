@@ -4,9 +4,10 @@ const day = 24h
 
 fn three_by_midnight() -> RepeatRule { RepeatRule { threshold: 3, now: midnight() } }
 
-fn is_oak_flagged(state: State) -> Bool {
-  standing(state, "12 oak st", three_by_midnight()).is_repeat
-}
+// The source of the first complaint.
+fn oak(state: State) -> Frozen<Source> { find(state, [1], three_by_midnight())[1] }
+
+fn is_oak_flagged(state: State) -> Bool { oak(state).standing.is_repeat }
 
 test "the thirty days include both of their ends, and nothing outside" {
   two = [noise(-day, 0), noise(day * -2, 0)]
@@ -28,23 +29,23 @@ test "closed incidents count, and a flag is withdrawn if two turn out to be one"
   var state = filed_in_order([noise(-day, 0), noise(-3h, 0), noise(-2h, 0)])
   state.close(1)
   expect is_oak_flagged(state)
-  expect linked_incidents(state, "12 oak st") == [1, 2, 3]
+  expect linked_incidents(state, oak(state)) == [1, 2, 3]
 
   _ = state.file(noise(-150m, 0), samples.reach)
   expect not is_oak_flagged(state)
-  expect linked_incidents(state, "12 oak st") == [1, 2]
+  expect linked_incidents(state, oak(state)) == [1, 2]
 }
 
 test "a neighbor isn't flagged for a source's incidents, even if its address begins the same" {
   state = filed_in_order([noise(-day, 0), noise(-9h, 0), noise(-5h, 0, "12 Oak St Apt 2")])
   expect not is_oak_flagged(state)
-  expect linked_incidents(state, "12 oak st") == [1, 2]
+  expect linked_incidents(state, oak(state)) == [1, 2]
 }
 
 // Whether `usual` is flagged after two nights there, and a third at `other`.
 fn is_flagged_with(usual: Str, other: Str) -> Bool {
   heard = [noise(-day, 0, usual), noise(day * -2, 0, usual), noise(day * -3, 0, other)]
-  standing(filed_in_order(heard), heard[0].address.key, three_by_midnight()).is_repeat
+  is_oak_flagged(filed_in_order(heard))
 }
 
 test "a home isn't flagged for one whose number has the same digits around a period" {
@@ -92,7 +93,8 @@ test "the repeats in an area agree with a count of each house's nights" (
 
   area = Area { center: noise(0s, 0).position, radius: 1_200 }
   found = repeats_in(state, area, RepeatRule { threshold, now: midnight() })
-  expect found.map(it => (-it.standing.recent_incidents, it.address.text())) == expected.sorted()
+  expect found.map(it => (-it.standing.recent_incidents, it.noise.address.text()))
+    == expected.sorted()
 }
 
 test "a repeat is spelled as in its earliest recent complaint, or the first filed of those" {
@@ -105,5 +107,5 @@ test "a repeat is spelled as in its earliest recent complaint, or the first file
   state = filed_in_order(heard.map(((after, address)) => noise(after, 0, address)))
   area = Area { center: noise(0s, 0).position, radius: 10 }
   found = repeats_in(state, area, RepeatRule { threshold: 2, now: midnight() })
-  expect found.map(it => it.address.text()) == ["12 Oak Street"]
+  expect found.map(it => it.noise.address.text()) == ["12 Oak Street"]
 }
