@@ -77,4 +77,6 @@
   complaint's time is in the last 720 hours. A time that's still ahead of the clock doesn't count yet.
 - A source is in an area if any of its complaints from the last thirty days is. All of its incidents
   count, wherever they are.
+- A line of `repeats` has the spelling and the position of the source's earliest recent complaint in
+  the area. Sources that tie go by address, then by that latitude and then longitude, lowest first.
 - `show` names the twenty highest-numbered incidents that are linked to a source, and counts the rest.

@@ -1,7 +1,7 @@
 # Noise complaint incident clusterer
 
 A line server for a city's noise office. It groups complaints that are close in time and place into
-incidents, links the incidents at one address, and flags repeat sources. It never shows who called.
+incidents, links the incidents at one building, and flags repeat sources. It never shows who called.
 
 ## Running it
 
@@ -39,6 +39,10 @@ KIND is `music`, `party`, `voices`, `animal`, `construction`, `machinery`, `vehi
 several incidents merges them. A listing stops after 100 items, and its `OK` line then gives the
 command for the next page.
 
+A source is one building or apartment. Complaints whose addresses match are one source if they're
+within 1,000 meters of each other, directly or through other complaints with that address. Since two
+sources may share an address, each line of `repeats` also gives a position.
+
 This session was on 7 January 2027. `>` marks what was typed.
 
     > report Ann Lee | 555-0101 | 2027-01-01T23:10:00Z | 40.7306,-73.9866 | 12 Oak St | party
@@ -58,7 +62,7 @@ This session was on 7 January 2027. `>` marks what was typed.
       source: 16 Oak St, 1 incident in the last 30 days
     OK
     > repeats 40.73,-73.99 1000
-    repeat 1: 12 Oak St, 3 incidents in the last 30 days
+    repeat 1: 12 Oak St (40.730600,-73.986600), 3 incidents in the last 30 days
     OK
     > close 3
     OK closed incident 3

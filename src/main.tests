@@ -179,7 +179,7 @@ test "a source is flagged at the threshold, and the flag lapses by itself" {
     move_clock(day * 29)
     _ = send("intake", report_on(0))
     expect send("staff", "repeats 0,0 50")
-      == "repeat 1: 0 Oak St, 2 incidents in the last 30 days\nOK"
+      == "repeat 1: 0 Oak St (0.000000,0.000000), 2 incidents in the last 30 days\nOK"
     expect send("staff", "repeats 0,0.001 50") == "OK no repeat sources in that area"
 
     move_clock(day)
@@ -448,10 +448,10 @@ fn Model.expect_served(self) {
   expect items_of(send("staff", "list")) == listed
 
   repeats = [0, 1, 2].filter(block => @is_repeat(block))
-  expect items_of(send("staff", "repeats 0,0 250")) == List.filled_by(
-    repeats.size,
-    at => "repeat {at + 1}: {repeats[at]} Oak St, 2 incidents in the last 30 days",
-  )
+  expect items_of(send("staff", "repeats 0,0 250")) == List.filled_by(repeats.size, at => {
+    place = "{repeats[at]} Oak St (0.000000,0.00{repeats[at]}000)"
+    "repeat {at + 1}: {place}, 2 incidents in the last 30 days"
+  })
 }
 
 fn items_of(reply: Str) -> List<Text> {
@@ -490,6 +490,15 @@ fn source_lines(command: Str) -> List<Text> {
   items_of(send("staff", command)).filter(line => line.contains("source: "))
 }
 
+fn expect_one_broadway_flagged() {
+  listed = send("staff", "list").split_text("incident ").list()[1..]
+  expect listed.map(lines => lines.contains("  repeat source: 100 Broadway\n"))
+    == [true, true, false, true]
+  expect send("staff", "repeats 40.71,-73.99 10000")
+    == "repeat 1: 100 Broadway (40.708100,-74.011000), 3 incidents in the last 30 days\nOK"
+  expect send("staff", "repeats 40.7104,-73.9650 200") == "OK no repeat sources in that area"
+}
+
 test "a house isn't flagged for the incidents at its address in another district" {
   with_server(() => {
     file_at("100 Broadway", 3, "40.7081,-74.0110")
@@ -500,6 +509,13 @@ test "a house isn't flagged for the incidents at its address in another district
       == ["  source: 100 Broadway, 2 incidents in the last 30 days, linked to 2"]
     expect source_lines("list").is_empty()
     expect send("staff", "repeats 40.71,-73.99 10000") == "OK no repeat sources in that area"
+
+    file_at("100 Broadway", 4, "40.7081,-74.0110")
+    expect_one_broadway_flagged()
+    scenarios.close("staff")
+    power_loss()
+    start([])
+    expect_one_broadway_flagged()
   })
 }
 

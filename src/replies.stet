@@ -160,9 +160,12 @@ pub fn repeats(state: State, area: Area, rule: RepeatRule, after: Int) -> Text {
 }
 
 fn repeat_line(rank: Int, repeat: Repeat) -> Text {
-  claim result.starts_with("repeat {rank}: {repeat.noise.address.text()}, ")
+  claim result.starts_with(
+    "repeat {rank}: {repeat.noise.address.text()} ({repeat.noise.position.text()}), "
+  )
 
-  "repeat {rank}: {repeat.noise.address.text()}, {recent_text(repeat.standing)}\n"
+  Noise { address, position, .. } = repeat.noise
+  "repeat {rank}: {address.text()} ({position.text()}), {recent_text(repeat.standing)}\n"
 }
 
 // `rest` has the numbers of this page's items, and of at least one more if there are any.

@@ -102,7 +102,7 @@ test "repeat sources are listed in pages" {
   expect first.count("Oak St") == 100
   expect first.ends_with("OK for more, send: repeats 0.000000,0.000000 10 after 100\n")
   expect repeats(state, area, rule, after: 100)
-    == "repeat 101: 100 Oak St, 1 incident in the last 30 days\nOK\n"
+    == "repeat 101: 100 Oak St (0.000000,0.000000), 1 incident in the last 30 days\nOK\n"
 }
 
 test "an incident is linked to the others at its address, and only a repeat source is flagged" {
@@ -210,7 +210,8 @@ test "an area has each repeat building that a recent complaint places in it, onc
   var expected = ""
   for at, heard in shown {
     count = heard.recent_incidents(history)
-    expected.add("repeat {at + 1}: {heard.address()}, {in_thirty_days(count)}\n")
+    position = heard.complaint().position.text()
+    expected.add("repeat {at + 1}: {heard.address()} ({position}), {in_thirty_days(count)}\n")
   }
 
   state = filed_in_order(history.map(heard => heard.complaint()))

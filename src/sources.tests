@@ -1,3 +1,5 @@
+import ./complaints { Complaint }
+import ./positions
 import ./samples { filed_in_order, midnight, noise }
 
 const day = 24h
@@ -108,4 +110,27 @@ test "a repeat is spelled as in its earliest recent complaint, or the first file
   area = Area { center: noise(0s, 0).position, radius: 10 }
   found = repeats_in(state, area, RepeatRule { threshold: 2, now: midnight() })
   expect found.map(it => it.noise.address.text()) == ["12 Oak Street"]
+}
+
+test "sources that tie go by address, then by latitude and then longitude, lowest first" {
+  places = [
+    ("1 Elm St", "9,9"),
+    ("1 Oak St", "-10,5"),
+    ("1 Oak Street", "-2,7"),
+    ("1 OAK ST", "3,-20"),
+    ("1 Oak St", "3,-4"),
+    ("1 Oak St", "3,1"),
+    ("1 Oak St", "10,0"),
+  ]
+  heard = places.map(((address, at)) => {
+    Complaint {
+      ..noise(-day, 0, address),
+      position: positions.parse(at) else panic("not a position"),
+    }
+  })
+
+  area = Area { center: noise(0s, 0).position, radius: 20_000_000 }
+  found =
+    repeats_in(filed_in_order(heard.reversed()), area, RepeatRule { threshold: 1, now: midnight() })
+  expect found.map(it => it.noise) == heard.map(it => it.noise())
 }
