@@ -85,3 +85,8 @@ test "an address that an earlier release saved gets today's key" {
   saved = AddressV1 { text: "12 Oak St Apt.2", key: "12 oak st apt2" }
   expect Address.upgrade(saved) == parse("12 Oak St Apt.2")
 }
+
+test "a house number that the first release saved is printed in full" {
+  saved = AddressV1 { text: "104-20 108 St", key: "104 20 108 st" }
+  expect Address.upgrade(saved).text() == "104-20 108 St"
+}

@@ -544,3 +544,37 @@ test "complaints 988 m apart are one source, and those 1,011 m apart aren't" {
     expect source_lines("list").is_empty()
   })
 }
+
+// ## Addresses that could be taken for a caller's details
+
+fn report_at(address: Str) -> Text {
+  send("intake", "report Ann Lee | 867-5309 | now | 40.73,-73.98 | {address} | music")
+}
+
+test "an ordinary house number is accepted, and printed as it was written" {
+  address = each(
+    "104-20 68 Dr",
+    "104-20 108 St",
+    "10220 104 Ave",
+    "1200 108 St",
+    "1201-1215 Main St",
+    "12 Oak St Apt 301 10003",
+    "12 Oak St, NY 10003-1234",
+    "204, 1200 Oak St",
+  )
+  with_server(() => {
+    expect report_at(address) == "OK complaint 1 opened incident 1"
+    expect send("staff", "show 1").contains("music at {address} (40.730000,-73.980000)\n")
+  })
+}
+
+test "a phone number that's written in the usual way is refused, as is the caller's own" {
+  with_server(() => {
+    expect report_at("204-1200 Oak St").starts_with("ERR private")
+    for number in [
+      "555-0101", "5550101", "1 555 0101", "212-555-0101", "06 12 34 56 78", "8675 309",
+    ] {
+      expect report_at("12 Oak St, call {number}").starts_with("ERR private")
+    }
+  })
+}
