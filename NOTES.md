@@ -44,6 +44,7 @@
    threshold. Those of a distant building with the same address never count.
 6. An incident stays on the open list until staff close it, or it's merged into one that's open.
 7. Which complaints are one source doesn't depend on the order in which they were filed.
+8. An address with the caller's own number, or anyone's written in the usual way, is never accepted.
 
 ## Other rules
 - Complaints whose addresses match are one source only if they're within 1,000 meters of each other,
@@ -54,8 +55,11 @@
   division within a word or a number counts, so 1.2 isn't 12, and Oak Wood isn't Oakwood. A different
   apartment is a different source.
 - A complaint is refused if its address could have anyone's phone number: seven digits with no letter
-  between them, so a ZIP+4 code counts. A comma and a space end a number, and so does an ordinal such
-  as 68th. If such an address was saved earlier, those digits are shown as #.
+  between them. A comma and a space end a number, and so does an ordinal such as 68th. If such an
+  address was saved earlier, those digits are shown as #.
+- But seven to nine digits in two or three groups, none longer than five, aren't a phone number, unless
+  a group of three is directly followed by a group of four. They're accepted, and printed in full
+  whenever they were saved.
 - A complaint is refused if its address has the caller's own number, all of their name, or any word of
   it but a title, an initial or a particle such as "de". Case, accents, spaces and punctuation make no
   difference, so "Mc Donald" and "mcdonald84" both have the name McDonald.

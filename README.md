@@ -39,6 +39,12 @@ KIND is `music`, `party`, `voices`, `animal`, `construction`, `machinery`, `vehi
 several incidents merges them. A listing stops after 100 items, and its `OK` line then gives the
 command for the next page.
 
+Seven or more digits in a row count as a phone number, even with spaces or punctuation among them.
+The exception is seven to nine digits in two or three groups of up to five, as in `104-20 68 Dr` or a
+ZIP+4 code, unless a group of three is directly followed by a group of four. So someone else's number
+gets in if it's grouped oddly, like `5550 101`. The caller's own is refused however it's grouped. To
+report `204-1200 Oak St`, write `204, 1200 Oak St`.
+
 A source is one building or apartment. Complaints whose addresses match are one source if they're
 within 1,000 meters of each other, directly or through other complaints with that address. Since two
 sources may share an address, each line of `repeats` also gives a position.

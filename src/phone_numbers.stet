@@ -12,12 +12,12 @@ pub fn hide(text: Str) -> Text {
   var hidden = "", start = 0
   for (at, _) in unicode.char_indices(text) {
     if ends_number(text[at..]) {
-      hidden.add(hide_if_long(text[start..at]))
+      hidden.add(hide_if_phone(text[start..at]))
       start = at
     }
   }
 
-  hidden + hide_if_long(text[start..])
+  hidden + hide_if_phone(text[start..])
 }
 
 // A number runs on through spaces and punctuation. But "Apt 204, 1200 Oak St" and "104-20 68th Dr"
@@ -34,14 +34,32 @@ pub fn starts_with_ordinal(text: Str) -> Bool {
   1 <= digits.size <= 3 and suffix.lower_ascii() is "st" | "nd" | "rd" | "th"
 }
 
-fn hide_if_long(part: Str) -> Text {
-  if part.chars.filter(c => unicode.is_digit(c)).size < min_digits { return part }
+fn hide_if_phone(part: Str) -> Text {
+  groups = group_sizes(part)
+  if groups.sum() < min_digits or is_house_number(groups) { return part }
   var hidden = ""
   for c in part.chars {
     hidden.push_char(if unicode.is_digit(c) { '#' } else { c })
   }
 
   hidden
+}
+
+// How many digits there are in each unbroken run of them.
+fn group_sizes(part: Str) -> List<Int> {
+  unicode
+    .split_where(part, c => not unicode.is_digit(c))
+    .map(group => group.char_count())
+    .filter(size => size > 0)
+}
+
+// Whether seven or more digits are grouped as in "104-20 68 Dr", and not as in "1 555 0101".
+fn is_house_number(groups: [Int]) -> Bool {
+  for at in 1..groups.size {
+    if groups[at - 1] == 3 and groups[at] == 4 { return false }
+  }
+
+  groups.sum() <= 9 and 2 <= groups.size <= 3 and groups.all(size => size <= 5)
 }
 
 test hide {
@@ -54,7 +72,7 @@ test hide {
 test "a number is found whatever separates its digits, and in any script" {
   expect are_in(each("555/0101", "555,0101", "555\u{2013}0101", "555\u{a0}0101", "5 5 5 0 1 0 1"))
   expect are_in(
-    each("５５５０１０１", "٥٥٥٠١٠١", "555 0101st", "5550 101 Stone St", "5550 101stop")
+    each("５５５０１０１", "٥٥٥٠١٠١", "555 0101st", "55 55 0 101 Stone St", "55 55 0 101stop")
   )
 }
 

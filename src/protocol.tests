@@ -76,7 +76,7 @@ test "a caller's name is refused even if its words are divided differently" {
 type Digit = Int where 0 <= it <= 9
 type Separator = Int where 0 <= it <= 6
 
-test "any number that a caller could have is refused in someone else's address" (
+test "any caller's number is refused in someone else's address, unless it's grouped like a house's" (
   digits: [(Digit, Separator); 7],
   before: Text,
   after: Text,
@@ -85,8 +85,32 @@ test "any number that a caller could have is refused in someone else's address" 
   number = digits.map(((digit, separator)) => "{separators[separator]}{digit}").join("")
   expect Caller("Ann", number) succeeds
 
-  address = "{before}{number} {after}".replace("|", " ")
+  // Of seven digits in two or three groups, only a group of six or the usual 3 and 4 are a phone's.
+  groups =
+    unicode.split_where(number, c => not c.is_digit()).map(it => it.size).filter(it => it > 0)
+  if groups.size is 2 | 3 and not groups.has(6) and groups != [3, 4] { return }
+
+  // A digit just before the number would make it a different one.
+  space = if before.chars.list().last() is some(c) and unicode.is_digit(c) { " " } else { "" }
+  address = "{before}{space}{number} {after}".replace("|", " ")
   expect parse_at_noon("report Bo | 555-0102 | now | 1,2 | {address} | music") fails :private
+}
+
+test "anyone's number is refused in its usual forms, even beside a house's" (digits: [Digit; 7]) {
+  all = digits.map(digit => "{digit}").join("")
+  local = "{all[..3]}{each("", "-", " ", ".")}{all[3..]}"
+  number = "{each("", "1 ", "212-", "+1 (212) ")}{local}"
+  address = each("{number} Oak St", "12 {number}", "Oak St {number} 2", "104-20 68 Dr {number}")
+  expect parse_at_noon("report Bo | 555-0102 | now | 1,2 | {address} | music") fails :private
+}
+
+test "a caller's own number is refused however it's grouped" {
+  (first, second) = (each(0..=7), each(0..=7))
+  (a, b) = (min(first, second), max(first, second))
+  written = "{each("", "1", "12 ")}{"8675309"[..a]}-{"8675309"[a..b]} {"8675309"[b..]}"
+  expect parse_at_noon(
+    "report Ann | 212-867-5309 | now | 1,2 | {written} Oak St | music"
+  ) fails :private
 }
 
 // ASCII, wide, Arabic, Persian, Devanagari and Thai.
