@@ -578,3 +578,15 @@ test "a phone number that's written in the usual way is refused, as is the calle
     }
   })
 }
+
+test "a highway, a parkway or a circle may share a word with the caller, and an aside may not" {
+  with_server(() => {
+    for address in ["12 Lee Hwy", "12 Lee Parkway", "12 Lee Cir"] {
+      expect report_at(address).starts_with("OK")
+    }
+
+    for address in ["12 Ann Lee Hwy", "12 Oak St, Lee's alley", "12 Oak Hwy, above Mrs Lee"] {
+      expect report_at(address).starts_with("ERR private")
+    }
+  })
+}
