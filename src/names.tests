@@ -134,3 +134,31 @@ test "no name or address makes it panic" (name: Text, address: Text) {
   _ = is_in(name, address)
   expect is_in("{name} Lee", "{address} 12 Oak St, above Lee")
 }
+
+// The kinds of street that README.md names, in full and short.
+const streets: List<Text> = [
+  "Street", "St", "Ave", "Av", "Road", "Rd", "Boulevard", "Blvd", "Drive", "Dr", "Lane", "Ln",
+  "Place", "Pl", "Court", "Ct", "Square", "Sq", "Way", "Park", "Terrace", "Terr", "Ter",
+  "Highway", "Hwy", "Parkway", "Pkwy", "Freeway", "Fwy", "Expressway", "Expy", "Turnpike", "Tpke",
+  "Circle", "Cir", "Crescent", "Cres", "Alley", "Aly", "Plaza", "Plz", "Trail", "Trl",
+]
+
+test "every kind of street may share one word with the caller, and no more" {
+  kind = each(streets)
+  expect not is_in("Ann Lee", "12 Lee {kind}")
+  for address in ["12 Ann Lee {kind}", "12 Oak {kind} above Lee", "12 Oak St apt 3 Lee's {kind}"] {
+    expect is_in("Ann Lee", address)
+  }
+}
+
+test "every kind of street ends one just as Avenue does" (before: Asides, after: Asides) {
+  (start, end) = each(("12 Lee", ""), ("12 Oak", "Lee's place"), ("12 Lee St, 3 Oak", ""))
+  (left, right) = ("{spaced(before)} {start}", "{spaced(after)} {end}")
+  is_refused = is_in("Ann Lee", "{left} Avenue {right}")
+  expect streets.filter(kind => is_in("Ann Lee", "{left} {kind} {right}") != is_refused) == []
+}
+
+test "another word doesn't end a street, but a blank name gets its address in" {
+  address = "12 Lee {each("Loop", "Row", "House", "Route", "Building")}"
+  expect is_in("Ann Lee", address) and not is_in("", address)
+}
