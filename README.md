@@ -39,6 +39,13 @@ KIND is `music`, `party`, `voices`, `animal`, `construction`, `machinery`, `vehi
 several incidents merges them. A listing stops after 100 items, and its `OK` line then gives the
 command for the next page.
 
+An address may share one word with its caller if that word is in the street's name, as when Ann Lee
+reports `12 Lee Hwy`. The name has to be one or two words after a house number, and end in Street,
+Avenue, Road, Boulevard, Drive, Lane, Place, Court, Square, Way, Park, Terrace, Highway, Parkway,
+Freeway, Expressway, Turnpike, Circle, Crescent, Alley, Plaza or Trail, or a short form such as Hwy.
+Any other address that shares a word is refused, as is one that seems to have two streets. To get an
+honest one in, such as `12 Lee Loop`, leave NAME blank.
+
 Seven or more digits in a row count as a phone number, even with spaces or punctuation among them.
 The exception is seven to nine digits in two or three groups of up to five, as in `104-20 68 Dr` or a
 ZIP+4 code, unless a group of three is directly followed by a group of four. So someone else's number

@@ -13,6 +13,7 @@ const titles_and_particles: List<Text> = [
 // This list and the next have words as `addresses.abbreviation` gives them.
 const street_kinds: List<Text> = [
   "st", "ave", "rd", "blvd", "dr", "ln", "pl", "ct", "sq", "way", "park", "ter",
+  "hwy", "pkwy", "fwy", "expy", "tpke", "cir", "cres", "aly", "plz", "trl",
 ]
 
 // A number after one of these isn't a house's.
