@@ -478,7 +478,7 @@ test "the counts, the flags and the open list agree with a plain model" (steps: 
   })
 }
 
-// ## Buildings that share an address
+// ## Which complaints are one source
 
 // Files a complaint of Ann's from `days` ago.
 fn file_at(address: Str, days: Int, position: Str = "40.73,-73.98") {
@@ -542,6 +542,17 @@ test "complaints 988 m apart are one source, and those 1,011 m apart aren't" {
       == ["  source: 12 Oak St, 2 incidents in the last 30 days, linked to 1"]
     expect source_lines("show 3") == ["  source: 12 Oak St, 1 incident in the last 30 days"]
     expect source_lines("list").is_empty()
+  })
+}
+
+test "an apartment is one source, whether it's written with #, Apt or Unit" {
+  with_server(() => {
+    file_at("12 Oak St #2", 3)
+    file_at("12 Oak St Apt 2", 2)
+    file_at("12 Oak St, Unit 2", 1)
+    file_at("12 Oak St Apt 3", 0)
+    expect send("staff", "repeats 40.73,-73.98 100")
+      == "repeat 1: 12 Oak St #2 (40.730000,-73.980000), 3 incidents in the last 30 days\nOK"
   })
 }
 
