@@ -20,6 +20,7 @@ table Part  | full: Str   | short: Str {
   west      | "West"      | "W"
   street    | "Street"    | "St"
   apartment | "Apartment" | "Apt"
+  unit      | "Unit"      | "UNIT"
 }
 
 table Divider  | text: Str {
@@ -65,9 +66,31 @@ test "an address's words and numbers decide its source, and not how they're type
   expect key_as_typed(typing) == key_as_typed(plain)
 }
 
+// Apartment and Unit only count if the next part of any other kind isn't a number.
+fn parts_that_count(typing: [Typed]) -> List<Part> {
+  var counted = List<Part>()
+  for at, Typed { part, .. } in typing {
+    next = typing[at..].first_where(it => it.part is not :apartment | :unit)?.part
+    is_label = part is :apartment | :unit and next is some(:one | :two | :twelve)
+    if not is_label { counted.push(part) }
+  }
+
+  counted
+}
+
 test "addresses with different words or numbers are different sources" (a: Typing, b: Typing) {
-  are_same = a.map(typed => typed.part) == b.map(typed => typed.part)
+  are_same = parts_that_count(a) == parts_that_count(b)
   expect (key_as_typed(a) == key_as_typed(b)) == are_same
+}
+
+test "Apt, Apartment or Unit before a number is the same as #, anywhere in an address" (
+  before: Typing,
+  after: Typing,
+) {
+  number = Typed { part: each(Part.one, :twelve), is_short: false, divider: each(Divider.all) }
+  label = Typed { part: each(Part.apartment, :unit), is_short: each(false, true), divider: :comma }
+  expect key_as_typed(before + [label, number] + after)
+    == key_as_typed(before + [Typed { ..number, divider: :hash }] + after)
 }
 
 type Small = Int where 0 <= it <= 999
