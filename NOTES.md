@@ -10,8 +10,8 @@
     as the only street, as in "12 Broadway Lee's place".
 
   Closing these takes a list of the city's addresses to choose from.
-- **What makes two addresses one source?** Here it's their words and their distance. So "#2" and
-  "Apt 2", Peña and Pena, or an address with and without its town are counted apart, so a flag can be
+- **What makes two addresses one source?** Here it's their words and their distance. So
+  Peña and Pena, or an address with and without its town are counted apart, so a flag can be
   missed. A list of addresses would settle this too.
 - **Did earlier releases save a name in an address?** They accepted some that had part of the
   caller's name, or had it spelled differently. Those can't be found now, so they're still printed,
@@ -54,6 +54,8 @@
   abbreviation from the list in src/addresses.stet, such as St for Street or 5th for Fifth. But a
   division within a word or a number counts, so 1.2 isn't 12, and Oak Wood isn't Oakwood. A different
   apartment is a different source.
+- When addresses are matched, Apt, Apartment or Unit before a number counts for nothing, as # does,
+  whenever the complaint was saved. Before a letter they do count, so Apt B isn't Unit B.
 - A complaint is refused if its address could have anyone's phone number: seven digits with no letter
   between them. A comma and a space end a number, and so does an ordinal such as 68th. If such an
   address was saved earlier, those digits are shown as #.

@@ -13,10 +13,20 @@ pub type Address { written: Text, pub readonly key: AddressKey }
 // Keys are saved, so a change to `key_of` needs a new version, whose upgrade works them out again.
 pub Address is store.Row {
   written as "text"
+  version = 3
+  fn upgrade(take old: AddressV2) -> Address {
+    Address { key: without_unit_labels(old.key), written: old.written }
+  }
+}
+
+data AddressV2 { written: Text, key: AddressKey }
+
+pub AddressV2 is store.Row {
+  written as "text"
   version = 2
-  fn upgrade(take old: AddressV1) -> Address {
+  fn upgrade(take old: AddressV1) -> AddressV2 {
     _ = old.key
-    Address { key: key_of(old.text), written: old.text }
+    AddressV2 { key: abbreviated(old.text), written: old.text }
   }
 }
 
@@ -34,7 +44,23 @@ pub fn parse(text: Str) -> Address? {
   if key.is_empty() { none } else { Address { written: text, key } }
 }
 
-fn key_of(text: Str) -> AddressKey { plain_words(text).map(word => abbreviation(word)).join(" ") }
+fn key_of(text: Str) -> AddressKey { without_unit_labels(abbreviated(text)) }
+
+fn abbreviated(text: Str) -> Text { plain_words(text).map(word => abbreviation(word)).join(" ") }
+
+// Apt and Unit count for nothing before a number, so "Apt 2" and "Apt/Unit 2" both match "#2".
+fn without_unit_labels(words: Str) -> Text {
+  var kept = List<Str>()
+  for word in words.split(' ') {
+    if word.chars.first() is some(c) and unicode.is_digit(c) {
+      while kept.last() is some("apt" | "unit") { _ = kept.pop() }
+    }
+
+    kept.push(word)
+  }
+
+  kept.join(" ")
+}
 
 // Puts a space on each side of every number.
 pub fn space_numbers(text: Str) -> Text {

@@ -100,16 +100,26 @@ test "no punctuation makes one number out of two" (first: Small, second: Small) 
   expect parse("Flat {first}{between}{second}")?.key != parse("Flat {first}{second}")?.key
 }
 
+test "Apt and Unit count unless a number follows, and other labels always count" {
+  expect parse("12 Oak St {each("Apt #2B", "Apt/Unit 2-B", "unit2b")}")?.key == "12 oak st 2 b"
+  (a, b) = each(("Apt B", "Unit B"), ("Apt B", "#B"), ("Suite 2", "#2"), ("Floor 2", "Apt 2"))
+  expect parse("12 Oak St {a}")?.key != parse("12 Oak St {b}")?.key
+}
+
 test "initials may have periods" {
   expect parse(each("12 E M.L.K. Blvd", "12 E. M.L.K Blvd"))?.key == parse("12 E MLK Blvd")?.key
 }
 
 test "an address that an earlier release saved gets today's key" {
   saved = AddressV1 { text: "12 Oak St Apt.2", key: "12 oak st apt2" }
-  expect Address.upgrade(saved) == parse("12 Oak St Apt.2")
+  expect Address.upgrade(AddressV2.upgrade(saved)) == parse("12 Oak St Apt.2")
+
+  later = AddressV2 { written: "12 Oak St, Unit 2", key: "12 oak st unit 2" }
+  expect Address.upgrade(later) == parse("12 Oak St, Unit 2")
+  expect Address.upgrade(later).key == parse("12 Oak St #2")?.key
 }
 
 test "a house number that the first release saved is printed in full" {
   saved = AddressV1 { text: "104-20 108 St", key: "104 20 108 st" }
-  expect Address.upgrade(saved).text() == "104-20 108 St"
+  expect Address.upgrade(AddressV2.upgrade(saved)).text() == "104-20 108 St"
 }
