@@ -1,43 +1,11 @@
 # Notes
 
-## Open questions
-- **May an address be free text?** While it is, rule 3 depends on intake, since these are printed:
-  - The name of someone other than the caller, or of a caller who left their name blank. Names aren't
-    saved, and refusing those of earlier callers would tell anyone who had complained.
-  - Someone else's number, if words or commas and spaces divide it, as in "555, 0101". That
-    can't be told from "Apt 204, 1200 Oak St".
-  - The caller's name in another form, such as a nickname or a Russian case ending, or where it reads
-    as the only street, as in "12 Broadway Lee's place".
-
-  Closing these takes a list of the city's addresses to choose from.
-- **What makes two addresses one source?** Here it's their words and their distance. So
-  Peña and Pena, or an address with and without its town are counted apart, so a flag can be
-  missed. A list of addresses would settle this too.
-- **Did earlier releases save a name in an address?** They accepted some that had part of the
-  caller's name, or had it spelled differently. Those can't be found now, so they're still printed,
-  and no command edits an address.
-- **Should closing be final?** The spec groups complaints by time and distance, with no exception
-  for closed incidents. So a complaint that belongs to a closed incident joins it and reopens it.
-  Otherwise one party would count twice toward a repeat flag if staff closed it early.
-- **Should a new `--gap` or `--distance` regroup the past?** It doesn't, so that incidents keep their
-  numbers and staff's decisions. After either is lowered, an old incident may have complaints that
-  are further apart than `help` says. The alternative is to split and merge incidents at the start.
-- **Who may connect?** The spec has no sign-in, so anyone who can reach the port can do everything.
-  Someone who both files and reads could file false complaints under a number that they suspect,
-  and learn from the count whether it had already called. If that matters, intake and staff need
-  separate access.
-- **Should the complaints of a small incident be hidden too?** Staff have to see which complaints
-  belong together, so they're listed, and anyone can tell that a lone complaint has one complainant.
-- **What makes two complainants the same?** Here it's the last seven digits of the phone number, so
-  that an area or country code makes no difference. One person with two phones counts as two, and
-  two people whose numbers differ only in the area code count as one.
-- **How long should complaints be kept?** The spec doesn't say, so none is ever removed.
-
 ## Rules that must always hold
 1. Each complaint that was confirmed is kept, and belongs to exactly one incident.
 2. Every complaint in an incident is within the gap and distance of another in it, unless it's the
    only one. Two complaints that are that close are never in different incidents.
-3. No reply or log line has a complainant's name or phone number.
+3. No reply or log line has a complainant's name or phone number. Keeping other people's names and
+   disguised numbers out of an address is intake's job.
 4. An incident's count of complainants is shown only when it's three or more. Otherwise it reads
    "fewer than three".
 5. A source is flagged as a repeat only if its own incidents in the last thirty days reach the
@@ -47,13 +15,15 @@
 8. An address with the caller's own number, or anyone's written in the usual way, is never accepted.
 
 ## Other rules
+- An address is free text. A name that's already saved in one stays, and is printed.
 - Complaints whose addresses match are one source only if they're within 1,000 meters of each other,
   directly or through other complaints with that address, of any age. Counts, links, flags and areas
   all go by that source, whenever the complaints were saved.
 - Two addresses match if they differ only in case, spacing, punctuation or a usual English
   abbreviation from the list in src/addresses.stet, such as St for Street or 5th for Fifth. But a
   division within a word or a number counts, so 1.2 isn't 12, and Oak Wood isn't Oakwood. A different
-  apartment is a different source.
+  apartment is a different source, and addresses that differ in accents, or in naming their town, stay
+  apart.
 - When addresses are matched, Apt, Apartment or Unit before a number counts for nothing, as # does,
   whenever the complaint was saved. Before a letter they do count, so Apt B isn't Unit B.
 - A complaint is refused if its address could have anyone's phone number: seven digits with no letter
@@ -78,6 +48,7 @@
 - An incident is headed by the address that its complaints name most, or first if they tie. The
   heading goes by address alone, but the incident's flags and source lines go by source.
 - Times are shown in UTC, to the second.
+- A complaint that belongs to a closed incident joins it and reopens it.
 - Only `close` closes an incident, however old it is. It refuses the number of one that was merged away.
 - An incident, open or closed, counts for the source of each of its complaints, if that
   complaint's time is in the last 720 hours. A time that's still ahead of the clock doesn't count yet.
@@ -86,3 +57,7 @@
 - A line of `repeats` has the spelling and the position of the source's earliest recent complaint in
   the area. Sources that tie go by address, then by that latitude and then longitude, lowest first.
 - `show` names the twenty highest-numbered incidents that are linked to a source, and counts the rest.
+- There's no sign-in, so anyone who can reach the port can use every command.
+- An incident's complaints are listed even if it has fewer than three complainants.
+- Nothing is removed for its age.
+- The last seven digits of a phone number tell complainants apart.

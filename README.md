@@ -132,7 +132,8 @@ These take the store library's word for its tables and indexes, and start from a
   is that confirmed writes survive crashes, full disks and clients that act at once.
 - **Not checked:** an address is printed even if it has the name of someone other than its caller, a
   nickname or a misspelling, a name that reads as its street, or a number that's spelled out. So is
-  one with someone else's number in parts, like "555, 0101". NOTES.md has that as an open question.
+  one with someone else's number in parts, like "555, 0101", or grouped like a house's, like
+  "5550 101". Keeping those out is intake's job.
 
 Filing takes longer the more complaints there are within the gap, across the whole city. It's under
 a millisecond with 1,000, and about 10 ms with 30,000.
