@@ -1,6 +1,8 @@
 // Divides positions into clusters. Two are in the same one if they're within 1,000 meters of each
 // other, directly or through other positions. One address may have very many complaints, so this
 // doesn't measure every pair.
+part cluster_proofs
+
 import graph { UnionFind }
 import ./positions { Centimeters, Position }
 
@@ -12,11 +14,21 @@ type Cell = (Int, Int, Int)
 
 const cell_size_cm = 50_000
 
+type Cells = Map<Cell, List<Position>>
+
 // Gives each position a number, which it shares with just those in its cluster.
-pub fn labels(all: [Position]) -> List<Int> {
+pub fn labels(all: [Position]) -> List<Size> {
+  claim result.size == all.size
+  claim every a in 0..all.size {
+    every b in 0..all.size { (result[a] == result[b]) == are_joined(all, all[a], all[b]) }
+  }
+
   cells = all.group_by(position => cell_of(position))
   joined = join_cells(cells)
-  all.map(position => joined[cells.position(cell_of(position)) else panic("it has a cell")])
+  labeled =
+    all.map(position => joined[cells.position(cell_of(position)) else panic("it has a cell")])
+  proof labels_are_right(all, cells, joined, labeled)
+  labeled
 }
 
 fn cell_of(position: Position) -> Cell {
@@ -25,13 +37,28 @@ fn cell_of(position: Position) -> Cell {
 }
 
 // Labels the cells, in their order.
-fn join_cells(cells: Map<Cell, List<Position>>) -> List<Size> {
+fn join_cells(cells: Cells) -> List<Size> {
+  claim labels_cells(cells, result)
+
   // Most addresses have one cell, and looking around it would be most of their cost.
   if cells.size == 1 { return [0] }
 
   var sets = UnionFind()
   for at in 0..cells.size {
-    for other in cells_around(cells, cells.key_at(at)) {
+    invariant joins_only_touching(cells, sets)
+    invariant every a in 0..at {
+      every b in 0..cells.size { has_joined(cells, sets, a, b) }
+    }
+
+    around = cells_around(cells, cells.key_at(at))
+    for done, other in around {
+      invariant joins_only_touching(cells, sets)
+      invariant every a in 0..at {
+        every b in 0..cells.size { has_joined(cells, sets, a, b) }
+      }
+
+      invariant every b in around[..done] { has_joined(cells, sets, at, b) }
+
       if sets.find(at) != sets.find(other)
           and are_touching(cells.value_at(at), cells.value_at(other)) {
         _ = sets.union(at, other)
@@ -43,11 +70,22 @@ fn join_cells(cells: Map<Cell, List<Position>>) -> List<Size> {
 }
 
 // The places in `cells` of those that are at most two from `center`.
-fn cells_around(cells: Map<Cell, List<Position>>, center: Cell) -> List<Int> {
+fn cells_around(cells: Cells, center: Cell) -> List<Int> {
+  claim every at in result { 0 <= at < cells.size }
+  claim every at in 0..cells.size {
+    if are_close(center, cells.key_at(at)) { result.has(at) }
+  }
+
   var found = List<Int>()
   for x in center.0 - 2..center.0 + 3 {
+    invariant has_close_before(cells, center, found, x, center.1 - 2, center.2 - 2)
+
     for y in center.1 - 2..center.1 + 3 {
+      invariant has_close_before(cells, center, found, x, y, center.2 - 2)
+
       for z in center.2 - 2..center.2 + 3 {
+        invariant has_close_before(cells, center, found, x, y, z)
+
         if cells.position((x, y, z)) is some(at) { found.push(at) }
       }
     }
@@ -60,8 +98,11 @@ fn cells_around(cells: Map<Cell, List<Position>>, center: Cell) -> List<Int> {
 // what's too far from the other's bounds is dropped.
 // allow(may-not-terminate): each call halves a side of one box, until that box is a point.
 fn are_touching(these: [Position], those: [Position]) -> Bool {
+  claim result == touches(these, those)
+
   bounds = bounds_of(those) else return false
   near = these.filter(position => bounds.is_near(position))
+  proof bounds_drop_only_far(bounds, these, those)
   if near.is_empty() { return false }
   if bounds.width() == 0 { return true }
 
@@ -85,6 +126,11 @@ fn Span.is_in_lower_half(self, value: Centimeters) -> Bool { value - @low < @hig
 data Bounds { x: Span, y: Span, z: Span }
 
 fn bounds_of(all: [Position]) -> Bounds? {
+  claim (result is none) == all.is_empty()
+  claim if result is some(bounds) {
+    every position in all { bounds.holds(position) }
+  }
+
   Bounds {
     x: try span_of(all.map(position => position.x)),
     y: try span_of(all.map(position => position.y)),
@@ -95,6 +141,8 @@ fn bounds_of(all: [Position]) -> Bounds? {
 fn Bounds.width(self) -> Int { max(@x.width(), max(@y.width(), @z.width())) }
 
 fn Bounds.is_near(self, position: Position) -> Bool {
+  claim result == @reaches(position)
+
   (x, y, z) = (@x.gap_to(position.x), @y.gap_to(position.y), @z.gap_to(position.z))
   x * x + y * y + z * z <= max_step_cm * max_step_cm
 }
@@ -104,4 +152,28 @@ fn Bounds.is_in_lower_half(self, position: Position) -> Bool {
   if @x.width() == @width() { return @x.is_in_lower_half(position.x) }
   if @y.width() == @width() { return @y.is_in_lower_half(position.y) }
   @z.is_in_lower_half(position.z)
+}
+
+// ## The rules, for proofs
+
+// Steps of up to 1,000 meters lead from one position to another just when no gap has them on
+// different sides.
+pub spec fn are_joined(all: [Position], a: Position, b: Position) -> Bool {
+  every side: List<Position> {
+    if is_past_gap(all, side) { side.has(a) == side.has(b) }
+  }
+}
+
+// Whether the positions in `side` are all more than a step from the rest.
+pub spec fn is_past_gap(all: [Position], side: [Position]) -> Bool {
+  every a in all {
+    every b in all {
+      if is_step(a, b) { side.has(a) == side.has(b) }
+    }
+  }
+}
+
+pub spec fn is_step(a: Position, b: Position) -> Bool {
+  opaque
+  a.is_within(1_000, b)
 }
