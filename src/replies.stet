@@ -198,6 +198,8 @@ fn summary(incident: Incident) -> Text {
 data Mention { complaint: ComplaintId, address: Address }
 
 fn sources_named(noises: [(ComplaintId, Noise)], found: Sources) -> List<Mention> {
+  claim every mention in result { is_among(mention, noises) }
+
   most_named(noises, (id, _) => found[id].first)
 }
 
@@ -206,8 +208,12 @@ fn most_named<K: Key + Copy>(
   noises: [(ComplaintId, Noise)],
   key_of: fn(ComplaintId, Address) -> K,
 ) -> List<Mention> {
+  claim every mention in result { is_among(mention, noises) }
+
   var counts = Map<K, Int>(), named = List<Mention>()
   for (complaint, Noise { address, .. }) in noises {
+    invariant every mention in named { is_among(mention, noises) }
+
     key = key_of(complaint, address)
     if not counts.has(key) { named.push(Mention { complaint, address }) }
     counts.increment(key)
@@ -215,6 +221,10 @@ fn most_named<K: Key + Copy>(
 
   named.sort_by_int(it => -counts[key_of(it.complaint, it.address)])
   named
+}
+
+spec fn is_among(mention: Mention, noises: [(ComplaintId, Noise)]) -> Bool {
+  any (id, noise) in noises { id == mention.complaint and noise.address == mention.address }
 }
 
 fn and_others(address: Address, others: Int) -> Text {

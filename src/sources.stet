@@ -2,6 +2,8 @@
 // each other, directly or through others with that address. Its incidents are those that have one
 // of its complaints. Sources and flags are worked out when they're asked for and never saved, so
 // the order of filing plays no part, and a flag lapses by itself.
+part source_proofs
+
 import ./addresses { AddressKey }
 import ./clusters
 import ./complaints { Noise }
@@ -31,42 +33,125 @@ pub type Sources = Map<ComplaintId, Frozen<Source>>
 // The result has these complaints, and all the others with their addresses.
 pub fn find(state: State, ids: [ComplaintId], rule: RepeatRule) -> Sources {
   claim every id in ids { result.has(id) }
-  claim every id, source in result { is_standing_of(state, id, rule, source.standing) }
+  claim every id, source in result { is_source_of(state, id, rule, source) }
 
   var found = Sources()
-  for id in ids {
-    if found.has(id) { continue }
-    for complaints in divide(state, state.entry(id).noise.address.key) {
-      source = Frozen.of(Source {
-        first: complaints[0],
-        standing: standing(state, complaints, rule),
-        complaints,
-      })
+  for done, id in ids {
+    invariant every earlier in ids[..done] { found.has(earlier) }
+    invariant every member, source in found { is_source_of(state, member, rule, source) }
 
-      for member in complaints { found[member] = source }
+    if found.has(id) { continue }
+
+    groups = divide(state, state.entry(id).noise.address.key)
+    for at, complaints in groups {
+      invariant every earlier in ids[..done] { found.has(earlier) }
+      invariant every group in groups[..at] {
+        every member in group { found.has(member) }
+      }
+
+      invariant every member, source in found { is_source_of(state, member, rule, source) }
+
+      add_source(edit found, state, complaints, rule)
     }
   }
 
   found
 }
 
+fn add_source(edit found: Sources, state: State, complaints: [ComplaintId], rule: RepeatRule) {
+  proved require is_whole_source(state, complaints)
+  claim every id: Int { found.has(id) == ((old found).has(id) or complaints.has(id)) }
+  claim every id, source in found {
+    is_source_of(state, id, rule, source)
+      or ((old found).has(id) and identical((old found)[id], source))
+  }
+
+  source = Frozen.of(Source {
+    first: complaints[0],
+    standing: standing(state, complaints, rule),
+    complaints,
+  })
+
+  prove every id in complaints { is_source_of(state, id, rule, source) }
+  for done, id in complaints {
+    invariant every other: Int {
+      found.has(other) == ((old found).has(other) or complaints[..done].has(other))
+    }
+
+    invariant every other, known in found {
+      is_source_of(state, other, rule, known)
+        or ((old found).has(other) and identical((old found)[other], known))
+    }
+
+    found[id] = source
+  }
+}
+
 // The complaints that name an address, in a list for each source.
 fn divide(state: State, address: AddressKey) -> List<List<ComplaintId>> {
+  claim every group in result { is_whole_source(state, group) }
+  claim every id: Int {
+    if state.noise_at(id)?.address.key == address {
+      any group in result { group.has(id) }
+    }
+  }
+
   ids = state.naming(address)
-  labels = clusters.labels(ids.map(id => state.entry(id).noise.position))
+  places = ids.map(id => state.entry(id).noise.position)
+  labels = clusters.labels(places)
+  proof clusters_are_sources(state, address, ids, places)
+
   var groups = Map<Int, List<ComplaintId>>()
-  for at, id in ids { groups.get_or_insert(labels[at], []).push(id) }
+  for done, id in ids {
+    invariant are_grouped(groups, ids[..done], labels)
+
+    groups.get_or_insert(labels[done], []).push(id)
+  }
+
+  proof groups_are_sources(state, address, ids, labels, groups)
   groups.values()
 }
 
 fn standing(state: State, complaints: [ComplaintId], rule: RepeatRule) -> Standing {
-  count = recent_incidents(state, complaints, rule.now).size
+  proved require is_whole_source(state, complaints)
+  claim every id in complaints { is_standing_of(state, id, rule, result) }
+
+  recent = recent_incidents(state, complaints, rule.now)
+  prove every other: Set<IncidentId> {
+    if every incident: Int { other.has(incident) == recent.has(incident) } {
+      other.size <= recent.size
+    }
+  }
+
+  prove every id in complaints {
+    every incident: Int {
+      recent.has(incident) == is_recent_at(state, id, rule.now, incident)
+    }
+  }
+
+  count = recent.size
   Standing { recent_incidents: count, is_repeat: count >= rule.threshold }
 }
 
 fn recent_incidents(state: State, complaints: [ComplaintId], now: Moment) -> Set<IncidentId> {
+  claim every incident: Int {
+    result.has(incident) == any id in complaints { is_recent_in(state, id, now, incident) }
+  }
+
   var found = Set<IncidentId>()
-  for id in complaints {
+  for done, id in complaints {
+    invariant every incident: Int {
+      if found.has(incident) {
+        any other in complaints { is_recent_in(state, other, now, incident) }
+      }
+    }
+
+    invariant every earlier in complaints[..done] {
+      every incident: Int {
+        if is_recent_in(state, earlier, now, incident) { found.has(incident) }
+      }
+    }
+
     entry = state.entry(id)
     if now - thirty_days <= entry.noise.heard_at <= now { found.add(entry.incident) }
   }
@@ -101,10 +186,22 @@ pub fn repeats_in(state: State, area: Area, rule: RepeatRule) -> List<Repeat> {
 
   ids = state.heard_between(rule.now - thirty_days, rule.now)
     .filter(id => state.entry(id).noise.position.is_within(area.radius, area.center))
+  prove every id: Int { ids.has(id) == is_in_area(state, id, area, rule.now) }
   found = find(state, ids, rule)
 
   var earliest = Map<ComplaintId, Repeat>()
-  for id in ids {
+  for done, id in ids {
+    invariant every first, repeat in earliest {
+      state.noise_at(repeat.complaint) == repeat.noise
+        and is_in_area(state, repeat.complaint, area, rule.now)
+        and has_reached_threshold(state, repeat.complaint, rule)
+        and are_one_source(state, repeat.complaint, first)
+    }
+
+    invariant every earlier in ids[..done] {
+      if has_reached_threshold(state, earlier, rule) { earliest.has(found[earlier].first) }
+    }
+
     source = found[id]
     if not source.standing.is_repeat { continue }
     noise = state.entry(id).noise
@@ -113,6 +210,14 @@ pub fn repeats_in(state: State, area: Area, rule: RepeatRule) -> List<Repeat> {
     }
 
     earliest[source.first] = Repeat { complaint: id, noise, standing: source.standing }
+  }
+
+  prove every id in ids {
+    if has_reached_threshold(state, id, rule) {
+      are_one_source(state, id, earliest[found[id].first].complaint)
+    }
+  } by {
+    sources_are_transitive(state, id, found[id].first, earliest[found[id].first].complaint)
   }
 
   earliest.values().sorted_by(repeat => {
@@ -127,6 +232,7 @@ pub fn repeats_in(state: State, area: Area, rule: RepeatRule) -> List<Repeat> {
 // other through complaints with that address. That's so just when no gap has them on different
 // sides.
 pub spec fn are_one_source(state: State, a: Int, b: Int) -> Bool {
+  opaque
   state.noise_at(a) is some(first)
     and state.noise_at(b) is some(second)
     and first.address.key == second.address.key
@@ -160,6 +266,15 @@ pub spec fn has_reached_threshold(state: State, id: Int, rule: RepeatRule) -> Bo
   }
 }
 
+// Whether `source` has just the complaints of `id`'s source, and its count and flag.
+spec fn is_source_of(state: State, id: Int, rule: RepeatRule, source: Source) -> Bool {
+  (every other: Int {
+    source.complaints.has(other) == are_one_source(state, id, other)
+  })
+    and are_one_source(state, id, source.first)
+    and is_standing_of(state, id, rule, source.standing)
+}
+
 // Whether `standing` has the flag and the count of complaint `id`'s source.
 spec fn is_standing_of(state: State, id: Int, rule: RepeatRule, standing: Standing) -> Bool {
   standing.is_repeat == has_reached_threshold(state, id, rule)
@@ -174,11 +289,12 @@ spec fn is_standing_of(state: State, id: Int, rule: RepeatRule, standing: Standi
 // Whether `incident` has a complaint of `id`'s source from the thirty days up to `now`.
 spec fn is_recent_at(state: State, id: Int, now: Moment, incident: Int) -> Bool {
   any other: Int {
-    are_one_source(state, id, other)
-      and state.incident_at(other) == incident
-      and state.noise_at(other) is some(noise)
-      and is_recent(noise, now)
+    are_one_source(state, id, other) and is_recent_in(state, other, now, incident)
   }
+}
+
+spec fn is_recent_in(state: State, id: Int, now: Moment, incident: Int) -> Bool {
+  state.incident_at(id) == incident and state.noise_at(id) is some(noise) and is_recent(noise, now)
 }
 
 // Whether complaint `id` is in the area, and from the thirty days up to `now`.
