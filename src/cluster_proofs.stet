@@ -29,29 +29,20 @@ proof fn square_grows(a: Int, b: Int) {
   claim a * a >= 0
 }
 
-proof fn step_is_short(a: Position, b: Position) {
-  claim is_step(a, b) == is_short(a.x - b.x, a.y - b.y, a.z - b.z)
-}
-
 proof fn box_is_nearer(bounds: Bounds, a: Position, b: Position) {
   require bounds.holds(b)
   claim if is_step(a, b) { bounds.reaches(a) }
   claim if bounds.width() == 0 and bounds.reaches(a) { is_step(a, b) }
 
-  step_is_short(a, b)
+  // Along each axis, the box is at least as near as what's in it.
   square_grows(bounds.x.gap_to(a.x), a.x - b.x)
   square_grows(bounds.y.gap_to(a.y), a.y - b.y)
   square_grows(bounds.z.gap_to(a.z), a.z - b.z)
+
+  // If it's a point, it's no nearer either.
   square_grows(a.x - b.x, bounds.x.gap_to(a.x))
   square_grows(a.y - b.y, bounds.y.gap_to(a.y))
   square_grows(a.z - b.z, bounds.z.gap_to(a.z))
-}
-
-proof fn step_is_mutual(a: Position, b: Position) {
-  claim is_step(a, b) == is_step(b, a)
-
-  step_is_short(a, b)
-  step_is_short(b, a)
 }
 
 proof fn bounds_drop_only_far(bounds: Bounds, these: [Position], those: [Position]) {
@@ -64,7 +55,6 @@ proof fn bounds_drop_only_far(bounds: Bounds, these: [Position], those: [Positio
     }
   } by {
     box_is_nearer(bounds, a, b)
-    step_is_mutual(a, b)
   }
 }
 
@@ -78,7 +68,6 @@ proof fn cells_fit_steps(a: Position, b: Position) {
   claim if cell_of(a) == cell_of(b) { is_step(a, b) }
   claim if is_step(a, b) { are_close(cell_of(a), cell_of(b)) }
 
-  step_is_short(a, b)
   axis_fits_steps(a.x, b.x)
   axis_fits_steps(a.y, b.y)
   axis_fits_steps(a.z, b.z)
@@ -210,6 +199,8 @@ proof fn one_label_is_joined(all: [Position], cells: Cells, a: Position, b: Posi
     if is_past_gap(all, side) { side.has(a) == side.has(b) }
   } by {
     gap_keeps_touching(all, cells, side)
+
+    // Each position is on the same side as its cell.
     cell_is_on_one_side(all, cells, side, place_of(cells, a), a)
     cell_is_on_one_side(all, cells, side, place_of(cells, b), b)
   }
@@ -220,7 +211,6 @@ proof fn step_keeps_label(all: [Position], cells: Cells, joined: [Size], a: Posi
   claim label_of(cells, joined, a) == label_of(cells, joined, b)
 
   cells_fit_steps(a, b)
-  prove are_neighbors(cells, place_of(cells, a), place_of(cells, b))
 }
 
 proof fn joined_has_one_label(

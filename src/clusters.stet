@@ -46,9 +46,6 @@ fn join_cells(cells: Cells) -> List<Size> {
   var sets = UnionFind()
   for at in 0..cells.size {
     invariant joins_only_touching(cells, sets)
-    invariant every a in 0..at {
-      every b in 0..cells.size { has_joined(cells, sets, a, b) }
-    }
 
     around = cells_around(cells, cells.key_at(at))
     for done, other in around {
@@ -81,11 +78,7 @@ fn cells_around(cells: Cells, center: Cell) -> List<Int> {
     invariant has_close_before(cells, center, found, x, center.1 - 2, center.2 - 2)
 
     for y in center.1 - 2..center.1 + 3 {
-      invariant has_close_before(cells, center, found, x, y, center.2 - 2)
-
       for z in center.2 - 2..center.2 + 3 {
-        invariant has_close_before(cells, center, found, x, y, z)
-
         if cells.position((x, y, z)) is some(at) { found.push(at) }
       }
     }

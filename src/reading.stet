@@ -81,12 +81,7 @@ pub fn State.naming(self, address: AddressKey) -> List<ComplaintId> {
   claim every id: Int { result.has(id) == (@noise_at(id)?.address.key == address) }
   claim is_ascending(result)
 
-  ids = @complaints.all_with_key(it => it.address, address).keys()
-  prove every id: Int {
-    ids.has(id) == (@complaints.row(id) is some(filed) and filed.complaint.address.key == address)
-  }
-
-  ascending(ids)
+  ascending(@complaints.all_with_key(it => it.address, address).keys())
 }
 
 // A proof doesn't know how an index orders its ties, so numbers are given in their own order.

@@ -212,8 +212,6 @@ fn most_named<K: Key + Copy>(
 
   var counts = Map<K, Int>(), named = List<Mention>()
   for (complaint, Noise { address, .. }) in noises {
-    invariant every mention in named { is_among(mention, noises) }
-
     key = key_of(complaint, address)
     if not counts.has(key) { named.push(Mention { complaint, address }) }
     counts.increment(key)

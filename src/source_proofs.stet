@@ -114,10 +114,4 @@ proof fn groups_are_sources(
   }
 
   claim every _, group in groups { is_whole_source(state, group) }
-
-  prove every a in ids {
-    every b: Int {
-      if are_one_source(state, a, b) { ids.has(b) }
-    }
-  }
 }

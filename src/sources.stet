@@ -37,9 +37,6 @@ pub fn find(state: State, ids: [ComplaintId], rule: RepeatRule) -> Sources {
 
   var found = Sources()
   for done, id in ids {
-    invariant every earlier in ids[..done] { found.has(earlier) }
-    invariant every member, source in found { is_source_of(state, member, rule, source) }
-
     if found.has(id) { continue }
 
     groups = divide(state, state.entry(id).noise.address.key)
@@ -72,19 +69,7 @@ fn add_source(edit found: Sources, state: State, complaints: [ComplaintId], rule
     complaints,
   })
 
-  prove every id in complaints { is_source_of(state, id, rule, source) }
-  for done, id in complaints {
-    invariant every other: Int {
-      found.has(other) == ((old found).has(other) or complaints[..done].has(other))
-    }
-
-    invariant every other, known in found {
-      is_source_of(state, other, rule, known)
-        or ((old found).has(other) and identical((old found)[other], known))
-    }
-
-    found[id] = source
-  }
+  for id in complaints { found[id] = source }
 }
 
 // The complaints that name an address, in a list for each source.
@@ -123,12 +108,6 @@ fn standing(state: State, complaints: [ComplaintId], rule: RepeatRule) -> Standi
     }
   }
 
-  prove every id in complaints {
-    every incident: Int {
-      recent.has(incident) == is_recent_at(state, id, rule.now, incident)
-    }
-  }
-
   count = recent.size
   Standing { recent_incidents: count, is_repeat: count >= rule.threshold }
 }
@@ -139,19 +118,7 @@ fn recent_incidents(state: State, complaints: [ComplaintId], now: Moment) -> Set
   }
 
   var found = Set<IncidentId>()
-  for done, id in complaints {
-    invariant every incident: Int {
-      if found.has(incident) {
-        any other in complaints { is_recent_in(state, other, now, incident) }
-      }
-    }
-
-    invariant every earlier in complaints[..done] {
-      every incident: Int {
-        if is_recent_in(state, earlier, now, incident) { found.has(incident) }
-      }
-    }
-
+  for id in complaints {
     entry = state.entry(id)
     if now - thirty_days <= entry.noise.heard_at <= now { found.add(entry.incident) }
   }
