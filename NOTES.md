@@ -31,7 +31,8 @@
   address was saved earlier, those digits are shown as #.
 - But seven to nine digits in two or three groups, none longer than five, aren't a phone number, unless
   a group of three is directly followed by a group of four. They're accepted, and printed in full
-  whenever they were saved.
+  whenever they were saved. But if an early release saved the caller's own number in another script's
+  digits, it's shown as #, by rule 3.
 - A complaint is refused if its address has the caller's own number, all of their name, or any word of
   it but a title, an initial or a particle such as "de". Case, accents, spaces and punctuation make no
   difference, so "Mc Donald" and "mcdonald84" both have the name McDonald.

@@ -1,6 +1,7 @@
 // Street addresses, and when two of them match.
 import unicode
 import server/store
+import ./callers { Complainant }
 import ./phone_numbers
 
 const max_address_size = 200
@@ -36,6 +37,16 @@ pub AddressV1 is store.Row
 
 // The address as it's printed. An earlier release may have saved one with a phone number in it.
 pub fn Address.text(self) -> Text { phone_numbers.hide(@written) }
+
+// Early releases looked for the caller's own number only in ASCII digits, so they saved it in
+// others. If it's grouped like a house's, `text` wouldn't hide it.
+pub fn Address.without_number_of(self, complainant: Complainant) -> Address {
+  if @written.is_ascii() {
+    self
+  } else {
+    Address { ..self, written: complainant.hide_in(@written) }
+  }
+}
 
 pub fn parse(text: Str) -> Address? {
   // An address is printed on other people's terminals.

@@ -35,8 +35,27 @@ pub fn Caller.complainant(self) -> Complainant { Complainant { last_digits: reve
 
 // Whether `text` has the caller's name, or their number even with words among its digits.
 pub fn Caller.is_identified_by(self, text: Str) -> Bool {
-  digits = text.chars.filter_map(c => unicode.digit_value(c)).map(digit => "{digit}").join("")
-  names.is_in(reveal @name, text) or digits.contains(reveal @last_digits)
+  names.is_in(reveal @name, text) or digits_of(text).contains(reveal @last_digits)
+}
+
+// Replaces each digit with #, wherever the complainant's number is written between two words.
+pub fn Complainant.hide_in(self, text: Str) -> Text {
+  var hidden = "", part = ""
+  for c in text.chars {
+    part.push_char(c)
+    if unicode.is_letter(c) { hidden.add(@hide_if_own(replace(edit part, ""))) }
+  }
+
+  hidden + @hide_if_own(part)
+}
+
+fn Complainant.hide_if_own(self, part: Str) -> Text {
+  if digits_of(part).contains(@last_digits) { phone_numbers.hide_digits(part) } else { part }
+}
+
+// The digits of any script, in ASCII.
+fn digits_of(text: Str) -> Text {
+  text.chars.filter_map(c => unicode.digit_value(c)).map(digit => "{digit}").join("")
 }
 
 pub type ShownCount = Int where it >= 3

@@ -1,4 +1,5 @@
 // What a complaint says, and when two complaints are about the same incident.
+import server/store
 import ./addresses { Address }
 import ./callers { Complainant }
 import ./positions { Meters, Position }
@@ -13,6 +14,29 @@ pub data Complaint {
   address: Address,
   kind: Kind,
 }
+
+pub Complaint is store.Row {
+  version = 2
+  fn upgrade(take old: ComplaintV1) -> Complaint {
+    Complaint {
+      address: old.address.without_number_of(old.complainant),
+      complainant: old.complainant,
+      heard_at: old.heard_at,
+      position: old.position,
+      kind: old.kind,
+    }
+  }
+}
+
+data ComplaintV1 {
+  complainant: Complainant,
+  heard_at: Moment,
+  position: Position,
+  address: Address,
+  kind: Kind,
+}
+
+pub ComplaintV1 is store.Row
 
 // A complaint without who made it.
 pub data Noise { heard_at: Moment, position: Position, address: Address, kind: Kind }

@@ -36,7 +36,10 @@ pub fn starts_with_ordinal(text: Str) -> Bool {
 
 fn hide_if_phone(part: Str) -> Text {
   groups = group_sizes(part)
-  if groups.sum() < min_digits or is_house_number(groups) { return part }
+  if groups.sum() < min_digits or is_house_number(groups) { part } else { hide_digits(part) }
+}
+
+pub fn hide_digits(part: Str) -> Text {
   var hidden = ""
   for c in part.chars {
     hidden.push_char(if unicode.is_digit(c) { '#' } else { c })
@@ -47,10 +50,8 @@ fn hide_if_phone(part: Str) -> Text {
 
 // How many digits there are in each unbroken run of them.
 fn group_sizes(part: Str) -> List<Int> {
-  unicode
-    .split_where(part, c => not unicode.is_digit(c))
-    .map(group => group.char_count())
-    .filter(size => size > 0)
+  groups = unicode.split_where(part, c => not unicode.is_digit(c))
+  groups.map(group => group.char_count()).filter(size => size > 0)
 }
 
 // Whether seven or more digits are grouped as in "104-20 68 Dr", and not as in "1 555 0101".
