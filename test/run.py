@@ -93,6 +93,22 @@ def a_month():
     assert len(repeats) == houses and all("3 incidents" in line for line in repeats)
 
 
+def one_address():
+    """Three crowds share an address. Two are just over 1 km apart, and the third is along a road."""
+    def position(n):
+        step = n // 3
+        if n % 3 == 2:
+            return f"21,{step * 0.005:.6f}"
+        return f"{20 + n % 3 / 100 + step % 500 / 1e6:.6f},{step // 500 / 1e6:.6f}"
+
+    lines = [report(0, timedelta(days=1 + n // 3 % 3), position(n), "1 Main St") for n in range(SIZE)]
+    timed("file one address", lambda: file_all(lines))
+    repeats = timed("repeats", lambda: Client().all_pages("repeats 20,0 200000"))
+    assert len(repeats) == 3 and f"{SIZE // 3:,} incidents" in repeats[0], repeats
+    assert "1 Main St (20.00" in repeats[1] and "1 Main St (20.01" in repeats[2], repeats
+    assert all(", 3 incidents" in line for line in repeats[1:]), repeats
+
+
 def longest_line():
     line = report(0, timedelta(0), "-5,-5", "é" * 100).encode().ljust(1024).decode()
     assert Client().send(line)[0].startswith("OK complaint")
@@ -108,6 +124,9 @@ try:
     assert Client().send("close 1") == ["OK closed incident 1\n"]
     listed = Client().all_pages("list")
     assert sum(line.startswith("incident") for line in listed) == SIZE // 3 * 3 + 1
+
+    one_address()
+    listed = Client().all_pages("list")
 
     assert subprocess.run(COMMAND, capture_output=True, timeout=60).returncode == 3
     for bad in (["--threshold", "0"], ["--gap=-1h"], ["--distance=-1"]):
