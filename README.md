@@ -43,8 +43,8 @@ An address may share one word with its caller if that word is in the street's na
 reports `12 Lee Hwy`. The name has to be one or two words after a house number, and end in Street,
 Avenue, Road, Boulevard, Drive, Lane, Place, Court, Square, Way, Park, Terrace, Highway, Parkway,
 Freeway, Expressway, Turnpike, Circle, Crescent, Alley, Plaza or Trail, or a short form such as Hwy.
-Any other address that shares a word is refused, as is one that seems to have two streets. To get an
-honest one in, such as `12 Lee Loop`, leave NAME blank.
+The address is refused if the word is anywhere else, or if it seems to have a second street, though a
+shared title or initial doesn't count. To get an honest one in, such as `12 Lee Loop`, leave NAME blank.
 
 Seven or more digits in a row count as a phone number, even with spaces or punctuation among them.
 The exception is seven to nine digits in two or three groups of up to five, as in `104-20 68 Dr` or a
@@ -102,8 +102,11 @@ These take the store library's word for its tables and indexes, and start from a
 - `list`, `show` and `repeats` print a flag only for a source whose incidents in the thirty days up
   to the request reach the threshold. A source's line in `show` is flagged whenever they do, and the
   search behind `repeats` misses no such source in the area.
-- These proofs take it as given which addresses are one source, and which phone numbers are one
-  complainant. Deciding that is only tested, and a mistake there would give a wrong flag or count.
+- A source has just the complaints with matching addresses that steps of up to 1,000 meters join,
+  whatever their age and whatever order they were filed in. So an incident at a distant building with
+  the same address never counts toward its flag.
+- These proofs take it as given which addresses match, and which phone numbers are one complainant.
+  Deciding that is only tested, and a mistake there would give a wrong flag or count.
 - They stop at the functions that write those lines. Putting lines together into a page is only
   tested, and so is that no other text looks like a count or a flag.
 
@@ -124,16 +127,19 @@ These take the store library's word for its tables and indexes, and start from a
   module src/incidents.stet can read the table that says who made each complaint.
 - **On every write,** as well as by proof: no complaint is changed or removed, its incident exists and
   isn't split, an incident that gains a complaint is open, and only incidents are on the open list.
-- **Only tested, about callers:** that an address with the caller's name or anyone's phone number is
-  refused, and that no reply or log line repeats either from a request. Whole sessions are also played
+- **Only tested, about callers:** that an address is refused if it has the caller's name or number, or
+  anyone's number in a usual form, and that no reply or log line repeats those from a request. Whole sessions are also played
   twice with different callers, and every reply and log line has to match but for the counts.
 - **Only tested, otherwise:** parsing, turning degrees into meters, matching addresses and phone
-  numbers, an incident's links, which incident keeps its number, and the rest of each reply's text. So
-  is that confirmed writes survive crashes, full disks and clients that act at once.
+  numbers, an incident's links, which incident keeps its number, the order of `repeats` and that it
+  lists a source once, upgrading saved data, and the rest of each reply's text. So is that confirmed
+  writes survive crashes, full disks and clients that act at once.
 - **Not checked:** an address is printed even if it has the name of someone other than its caller, a
   nickname or a misspelling, a name that reads as its street, or a number that's spelled out. So is
   one with someone else's number in parts, like "555, 0101", or grouped like a house's, like
   "5550 101". Keeping those out is intake's job.
 
 Filing takes longer the more complaints there are within the gap, across the whole city. It's under
-a millisecond with 1,000, and about 10 ms with 30,000.
+a millisecond with 1,000, and about 10 ms with 30,000. `list`, `show` and `repeats` read every
+complaint, of any age, at the addresses that they cover. That took under 0.2 s with 60,000 at one
+address, and about as long for `repeats` over a whole city with 300,000 from three years.
