@@ -45,12 +45,17 @@ pub fn Complaint.noise(self) -> Noise {
   Noise { heard_at: @heard_at, position: @position, address: @address, kind: @kind }
 }
 
+// When and where a noise was heard, which is all that grouping goes by.
+pub data Point { heard_at: Moment, position: Position }
+
+pub fn Complaint.point(self) -> Point { Point { heard_at: @heard_at, position: @position } }
+
 pub type Gap = Duration where it >= 0s
 
 // How close two complaints have to be, in time and on the ground, to be in the same incident.
 pub data Reach { gap: Gap, distance: Meters }
 
-pub fn Reach.links(self, a: Complaint, b: Complaint) -> Bool {
+pub fn Reach.links(self, a: Point, b: Point) -> Bool {
   claim result == @covers(a, b)
 
   a.heard_at - b.heard_at <= @gap
@@ -59,11 +64,9 @@ pub fn Reach.links(self, a: Complaint, b: Complaint) -> Bool {
 }
 
 // The spec's "within the gap and distance".
-pub spec fn Reach.covers(self, a: Complaint, b: Complaint) -> Bool {
+pub spec fn Reach.covers(self, a: Point, b: Point) -> Bool {
   (a.heard_at.micros() - b.heard_at.micros()).abs() <= @gap.micros()
     and a.position.is_within(@distance, b.position)
 }
 
-pub proof fn Reach.is_mutual(self, a: Complaint, b: Complaint) {
-  claim @covers(a, b) == @covers(b, a)
-}
+pub proof fn Reach.is_mutual(self, a: Point, b: Point) { claim @covers(a, b) == @covers(b, a) }

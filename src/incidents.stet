@@ -6,7 +6,7 @@ import server/saved_state
 import server/store
 import ./addresses { AddressKey }
 import ./callers { Complainant, Headcount }
-import ./complaints { Complaint, Noise, Reach }
+import ./complaints { Complaint, Noise, Point, Reach }
 import ./refusal { Refusal }
 
 // Complaints are numbered from 1, in the order that they arrive.
@@ -132,18 +132,19 @@ pub fn State.file(edit self, take complaint: Complaint, reach: Reach) -> Filing 
 
 // Decides where a complaint goes.
 fn State.plan_filing(self, complaint: Complaint, reach: Reach) -> Filing {
-  claim if any other: Int { @is_near(other, complaint, reach) } {
-    @is_near(result.incident, complaint, reach)
+  claim if any other: Int { @is_near(other, complaint.point(), reach) } {
+    @is_near(result.incident, complaint.point(), reach)
   } else {
     result.incident == result.complaint
   }
 
   claim every other: Int {
-    result.merged.has(other) == (other != result.incident and @is_near(other, complaint, reach))
+    result.merged.has(other)
+      == (other != result.incident and @is_near(other, complaint.point(), reach))
   }
 
   id = @complaints.size() + 1
-  nearby = @incidents_near(complaint, reach)
+  nearby = @incidents_near(complaint.point(), reach)
 
   // The largest keeps its number, so that the fewest rows are rewritten.
   incident = nearby.max_by(other => (@complaint_count(other), -other)) else id
@@ -158,14 +159,14 @@ fn State.plan_filing(self, complaint: Complaint, reach: Reach) -> Filing {
   Filing { complaint: id, incident, effect, merged: nearby.filter(other => other != incident) }
 }
 
-fn State.incidents_near(self, complaint: Complaint, reach: Reach) -> List<IncidentId> {
+fn State.incidents_near(self, point: Point, reach: Reach) -> List<IncidentId> {
   claim is_ascending(result)
-  claim every incident: Int { result.has(incident) == @is_near(incident, complaint, reach) }
+  claim every incident: Int { result.has(incident) == @is_near(incident, point, reach) }
 
-  (first, last) = (complaint.heard_at - reach.gap, complaint.heard_at + reach.gap)
+  (first, last) = (point.heard_at - reach.gap, point.heard_at + reach.gap)
   within_gap = @complaints.all_by(it => it.heard_at).from(first).through(last).values()
   prove every id: Int {
-    if @complaints.row(id) is some(filed) and reach.covers(complaint, filed.complaint) {
+    if @complaints.row(id) is some(filed) and reach.covers(point, filed.complaint.point()) {
       within_gap.has(filed)
     }
   }
@@ -173,14 +174,14 @@ fn State.incidents_near(self, complaint: Complaint, reach: Reach) -> List<Incide
   var found = Set<IncidentId>()
   for done, filed in within_gap {
     invariant every incident: Int {
-      if found.has(incident) { @is_near(incident, complaint, reach) }
+      if found.has(incident) { @is_near(incident, point, reach) }
     }
 
     invariant every earlier in within_gap[..done] {
-      if reach.covers(complaint, earlier.complaint) { found.has(earlier.incident) }
+      if reach.covers(point, earlier.complaint.point()) { found.has(earlier.incident) }
     }
 
-    if reach.links(complaint, filed.complaint) { found.add(filed.incident) }
+    if reach.links(point, filed.complaint.point()) { found.add(filed.incident) }
   }
 
   ascending(found.keys())
@@ -235,12 +236,12 @@ pub spec fn State.incident_at(self, id: Int) -> Int? { @complaints.row(id)?.inci
 
 spec fn State.is_open(self, id: Int) -> Bool { @open.row(id) is not none }
 
-// Whether `incident` has a complaint that's within reach of this one.
-spec fn State.is_near(self, incident: Int, complaint: Complaint, reach: Reach) -> Bool {
+// Whether `incident` has a complaint that's within reach of this point.
+spec fn State.is_near(self, incident: Int, point: Point, reach: Reach) -> Bool {
   any id: Int {
     @complaints.row(id) is some(filed)
       and filed.incident == incident
-      and reach.covers(complaint, filed.complaint)
+      and reach.covers(point, filed.complaint.point())
   }
 }
 
@@ -260,17 +261,19 @@ spec fn is_filing(
 
   // Its incident takes in those that it's near, and no others.
   is_placed = after.incident_at(id) == incident
-    and (incident == id or before.is_near(incident, complaint, reach))
+    and (incident == id or before.is_near(incident, complaint.point(), reach))
   is_merged = every at: Int {
     if before.incident_at(at) is some(was) {
-      after.incident_at(at) == if before.is_near(was, complaint, reach) { incident } else { was }
+      after.incident_at(at)
+        == if before.is_near(was, complaint.point(), reach) { incident } else { was }
     }
   }
 
   // Its incident is open, and only those that were merged into it leave the open list.
   is_listed = every at: Int {
     after.is_open(at)
-      == (at == incident or (before.is_open(at) and not before.is_near(at, complaint, reach)))
+      == (at == incident
+        or (before.is_open(at) and not before.is_near(at, complaint.point(), reach)))
   }
 
   is_added and is_placed and is_merged and is_listed
@@ -280,7 +283,7 @@ spec fn State.are_neighbors(self, a: Int, b: Int, reach: Reach) -> Bool {
   a != b
     and @complaint_at(a) is some(first)
     and @complaint_at(b) is some(second)
-    and reach.covers(first, second)
+    and reach.covers(first.point(), second.point())
 }
 
 // Each complaint's incident exists and hasn't been merged away, and so does each open one.
@@ -363,7 +366,7 @@ proof fn filing_leaves_no_strays(
 
   // In an incident that it joins, a complaint either had a neighbor or is the one that it's near.
   prove every at: Int {
-    if before.incident_at(at) is some(was) and before.is_near(was, complaint, reach) {
+    if before.incident_at(at) is some(was) and before.is_near(was, complaint.point(), reach) {
       after.has_neighbor(at, reach) and after.has_neighbor(id, reach)
     }
   }

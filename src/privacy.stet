@@ -70,10 +70,13 @@ pub fn writes_hide_callers(
 
 proof fn plans_agree(a: State, b: State, x: Complaint, y: Complaint, reach: Reach) {
   require are_alike(a, b), x.noise() == y.noise()
-  claim every id: Int { a.is_near(id, x, reach) == b.is_near(id, y, reach) }
+  claim every id: Int {
+    a.is_near(id, x.point(), reach) == b.is_near(id, y.point(), reach)
+  }
+
   claim a.plan_filing(x, reach) == b.plan_filing(y, reach)
 
-  are_same(a.incidents_near(x, reach), b.incidents_near(y, reach))
+  are_same(a.incidents_near(x.point(), reach), b.incidents_near(y.point(), reach))
   have_same_size(a.complaints.contents(), b.complaints.contents())
   prove every id: Int { a.complaint_count(id) == b.complaint_count(id) } by {
     have_same_size(
