@@ -1,5 +1,5 @@
 // The saved complaints, and how they're grouped into incidents. Only this module can change them.
-part privacy, reading, store_rules
+part amending, privacy, reading, store_rules
 
 import server/rules
 import server/saved_state
@@ -7,16 +7,20 @@ import server/store
 import ./addresses { AddressKey }
 import ./callers { Complainant, Headcount }
 import ./complaints { Complaint, Noise, Point, Reach }
+import ./division { Member }
 import ./refusal { Refusal }
 
 // Complaints are numbered from 1, in the order that they arrive.
 pub type ComplaintId = Int
 
-// An incident has the number of the complaint that opened it. So when it's merged into another, its
-// number still leads there, by way of that complaint.
+// An incident has the number of one of its complaints, at first the one that opened it. So when
+// it's merged into another, its number still leads there, by way of that complaint.
 pub type IncidentId = Int
 
 pub data Filed { complaint: Complaint, incident: IncidentId }
+
+// `leaving` has the incidents that were left when the complaint was withdrawn.
+pub data Withdrawn { complaint: Complaint, leaving: List<IncidentId> }
 
 pub data Open {}
 
@@ -34,9 +38,11 @@ pub Indexes is store.Indexes<ComplaintId, Filed> {
   }
 }
 
-// The complaints are private, since they say who called. reading.stet gives out the rest.
+// The complaints are private, since they say who called. reading.stet gives out the rest. Those
+// that are withdrawn have their own table, so that no search or count can come across them.
 pub type State {
   complaints: store.Table<ComplaintId, Filed, store.InMemory, Indexes> = store.Table(),
+  withdrawn: store.Table<ComplaintId, Withdrawn> = store.Table(),
   pub readonly open: store.Table<IncidentId, Open> = store.Table(),
 }
 
@@ -52,10 +58,15 @@ fn State.complaint_count(self, incident: IncidentId) -> Int {
   @complaints.count_by(it => it.incident, incident)
 }
 
+// Refuses the number of any complaint that doesn't stand.
+fn State.standing(self, id: ComplaintId) -> Filed {
+  @complaints.get(id) else fail if @withdrawn.has(id) { Refusal.withdrawn } else { Refusal.missing }
+}
+
 // ## Changes
 
-pub type Change = file(Complaint) | close(IncidentId)
-pub type Outcome = filed(Filing) | closed(IncidentId)
+pub type Change = file(Complaint) | close(IncidentId) | withdraw(ComplaintId)
+pub type Outcome = filed(Filing) | closed(IncidentId) | withdrew(Withdrawal)
 
 // Makes a change, and returns once it's on disk. main.stet claims that nothing else writes. The
 // rules here depend on the settings and the request, which the store's own rules can't see.
@@ -80,6 +91,7 @@ pub fn State.apply(edit self, change: Change, reach: Reach) -> Outcome {
       @close(id)
       :closed(id)
     }
+    :withdraw(id) => :withdrew(@withdraw(id, reach))
   }
 }
 
@@ -143,7 +155,7 @@ fn State.plan_filing(self, complaint: Complaint, reach: Reach) -> Filing {
       == (other != result.incident and @is_near(other, complaint.point(), reach))
   }
 
-  id = @complaints.size() + 1
+  id = @complaints.size() + @withdrawn.size() + 1
   nearby = @incidents_near(complaint.point(), reach)
 
   // The largest keeps its number, so that the fewest rows are rewritten.
@@ -222,8 +234,7 @@ pub fn State.close(edit self, id: IncidentId) {
   claim identical(@complaints, old @complaints)
   claim if (old self).is_well_formed() { @is_well_formed() }
 
-  incident = @incident_of(id) else fail Refusal.missing
-  if incident != id { fail Refusal.merged }
+  if @standing(id).incident != id { fail Refusal.merged }
   if not @open.has(id) { fail Refusal.closed }
   @open.remove(id)
 }
@@ -323,6 +334,10 @@ spec fn has_made(state: State, change: Change, outcome: Outcome) -> Bool {
       and state.incident_at(filing.complaint) == filing.incident
       and state.is_open(filing.incident)
     :close(id) => outcome is :closed(closed) and closed == id and not state.is_open(id)
+    :withdraw(id) => outcome is :withdrew(withdrawal)
+      and withdrawal.complaint == id
+      and state.complaint_at(id) is none
+      and state.withdrawn.row(id)?.leaving == withdrawal.leaving
   }
 }
 
@@ -334,11 +349,13 @@ spec fn keeps_grouping(before: State, after: State, reach: Reach) -> Bool {
   not before.is_grouped(reach) or after.is_grouped(reach)
 }
 
-// A complaint in an open incident is still in an open one, unless staff asked to close that.
+// A standing complaint in an open incident is still in an open one, unless staff asked to close
+// that.
 spec fn keeps_open(before: State, after: State, change: Change) -> Bool {
   every id: Int {
     if before.incident_at(id) is some(was) and before.is_open(was) {
       (change is :close(closed) and closed == was)
+        or (change is :withdraw(withdrawn) and withdrawn == id)
         or (after.incident_at(id) is some(now) and after.is_open(now))
     }
   }

@@ -85,6 +85,40 @@ test "in any order, complaints share an incident exactly when a chain links them
   }
 }
 
+// ## Withdrawing
+
+// The incident of each of the first `count` complaints, with 0 for one that doesn't stand.
+fn State.grouping(self, count: Int) -> List<IncidentId> {
+  List.filled_by(count, at => @incident_of(at + 1) else 0)
+}
+
+test "a withdrawal divides an incident, and each part is open or closed as that was" {
+  var state = filed_in_order([2, 4, 0, 6, 20].map(block => noise(0m, block)))
+  is_open = each(true, false)
+  if not is_open { state.close(1) }
+
+  expect state.withdraw(1, reach) == Withdrawal { complaint: 1, incident: 1, leaving: [2, 3] }
+  expect state.grouping(5) == [0, 2, 3, 2, 5]
+  expect state.open.all().keys() == [2, 3, 5].filter(id => is_open or id == 5)
+}
+
+test "the part that has an incident's own complaint keeps its number, though it isn't the lowest" {
+  var state = filed_in_order([0, 4, 4, 2, 6].map(block => noise(0m, block)))
+  expect state.withdraw(5, reach).leaving == [2]
+  expect state.grouping(5) == [2, 2, 2, 2, 0]
+}
+
+test "today's gap and distance divide the complaint's incident, and neither divide nor merge others" {
+  var state = filed_in_order([0, 2, 4, 9, 11].map(block => noise(0m, block)))
+  if each(true, false) {
+    expect state.withdraw(3, Reach { ..reach, distance: 10 }).leaving == [1, 2]
+    expect state.grouping(5) == [1, 2, 0, 4, 4]
+  } else {
+    expect state.withdraw(2, Reach { ..reach, distance: 1_000 }).leaving == [1]
+    expect state.grouping(5) == [1, 0, 1, 4, 4]
+  }
+}
+
 // ## The store's rules
 
 // The rule that the store would refuse a change for. Incident 1 has complaints 1 and 2, incident 3
@@ -115,15 +149,44 @@ test "the store refuses to change or remove a complaint" {
   expect rule_broken_by((edit state) => state.complaints.put(2, other)) == rule
 }
 
+test "the store accepts any withdrawal" {
+  id = each(1..=4)
+  expect rule_broken_by((edit state) => { _ = state.withdraw(id, reach) }) is none
+}
+
+test "the store refuses to change a complaint as it's withdrawn, or to give its number to another" {
+  other = Withdrawn { complaint: noise(0m, 1, caller: 1), leaving: [] }
+  expect rule_broken_by((edit state) => {
+    state.complaints.remove(2)
+    state.withdrawn.insert(2, other)
+  }) == "a complaint is never changed or removed"
+
+  expect rule_broken_by((edit state) => state.withdrawn.insert(2, other))
+    == "a number belongs to one complaint"
+}
+
+test "the store refuses a withdrawal that leaves the rest with its number, or closes them" {
+  (into, rule) = each(
+    (1, "an incident has the complaint with its number"),
+    (2, "an incident that gains a complaint is open"),
+  )
+  expect rule_broken_by((edit state) => {
+    _ = state.withdraw(1, reach)
+    state.move(2, into)
+    state.open.remove(2)
+  }) == rule
+}
+
 test "the store refuses a complaint in an incident that doesn't exist" {
   stray = Filed { complaint: noise(0m, 0), incident: each(2, 9) }
   expect rule_broken_by((edit state) => state.complaints.insert(5, stray))
     == "a complaint's incident exists"
 }
 
-test "the store refuses to split an incident" {
+test "the store refuses to split an incident if no complaint is amended" {
   (id, into) = each((2, 2), (2, 3), (1, 3))
-  expect rule_broken_by((edit state) => state.move(id, into)) == "an incident is never split"
+  expect rule_broken_by((edit state) => state.move(id, into))
+    == "only amending a complaint splits an incident"
 }
 
 test "the store refuses to hide a complaint in a closed incident" {

@@ -23,6 +23,7 @@ claim before incidents.save(change, _) inside talk.respond {
   match change {
     :file(complaint) => protocol.parse returned :report(complaint)
     :close(id) => protocol.parse returned :close(id)
+    :withdraw(id) => protocol.parse returned :withdraw(id)
   }
 }
 

@@ -601,3 +601,94 @@ test "a highway, a parkway or a circle may share a word with the caller, and an 
     }
   })
 }
+
+// ## Withdrawing, restoring and correcting
+
+// An hour of the day, in UTC, some days ago.
+fn days_ago(days: Int, hour: Str = "22:00") -> Text {
+  "{"{Clock.now() - day * days}"[..10]}T{hour}:00Z"
+}
+
+fn complain(
+  latitude: Str = "40.730",
+  when: Str = "",
+  address: Str = "12 Oak St",
+  phone: Str = "867-5309",
+) -> Text {
+  heard_at = if when.is_empty() { days_ago(1) } else { Text(when) }
+  send("staff", "report Ann Lee | {phone} | {heard_at} | {latitude},-73.98 | {address} | music")
+}
+
+// Three callers' complaints, 111 m apart, which make incident 1.
+fn file_row() {
+  for n in 0..3 {
+    expect complain("40.73{n}", phone: "555-010{n}").ends_with("incident 1")
+  }
+}
+
+fn open_incidents() -> List<Text> {
+  headings = items_of(send("staff", "list")).filter(line => line.starts_with("incident "))
+  headings.map(line => Text(line.words().list()[1]))
+}
+
+fn restart_for_staff() {
+  scenarios.close("staff")
+  power_loss()
+  start([])
+}
+
+test "a withdrawal splits an incident, and the complaint's number isn't used again" {
+  with_server(() => {
+    file_row()
+    since = checkpoint()
+    expect send("staff", "withdraw 2") == "OK withdrew complaint 2, leaving incidents 1, 3"
+    expect since.log_lines() == [`info: complaint withdrawn complaint=2 incident=1 leaving="1,3"`]
+    expect open_incidents() == ["1", "3"]
+    expect send("staff", "list").count("1 complaint, complainants: fewer than three\n") == 2
+
+    restart_for_staff()
+    expect send("staff", "show 2") == "complaint 2 was withdrawn, leaving incidents 1, 3\nOK"
+    for line in ["withdraw 2", "close 2"] {
+      expect send("staff", line).starts_with("ERR withdrawn: ")
+    }
+
+    expect complain("40.740") == "OK complaint 4 opened incident 4"
+  })
+}
+
+test "what's left of a closed incident is closed, and a lone complaint leaves nothing" {
+  with_server(() => {
+    file_row()
+    _ = send("staff", "close 1")
+    expect send("staff", "withdraw 1") == "OK withdrew complaint 1, leaving incident 2"
+    expect send("staff", "list") == "OK no incidents are open"
+
+    _ = complain("40.740")
+    expect send("staff", "withdraw 4") == "OK withdrew complaint 4"
+    expect send("staff", "show 4") == "complaint 4 was withdrawn\nOK"
+    expect open_incidents().is_empty()
+  })
+}
+
+test "a withdrawal can make a source a repeat" {
+  with_server(() => {
+    for hour in ["20:00", "21:00", "22:00"] { _ = complain(when: days_ago(1, hour)) }
+    _ = complain(when: days_ago(3))
+    expect open_incidents() == ["1", "4"] and source_lines("list").is_empty()
+
+    expect send("staff", "withdraw 2") == "OK withdrew complaint 2, leaving incidents 1, 3"
+    expect send("staff", "repeats 40.73,-73.98 500")
+      == "repeat 1: 12 Oak St (40.730000,-73.980000), 3 incidents in the last 30 days\nOK"
+  })
+}
+
+test "a withdrawn complaint joins no two buildings, and nobody joins its incident" {
+  with_server(() => {
+    for latitude in ["40.730", "40.746", "40.738"] { _ = complain(latitude) }
+    expect source_lines("list").size == 3
+
+    expect send("staff", "withdraw 3") == "OK withdrew complaint 3"
+    expect source_lines("show 1") == ["  source: 12 Oak St, 1 incident in the last 30 days"]
+    expect complain("40.738") == "OK complaint 4 opened incident 4"
+  })
+}

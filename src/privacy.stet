@@ -8,6 +8,8 @@ spec fn are_alike(a: State, b: State) -> Bool {
     a.noise_at(id) == b.noise_at(id)
       and a.incident_at(id) == b.incident_at(id)
       and a.is_open(id) == b.is_open(id)
+      and a.withdrawn.row(id)?.complaint.noise() == b.withdrawn.row(id)?.complaint.noise()
+      and a.withdrawn.row(id)?.leaving == b.withdrawn.row(id)?.leaving
   }
 }
 
@@ -23,6 +25,7 @@ pub proof fn reads_hide_callers(
   require are_alike(a, b)
 
   claim a.incident_of(id) == b.incident_of(id)
+  claim a.left_by(id) == b.left_by(id)
   claim if a.incident_at(id) is not none { a.entry(id) == b.entry(id) }
   claim a.heard_between(first, last) == b.heard_between(first, last) by {
     are_same(a.heard_between(first, last), b.heard_between(first, last))
@@ -38,7 +41,7 @@ pub proof fn reads_hide_callers(
 spec fn are_alike_changes(x: Change, y: Change) -> Bool {
   match x {
     :file(complaint) => y is :file(other) and complaint.noise() == other.noise()
-    :close(_) => x == y
+    :close(_) | :withdraw(_) => x == y
   }
 }
 

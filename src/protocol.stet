@@ -18,6 +18,7 @@ pub type Request =
   | list(after: IncidentId)
   | show(id: ComplaintId, after: ComplaintId)
   | close(IncidentId)
+  | withdraw(ComplaintId)
   | repeats(area: Area, after: Int)
   | help
   | quit
@@ -33,10 +34,8 @@ pub fn parse(line: Str, now: Moment) -> Request {
       [id, ..] = words else fail Refusal.usage
       :show(parse_number(id), parse_after(words[1..]))
     }
-    "close" => {
-      [id] = words else fail Refusal.usage
-      :close(parse_number(id))
-    }
+    "close" => :close(parse_only_number(words))
+    "withdraw" => :withdraw(parse_only_number(words))
     "repeats" => {
       [center, radius, ..] = words else fail Refusal.usage
       :repeats(parse_area(center, radius), parse_after(words[2..]))
@@ -54,6 +53,11 @@ fn parse_after(words: [Str]) -> Int {
     ["after", number] => parse_number(number)
     else => fail Refusal.usage
   }
+}
+
+fn parse_only_number(words: [Str]) -> Int {
+  [word] = words else fail Refusal.usage
+  parse_number(word)
 }
 
 fn parse_number(word: Str) -> Int { word.parse_digits(10) else fail Refusal.number }

@@ -49,6 +49,9 @@ pub fn State.incident(self, id: IncidentId) -> Incident {
 
 pub fn State.incident_of(self, id: ComplaintId) -> IncidentId? { @complaints.get(id)?.incident }
 
+// The incidents that were left when a complaint was withdrawn, or none if it isn't withdrawn.
+pub fn State.left_by(self, id: ComplaintId) -> List<IncidentId>? { @withdrawn.get(id)?.leaving }
+
 // What a complaint says, and the incident that it's in.
 pub data Entry { noise: Noise, incident: IncidentId }
 

@@ -17,6 +17,7 @@ pub fn help(reach: Reach, threshold: Threshold) -> Text {
     list                     list the open incidents
     show N                   show incident N, or the one that has complaint N
     close N                  close incident N
+    withdraw N               take complaint N out of its incident
     repeats LAT,LON METERS   list the repeat sources in an area
     quit                     disconnect
     TIME is now, or like 2027-01-06T23:10:00-05:00. NAME may be blank.
@@ -34,6 +35,7 @@ pub fn confirmed(outcome: Outcome) -> Text {
   match outcome {
     :filed(filing) => filed(filing)
     :closed(incident) => "OK closed incident {incident}\n"
+    :withdrew(it) => "OK withdrew complaint {it.complaint}{leaving_text(it.leaving)}\n"
   }
 }
 
@@ -41,6 +43,11 @@ fn filed(filing: Filing) -> Text {
   var reply = "OK complaint {filing.complaint} {filing.effect.name} incident {filing.incident}"
   if not filing.merged.is_empty() { reply.add(", and merged {numbers(filing.merged)} into it") }
   reply + "\n"
+}
+
+fn leaving_text(left: [IncidentId]) -> Text {
+  if left.is_empty() { return "" }
+  ", leaving {if left.size == 1 { "incident" } else { "incidents" }} {numbers(left)}"
 }
 
 // Lists a page of the open incidents.
@@ -102,6 +109,10 @@ fn flag_line(flagged: [Mention]) -> Text {
 pub fn show(state: State, id: ComplaintId, rule: RepeatRule, after: ComplaintId) -> Text {
   claim before source_line(mention, standing, _) {
     standing.is_repeat == is_repeat(state, mention, rule)
+  }
+
+  if state.left_by(id) is some(left) {
+    return "complaint {id} was withdrawn{leaving_text(left)}\nOK\n"
   }
 
   incident = state.incident(state.incident_of(id) else fail Refusal.missing)

@@ -3,9 +3,19 @@ part of incidents
 
 pub State is saved_state.Stored {
   fn rules(before: State, after: State, edit tx: saved_state.Tx) {
-    State { complaints, open } = after
+    State { complaints, withdrawn, open } = after
 
-    are_kept = complaints.all_changes(before.complaints, (_, was, now) => {
+    are_kept = complaints.all_changes(before.complaints, (id, was, now) => {
+      was is none or was?.complaint == (now?.complaint else withdrawn.get(id)?.complaint)
+    }) and withdrawn.all_changes(before.withdrawn, (_, was, _) => was is none)
+
+    have_own_numbers = complaints.all_changes(
+      before.complaints,
+      (id, _, _) => not after.has_twice(id),
+    ) and withdrawn.all_changes(before.withdrawn, (id, _, _) => not after.has_twice(id))
+
+    // Whether a complaint was withdrawn.
+    is_amended = not complaints.all_changes(before.complaints, (_, was, now) => {
       was is none or was?.complaint == now?.complaint
     })
 
@@ -15,13 +25,20 @@ pub State is saved_state.Stored {
       incident => after.incident_of(incident) == incident,
     )
 
-    move_together = complaints.all_changes(before.complaints, (_, was, now) => {
+    leave_no_orphans = complaints.all_changes(before.complaints, (id, _, now) => {
+      now?.incident == id or after.complaint_count(id) == 0
+    })
+
+    move_together = is_amended or complaints.all_changes(before.complaints, (_, was, now) => {
       (some(from), some(into)) = (was?.incident, now?.incident) else return true
       from == into or (after.incident_of(from) == into and after.complaint_count(from) == 0)
     })
 
-    join_open_incidents =
-      complaints.all_new_values(before.complaints, filed => filed.incident, id => open.has(id))
+    join_open_incidents = complaints.all_changes(before.complaints, (_, was, now) => {
+      into = now?.incident else return true
+      from = was?.incident else return open.has(into)
+      from == into or open.has(into) or (is_amended and not before.open.has(from))
+    })
 
     lists_incidents = open.all_changes(before.open, (id, _, _) => after.is_listed_rightly(id))
       and complaints.all_changes(before.complaints, (id, _, _) => after.is_listed_rightly(id))
@@ -29,8 +46,12 @@ pub State is saved_state.Stored {
     kept = tx.keeps_rule("a complaint is never changed or removed", are_kept)
     proved require kept
 
+    numbered = tx.keeps_rule("a number belongs to one complaint", have_own_numbers)
+    proved require numbered
+
     tx.guard_rule("a complaint's incident exists", have_incidents)
-    tx.guard_rule("an incident is never split", move_together)
+    tx.guard_rule("only amending a complaint splits an incident", move_together)
+    tx.guard_rule("an incident has the complaint with its number", leave_no_orphans)
     tx.guard_rule("an incident that gains a complaint is open", join_open_incidents)
     tx.guard_rule("only an incident can be on the open list", lists_incidents)
 
@@ -38,10 +59,16 @@ pub State is saved_state.Stored {
     if not tx.skips_proof {
       proved require if before.is_well_formed() { after.is_well_formed() }
       proved require if before.is_well_formed() {
-        have_incidents and move_together and join_open_incidents and lists_incidents
+        have_incidents
+          and leave_no_orphans
+          and move_together
+          and join_open_incidents
+          and lists_incidents
       }
     }
   }
 }
+
+fn State.has_twice(self, id: Int) -> Bool { @complaints.has(id) and @withdrawn.has(id) }
 
 fn State.is_listed_rightly(self, id: Int) -> Bool { not @open.has(id) or @incident_of(id) == id }

@@ -74,6 +74,7 @@ fn respond(line: Str, policy: Policy) -> Text? {
     :list(after) => query(state => replies.list(state, rule, after))
     :show(id, after) => query(state => replies.show(state, id, rule, after))
     :close(id) => write(:close(id), policy.reach)
+    :withdraw(id) => write(:withdraw(id), policy.reach)
     :repeats(area, after) => query(state => replies.repeats(state, area, rule, after))
     :help => replies.help(policy.reach, policy.threshold)
     :quit => none
@@ -110,5 +111,12 @@ fn log(outcome: Outcome) {
       ])
     }
     :closed(incident) => logging.info("incident closed", [("incident", "{incident}")])
+    :withdrew(withdrawal) => logging.info("complaint withdrawn", [
+      ("complaint", "{withdrawal.complaint}"),
+      ("incident", "{withdrawal.incident}"),
+      ("leaving", ids_field(withdrawal.leaving)),
+    ])
   }
 }
+
+fn ids_field(ids: [Int]) -> LogLine { "{ids.map(id => "{id}").join(",")}" }
