@@ -42,3 +42,12 @@ fn State.members(self, incident: IncidentId) -> List<Member> {
     Member { id, point }
   })
 }
+
+// ## Restoring
+
+pub fn State.restore(edit self, id: ComplaintId, reach: Reach) -> Filing {
+  if @complaints.has(id) { fail Refusal.standing }
+  Withdrawn { complaint, .. } = @withdrawn.get(id) else fail Refusal.missing
+  @withdrawn.remove(id)
+  @file_as(id, complaint, reach)
+}

@@ -65,8 +65,8 @@ fn State.standing(self, id: ComplaintId) -> Filed {
 
 // ## Changes
 
-pub type Change = file(Complaint) | close(IncidentId) | withdraw(ComplaintId)
-pub type Outcome = filed(Filing) | closed(IncidentId) | withdrew(Withdrawal)
+pub type Change = file(Complaint) | close(IncidentId) | withdraw(ComplaintId) | restore(ComplaintId)
+pub type Outcome = filed(Filing) | closed(IncidentId) | withdrew(Withdrawal) | restored(Filing)
 
 // Makes a change, and returns once it's on disk. main.stet claims that nothing else writes. The
 // rules here depend on the settings and the request, which the store's own rules can't see.
@@ -92,6 +92,7 @@ pub fn State.apply(edit self, change: Change, reach: Reach) -> Outcome {
       :closed(id)
     }
     :withdraw(id) => :withdrew(@withdraw(id, reach))
+    :restore(id) => :restored(@restore(id, reach))
   }
 }
 
@@ -107,17 +108,22 @@ pub data Filing {
   merged: List<IncidentId>,
 }
 
+pub fn State.file(edit self, take complaint: Complaint, reach: Reach) -> Filing {
+  @file_as(@complaints.size() + @withdrawn.size() + 1, complaint, reach)
+}
+
 // Adds a complaint to the incident that it's near, or to a new one. If it's near several, they
 // become one. Either way, that incident is then open.
-pub fn State.file(edit self, take complaint: Complaint, reach: Reach) -> Filing {
-  claim result == (old self).plan_filing(old complaint, reach)
+fn State.file_as(edit self, id: ComplaintId, take complaint: Complaint, reach: Reach) -> Filing {
+  require not @withdrawn.has(id)
+  claim result == (old self).plan_filing(id, old complaint, reach)
   claim is_filing(old self, self, old complaint, reach, result.complaint, result.incident)
   claim if (old self).is_well_formed() { @is_well_formed() }
   claim if (old self).keeps_neighbors_together(reach) { @keeps_neighbors_together(reach) }
   claim if (old self).is_well_formed() and (old self).has_no_strays(reach) { @has_no_strays(reach) }
 
-  filing = @plan_filing(complaint, reach)
-  Filing { complaint: id, incident, merged, .. } = filing
+  filing = @plan_filing(id, complaint, reach)
+  Filing { incident, merged, .. } = filing
   for done, other in merged {
     invariant every at: Int {
       @complaint_at(at) == (old self).complaint_at(at)
@@ -143,7 +149,7 @@ pub fn State.file(edit self, take complaint: Complaint, reach: Reach) -> Filing 
 }
 
 // Decides where a complaint goes.
-fn State.plan_filing(self, complaint: Complaint, reach: Reach) -> Filing {
+fn State.plan_filing(self, id: ComplaintId, complaint: Complaint, reach: Reach) -> Filing {
   claim if any other: Int { @is_near(other, complaint.point(), reach) } {
     @is_near(result.incident, complaint.point(), reach)
   } else {
@@ -155,7 +161,6 @@ fn State.plan_filing(self, complaint: Complaint, reach: Reach) -> Filing {
       == (other != result.incident and @is_near(other, complaint.point(), reach))
   }
 
-  id = @complaints.size() + @withdrawn.size() + 1
   nearby = @incidents_near(complaint.point(), reach)
 
   // The largest keeps its number, so that the fewest rows are rewritten.
@@ -338,6 +343,11 @@ spec fn has_made(state: State, change: Change, outcome: Outcome) -> Bool {
       and withdrawal.complaint == id
       and state.complaint_at(id) is none
       and state.withdrawn.row(id)?.leaving == withdrawal.leaving
+    :restore(id) => outcome is :restored(filing)
+      and filing.complaint == id
+      and state.withdrawn.row(id) is none
+      and state.incident_at(id) == filing.incident
+      and state.is_open(filing.incident)
   }
 }
 

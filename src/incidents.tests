@@ -119,13 +119,23 @@ test "today's gap and distance divide the complaint's incident, and neither divi
   }
 }
 
+test "a complaint that's restored under a lower number doesn't take over the incident that it joins" {
+  var state = filed_in_order([2, 0, 4, 5].map(block => noise(0m, block)))
+  _ = state.withdraw(1, reach)
+  expect state.restore(1, reach)
+    == Filing { complaint: 1, incident: 3, effect: :joined, merged: [2] }
+  expect state.restore(1, reach) fails :standing
+  expect state.restore(each(0, 5), reach) fails :missing
+}
+
 // ## The store's rules
 
 // The rule that the store would refuse a change for. Incident 1 has complaints 1 and 2, incident 3
-// has 3, and incident 4 has 4 and is closed.
+// has 3, incident 4 has 4 and is closed, and 5 is withdrawn.
 fn rule_broken_by(change: fn(edit State) fails Refusal) -> Text? {
   var before = filed_in_order([noise(0m, 0), noise(0m, 1), noise(0m, 4), noise(0m, 9)])
   before.close(4)
+  _ = before.withdraw(before.file(noise(0m, 6), reach).complaint, reach)
   var after = copy before, tx = saved_state.fake_tx("", samples.midnight())
   change(edit after)
   saved_state.run_rules(before, after, edit tx)
@@ -149,7 +159,23 @@ test "the store refuses to change or remove a complaint" {
   expect rule_broken_by((edit state) => state.complaints.put(2, other)) == rule
 }
 
-test "the store accepts any withdrawal" {
+test "the store refuses to change or remove a withdrawn complaint, even as it's restored" {
+  rule = "a complaint is never changed or removed"
+  other = noise(0m, 6, caller: 1)
+  expect rule_broken_by((edit state) => state.withdrawn.remove(5)) == rule
+  expect rule_broken_by((edit state) => state.withdrawn.put(5, Withdrawn {
+    complaint: other,
+    leaving: [],
+  })) == rule
+
+  expect rule_broken_by((edit state) => {
+    state.withdrawn.remove(5)
+    _ = state.file_as(5, other, reach)
+  }) == rule
+}
+
+test "the store accepts a restoration, and any withdrawal" {
+  expect rule_broken_by((edit state) => { _ = state.restore(5, reach) }) is none
   id = each(1..=4)
   expect rule_broken_by((edit state) => { _ = state.withdraw(id, reach) }) is none
 }
@@ -179,7 +205,7 @@ test "the store refuses a withdrawal that leaves the rest with its number, or cl
 
 test "the store refuses a complaint in an incident that doesn't exist" {
   stray = Filed { complaint: noise(0m, 0), incident: each(2, 9) }
-  expect rule_broken_by((edit state) => state.complaints.insert(5, stray))
+  expect rule_broken_by((edit state) => state.complaints.insert(6, stray))
     == "a complaint's incident exists"
 }
 
@@ -193,7 +219,7 @@ test "the store refuses to hide a complaint in a closed incident" {
   rule = "an incident that gains a complaint is open"
   expect rule_broken_by((edit state) => state.merge(3, into: 4)) == rule
   late = Filed { complaint: noise(0m, 9), incident: 4 }
-  expect rule_broken_by((edit state) => state.complaints.insert(5, late)) == rule
+  expect rule_broken_by((edit state) => state.complaints.insert(6, late)) == rule
 }
 
 test "the store refuses to list what isn't an incident" {

@@ -24,6 +24,7 @@ claim before incidents.save(change, _) inside talk.respond {
     :file(complaint) => protocol.parse returned :report(complaint)
     :close(id) => protocol.parse returned :close(id)
     :withdraw(id) => protocol.parse returned :withdraw(id)
+    :restore(id) => protocol.parse returned :restore(id)
   }
 }
 

@@ -637,7 +637,7 @@ fn restart_for_staff() {
   start([])
 }
 
-test "a withdrawal splits an incident, and the complaint's number isn't used again" {
+test "a withdrawal splits an incident, and restoring the complaint under its number joins it up" {
   with_server(() => {
     file_row()
     since = checkpoint()
@@ -653,24 +653,35 @@ test "a withdrawal splits an incident, and the complaint's number isn't used aga
     }
 
     expect complain("40.740") == "OK complaint 4 opened incident 4"
+
+    restoring = checkpoint()
+    expect send("staff", "restore 2") == "OK complaint 2 joined incident 1, and merged 3 into it"
+    expect restoring.log_lines() == [
+      "info: incident merged incident=3 into=1",
+      "info: complaint restored complaint=2 incident=1 effect=joined",
+    ]
+    expect send("staff", "show 1").contains("3 complaints, complainants: 3\n")
+    expect send("staff", "restore 2").starts_with("ERR standing: ")
   })
 }
 
-test "what's left of a closed incident is closed, and a lone complaint leaves nothing" {
+test "what's left of a closed incident is closed until a restored complaint reopens it" {
   with_server(() => {
     file_row()
     _ = send("staff", "close 1")
     expect send("staff", "withdraw 1") == "OK withdrew complaint 1, leaving incident 2"
     expect send("staff", "list") == "OK no incidents are open"
+    expect send("staff", "restore 1") == "OK complaint 1 reopened incident 2"
 
     _ = complain("40.740")
     expect send("staff", "withdraw 4") == "OK withdrew complaint 4"
     expect send("staff", "show 4") == "complaint 4 was withdrawn\nOK"
-    expect open_incidents().is_empty()
+    expect open_incidents() == ["2"]
+    expect send("staff", "restore 4") == "OK complaint 4 opened incident 4"
   })
 }
 
-test "a withdrawal can make a source a repeat" {
+test "a withdrawal can make a source a repeat, until the complaint is restored" {
   with_server(() => {
     for hour in ["20:00", "21:00", "22:00"] { _ = complain(when: days_ago(1, hour)) }
     _ = complain(when: days_ago(3))
@@ -679,6 +690,9 @@ test "a withdrawal can make a source a repeat" {
     expect send("staff", "withdraw 2") == "OK withdrew complaint 2, leaving incidents 1, 3"
     expect send("staff", "repeats 40.73,-73.98 500")
       == "repeat 1: 12 Oak St (40.730000,-73.980000), 3 incidents in the last 30 days\nOK"
+
+    _ = send("staff", "restore 2")
+    expect send("staff", "repeats 40.73,-73.98 500") == "OK no repeat sources in that area"
   })
 }
 

@@ -41,7 +41,7 @@ pub proof fn reads_hide_callers(
 spec fn are_alike_changes(x: Change, y: Change) -> Bool {
   match x {
     :file(complaint) => y is :file(other) and complaint.noise() == other.noise()
-    :close(_) | :withdraw(_) => x == y
+    :close(_) | :withdraw(_) | :restore(_) => x == y
   }
 }
 
@@ -64,20 +64,20 @@ pub fn writes_hide_callers(
   claim result
 
   if x is :file(first) and y is :file(second) {
-    proof plans_agree(a, b, first, second, reach)
+    proof plans_agree(a, b, 0, first, second, reach)
   }
 
   are_equal = answer(edit a, x, reach) == answer(edit b, y, reach)
   proof_only(are_equal and are_alike(a, b))
 }
 
-proof fn plans_agree(a: State, b: State, x: Complaint, y: Complaint, reach: Reach) {
+proof fn plans_agree(a: State, b: State, number: Int, x: Complaint, y: Complaint, reach: Reach) {
   require are_alike(a, b), x.noise() == y.noise()
   claim every id: Int {
     a.is_near(id, x.point(), reach) == b.is_near(id, y.point(), reach)
   }
 
-  claim a.plan_filing(x, reach) == b.plan_filing(y, reach)
+  claim a.plan_filing(number, x, reach) == b.plan_filing(number, y, reach)
 
   are_same(a.incidents_near(x.point(), reach), b.incidents_near(y.point(), reach))
   have_same_size(a.complaints.contents(), b.complaints.contents())

@@ -19,6 +19,7 @@ pub type Request =
   | show(id: ComplaintId, after: ComplaintId)
   | close(IncidentId)
   | withdraw(ComplaintId)
+  | restore(ComplaintId)
   | repeats(area: Area, after: Int)
   | help
   | quit
@@ -36,6 +37,7 @@ pub fn parse(line: Str, now: Moment) -> Request {
     }
     "close" => :close(parse_only_number(words))
     "withdraw" => :withdraw(parse_only_number(words))
+    "restore" => :restore(parse_only_number(words))
     "repeats" => {
       [center, radius, ..] = words else fail Refusal.usage
       :repeats(parse_area(center, radius), parse_after(words[2..]))

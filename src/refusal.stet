@@ -15,7 +15,8 @@ pub table Refusal | advice: Str {
   missing         | "there's no incident with that number"
   merged          | "that's part of another incident, which show will name"
   closed          | "that incident is already closed"
-  withdrawn       | "that complaint has been withdrawn"
+  withdrawn       | "that complaint has been withdrawn; restore files it again"
+  standing        | "that complaint isn't withdrawn"
   too_long        | "a line may have 1,024 bytes"
   busy            | "the server is too busy, so try again later"
   not_saved       | "nothing was saved, so try again later"

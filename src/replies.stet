@@ -18,6 +18,7 @@ pub fn help(reach: Reach, threshold: Threshold) -> Text {
     show N                   show incident N, or the one that has complaint N
     close N                  close incident N
     withdraw N               take complaint N out of its incident
+    restore N                file a withdrawn complaint again
     repeats LAT,LON METERS   list the repeat sources in an area
     quit                     disconnect
     TIME is now, or like 2027-01-06T23:10:00-05:00. NAME may be blank.
@@ -33,7 +34,7 @@ pub fn refused(refusal: Refusal) -> Text { "ERR {refusal.name}: {refusal.advice}
 
 pub fn confirmed(outcome: Outcome) -> Text {
   match outcome {
-    :filed(filing) => filed(filing)
+    :filed(filing) | :restored(filing) => filed(filing)
     :closed(incident) => "OK closed incident {incident}\n"
     :withdrew(it) => "OK withdrew complaint {it.complaint}{leaving_text(it.leaving)}\n"
   }

@@ -7,7 +7,10 @@ pub State is saved_state.Stored {
 
     are_kept = complaints.all_changes(before.complaints, (id, was, now) => {
       was is none or was?.complaint == (now?.complaint else withdrawn.get(id)?.complaint)
-    }) and withdrawn.all_changes(before.withdrawn, (_, was, _) => was is none)
+    })
+      and withdrawn.all_changes(before.withdrawn, (id, was, _) => {
+        was is none or was?.complaint == complaints.get(id)?.complaint
+      })
 
     have_own_numbers = complaints.all_changes(
       before.complaints,

@@ -6,7 +6,7 @@ import net
 import server/listener
 import server/saved_state
 import ./complaints { Reach }
-import ./incidents { Change, database, Outcome, State }
+import ./incidents { Change, database, Filing, IncidentId, Outcome, State }
 import ./protocol
 import ./refusal { Refusal }
 import ./replies { refused }
@@ -75,6 +75,7 @@ fn respond(line: Str, policy: Policy) -> Text? {
     :show(id, after) => query(state => replies.show(state, id, rule, after))
     :close(id) => write(:close(id), policy.reach)
     :withdraw(id) => write(:withdraw(id), policy.reach)
+    :restore(id) => write(:restore(id), policy.reach)
     :repeats(area, after) => query(state => replies.repeats(state, area, rule, after))
     :help => replies.help(policy.reach, policy.threshold)
     :quit => none
@@ -99,23 +100,29 @@ fn write(change: Change, reach: Reach) -> Text {
 
 fn log(outcome: Outcome) {
   match outcome {
-    :filed(filing) => {
-      for merged in filing.merged {
-        logging.info("incident merged", [("incident", "{merged}"), ("into", "{filing.incident}")])
-      }
-
-      logging.info("complaint filed", [
-        ("complaint", "{filing.complaint}"),
-        ("incident", "{filing.incident}"),
-        ("effect", "{filing.effect}"),
-      ])
-    }
+    :filed(filing) => log_filing("complaint filed", filing)
+    :restored(filing) => log_filing("complaint restored", filing)
     :closed(incident) => logging.info("incident closed", [("incident", "{incident}")])
     :withdrew(withdrawal) => logging.info("complaint withdrawn", [
       ("complaint", "{withdrawal.complaint}"),
       ("incident", "{withdrawal.incident}"),
       ("leaving", ids_field(withdrawal.leaving)),
     ])
+  }
+}
+
+fn log_filing(message: LogLine, filing: Filing) {
+  log_merges(filing.merged, into: filing.incident)
+  logging.info(message, [
+    ("complaint", "{filing.complaint}"),
+    ("incident", "{filing.incident}"),
+    ("effect", "{filing.effect}"),
+  ])
+}
+
+fn log_merges(merged: [IncidentId], into: IncidentId) {
+  for id in merged {
+    logging.info("incident merged", [("incident", "{id}"), ("into", "{into}")])
   }
 }
 
