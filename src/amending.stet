@@ -51,3 +51,14 @@ pub fn State.restore(edit self, id: ComplaintId, reach: Reach) -> Filing {
   @withdrawn.remove(id)
   @file_as(id, complaint, reach)
 }
+
+// ## Correcting
+
+// `was` is what the complaint said before. It isn't saved.
+pub data Revision { complaint: ComplaintId, was: Noise, incident: IncidentId }
+
+pub fn State.correct(edit self, id: ComplaintId, correction: Correction) -> Revision {
+  Filed { complaint, incident } = @standing(id)
+  @complaints.put(id, Filed { complaint: complaint.corrected(correction), incident })
+  Revision { complaint: id, was: complaint.noise(), incident }
+}

@@ -6,6 +6,8 @@ import ./positions { Meters, Position }
 
 pub type Kind = music | party | voices | animal | construction | machinery | vehicle | alarm | other
 
+pub type Count = Int where it >= 0
+
 // The position and the address are those of the noise, and not of the caller.
 pub data Complaint {
   complainant: Complainant,
@@ -13,6 +15,7 @@ pub data Complaint {
   position: Position,
   address: Address,
   kind: Kind,
+  corrections: Count = 0,  // It's a count so that the store's rules can see every one.
 }
 
 pub Complaint is store.Row {
@@ -39,10 +42,34 @@ data ComplaintV1 {
 pub ComplaintV1 is store.Row
 
 // A complaint without who made it.
-pub data Noise { heard_at: Moment, position: Position, address: Address, kind: Kind }
+pub data Noise {
+  heard_at: Moment,
+  position: Position,
+  address: Address,
+  kind: Kind,
+  is_corrected: Bool,
+}
 
 pub fn Complaint.noise(self) -> Noise {
-  Noise { heard_at: @heard_at, position: @position, address: @address, kind: @kind }
+  Noise {
+    heard_at: @heard_at,
+    position: @position,
+    address: @address,
+    kind: @kind,
+    is_corrected: @corrections > 0,
+  }
+}
+
+// New values for some of what a complaint says.
+pub data Correction { address: Address? = none, kind: Kind? = none }
+
+pub fn Complaint.corrected(self, correction: Correction) -> Complaint {
+  Complaint {
+    ..self,
+    address: correction.address else @address,
+    kind: correction.kind else @kind,
+    corrections: @corrections + 1,
+  }
 }
 
 // When and where a noise was heard, which is all that grouping goes by.

@@ -6,7 +6,7 @@ import server/saved_state
 import server/store
 import ./addresses { AddressKey }
 import ./callers { Complainant, Headcount }
-import ./complaints { Complaint, Noise, Point, Reach }
+import ./complaints { Complaint, Correction, Noise, Point, Reach }
 import ./division { Member }
 import ./refusal { Refusal }
 
@@ -65,8 +65,19 @@ fn State.standing(self, id: ComplaintId) -> Filed {
 
 // ## Changes
 
-pub type Change = file(Complaint) | close(IncidentId) | withdraw(ComplaintId) | restore(ComplaintId)
-pub type Outcome = filed(Filing) | closed(IncidentId) | withdrew(Withdrawal) | restored(Filing)
+pub type Change =
+  | file(Complaint)
+  | close(IncidentId)
+  | withdraw(ComplaintId)
+  | restore(ComplaintId)
+  | correct(ComplaintId, Correction)
+
+pub type Outcome =
+  | filed(Filing)
+  | closed(IncidentId)
+  | withdrew(Withdrawal)
+  | restored(Filing)
+  | corrected(Revision)
 
 // Makes a change, and returns once it's on disk. main.stet claims that nothing else writes. The
 // rules here depend on the settings and the request, which the store's own rules can't see.
@@ -93,6 +104,7 @@ pub fn State.apply(edit self, change: Change, reach: Reach) -> Outcome {
     }
     :withdraw(id) => :withdrew(@withdraw(id, reach))
     :restore(id) => :restored(@restore(id, reach))
+    :correct(id, correction) => :corrected(@correct(id, correction))
   }
 }
 
@@ -348,6 +360,9 @@ spec fn has_made(state: State, change: Change, outcome: Outcome) -> Bool {
       and state.withdrawn.row(id) is none
       and state.incident_at(id) == filing.incident
       and state.is_open(filing.incident)
+    :correct(id, _) => outcome is :corrected(revision)
+      and revision.complaint == id
+      and state.incident_at(id) == revision.incident
   }
 }
 

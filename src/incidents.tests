@@ -152,15 +152,23 @@ test "the store accepts a close, and a complaint that opens, joins, merges or re
   expect rule_broken_by((edit state) => { _ = state.file(noise(0m, block), reach) }) is none
 }
 
-test "the store refuses to change or remove a complaint" {
-  rule = "a complaint is never changed or removed"
+test "the store accepts a correction, but not of the caller" {
+  correction = Correction { kind: :party }
+  expect rule_broken_by((edit state) => { _ = state.correct(2, correction) }) is none
+  other = Filed { complaint: noise(0m, 1, caller: 1).corrected(correction), incident: 1 }
+  expect rule_broken_by((edit state) => state.complaints.put(2, other))
+    == "a complaint is kept, and only a correction changes it"
+}
+
+test "the store refuses to remove a complaint, or to change one without marking it" {
+  rule = "a complaint is kept, and only a correction changes it"
   expect rule_broken_by((edit state) => state.complaints.remove(2)) == rule
   other = Filed { complaint: each(noise(1m, 1), noise(0m, 1, caller: 1)), incident: 1 }
   expect rule_broken_by((edit state) => state.complaints.put(2, other)) == rule
 }
 
 test "the store refuses to change or remove a withdrawn complaint, even as it's restored" {
-  rule = "a complaint is never changed or removed"
+  rule = "a complaint is kept, and only a correction changes it"
   other = noise(0m, 6, caller: 1)
   expect rule_broken_by((edit state) => state.withdrawn.remove(5)) == rule
   expect rule_broken_by((edit state) => state.withdrawn.put(5, Withdrawn {
@@ -185,7 +193,7 @@ test "the store refuses to change a complaint as it's withdrawn, or to give its 
   expect rule_broken_by((edit state) => {
     state.complaints.remove(2)
     state.withdrawn.insert(2, other)
-  }) == "a complaint is never changed or removed"
+  }) == "a complaint is kept, and only a correction changes it"
 
   expect rule_broken_by((edit state) => state.withdrawn.insert(2, other))
     == "a number belongs to one complaint"

@@ -25,6 +25,7 @@ claim before incidents.save(change, _) inside talk.respond {
     :close(id) => protocol.parse returned :close(id)
     :withdraw(id) => protocol.parse returned :withdraw(id)
     :restore(id) => protocol.parse returned :restore(id)
+    :correct(id, correction) => protocol.parse returned :correct(id, correction)
   }
 }
 

@@ -648,7 +648,7 @@ test "a withdrawal splits an incident, and restoring the complaint under its num
 
     restart_for_staff()
     expect send("staff", "show 2") == "complaint 2 was withdrawn, leaving incidents 1, 3\nOK"
-    for line in ["withdraw 2", "close 2"] {
+    for line in ["withdraw 2", "close 2", "correct 2 kind party"] {
       expect send("staff", line).starts_with("ERR withdrawn: ")
     }
 
@@ -704,5 +704,68 @@ test "a withdrawn complaint joins no two buildings, and nobody joins its inciden
     expect send("staff", "withdraw 3") == "OK withdrew complaint 3"
     expect source_lines("show 1") == ["  source: 12 Oak St, 1 incident in the last 30 days"]
     expect complain("40.738") == "OK complaint 4 opened incident 4"
+  })
+}
+
+test "correcting a slip in an address lifts the flag, and the slip is printed only once" {
+  with_server(() => {
+    for days in [3, 2, 1] { _ = complain(when: days_ago(days)) }
+    expect source_lines("list").size == 3
+
+    since = checkpoint()
+    expect send("staff", "correct 3 address 21 Oak St") == """
+      was complaint 3: {days_ago(1)}, music at 12 Oak St (40.730000,-73.980000)
+      OK corrected complaint 3 in incident 3
+      """
+    expect since.log_lines() == ["info: complaint corrected complaint=3 incident=3"]
+
+    restart_for_staff()
+    expect send("staff", "repeats 40.73,-73.98 500") == "OK no repeat sources in that area"
+    shown = send("staff", "show 3")
+    expect shown.contains("music at 21 Oak St (40.730000,-73.980000), corrected\n")
+    expect not shown.contains("12 Oak St")
+    expect source_lines("show 1")
+      == ["  source: 12 Oak St, 2 incidents in the last 30 days, linked to 2"]
+  })
+}
+
+test "a bar that was written three ways is flagged once it's corrected, and stays closed" {
+  with_server(() => {
+    for at, address in ["12 Oak St", "12 Oak", "The Blue Bar"] {
+      _ = complain(when: days_ago(3 - at), address: address)
+    }
+
+    _ = send("staff", "close 2")
+    expect send("staff", "correct 2 address 12 Oak St").ends_with("complaint 2 in incident 2")
+    expect send("staff", "correct 3 kind party | address 12 Oak Street").ends_with("in incident 3")
+
+    expect send("staff", "repeats 40.73,-73.98 500")
+      == "repeat 1: 12 Oak St (40.730000,-73.980000), 3 incidents in the last 30 days\nOK"
+    expect send("staff", "show 2").starts_with("incident 2 (closed): music at 12 Oak St\n")
+    expect send("staff", "show 3").starts_with("incident 3 (open): party at 12 Oak Street\n")
+  })
+}
+
+test "a complaint stays marked as corrected when it's put back, withdrawn and restored" {
+  with_server(() => {
+    _ = complain()
+    for line in ["correct 1 kind party", "correct 1 kind music", "withdraw 1", "restore 1"] {
+      _ = send("staff", line)
+    }
+
+    expect send("staff", "correct 1 kind alarm").starts_with(
+      "was complaint 1: {days_ago(1)}, music at 12 Oak St (40.730000,-73.980000), corrected\nOK"
+    )
+  })
+}
+
+test "a corrected address gets the same answer whether or not it has its caller's details" {
+  with_server(() => {
+    _ = complain(phone: each("867-5309", "555-0101"))
+    expect send("staff", "correct 1 address 12 Oak St, call 867-5309").starts_with("ERR private")
+    address = each("8675 309 Oak St", "８６７５ ３０９ Oak St", "12 Oak St, above Ann Lee")
+    expect send("staff", "correct 1 address {address}").ends_with("in incident 1")
+    restart_for_staff()
+    expect send("staff", "correct 1 kind party").contains("music at {address} (")
   })
 }

@@ -41,7 +41,7 @@ pub proof fn reads_hide_callers(
 spec fn are_alike_changes(x: Change, y: Change) -> Bool {
   match x {
     :file(complaint) => y is :file(other) and complaint.noise() == other.noise()
-    :close(_) | :withdraw(_) | :restore(_) => x == y
+    :close(_) | :withdraw(_) | :restore(_) | :correct(_, _) => x == y
   }
 }
 

@@ -1,9 +1,9 @@
 // Parses a line into a request.
 import time
 import unicode
-import ./addresses
+import ./addresses { Address }
 import ./callers { Caller }
-import ./complaints { Complaint, Kind }
+import ./complaints { Complaint, Correction, Kind }
 import ./incidents { ComplaintId, IncidentId }
 import ./phone_numbers
 import ./positions { Meters }
@@ -20,12 +20,13 @@ pub type Request =
   | close(IncidentId)
   | withdraw(ComplaintId)
   | restore(ComplaintId)
+  | correct(id: ComplaintId, correction: Correction)
   | repeats(area: Area, after: Int)
   | help
   | quit
 
 pub fn parse(line: Str, now: Moment) -> Request {
-  (command, rest) = unicode.split_prefix_where(unicode.trim(line), c => not c.is_space())
+  (command, rest) = first_word(line)
   arguments = rest.lower_ascii().replace(", ", ",")  // Maps copy a position with a space in it.
   words = unicode.words(arguments)
   match command.lower_ascii() {
@@ -38,6 +39,11 @@ pub fn parse(line: Str, now: Moment) -> Request {
     "close" => :close(parse_only_number(words))
     "withdraw" => :withdraw(parse_only_number(words))
     "restore" => :restore(parse_only_number(words))
+    "correct" => {
+      (id, fields) = first_word(rest)
+      if fields.is_empty() { fail Refusal.usage }
+      :correct(parse_number(id), parse_correction(fields))
+    }
     "repeats" => {
       [center, radius, ..] = words else fail Refusal.usage
       :repeats(parse_area(center, radius), parse_after(words[2..]))
@@ -46,6 +52,12 @@ pub fn parse(line: Str, now: Moment) -> Request {
     "quit" => :quit
     else => fail Refusal.unknown
   }
+}
+
+// Returns the first word of a text, and the rest.
+fn first_word(text: Str) -> (Str, Str) {
+  (word, rest) = unicode.split_prefix_where(unicode.trim(text), c => not c.is_space())
+  (word, unicode.trim(rest))
 }
 
 // Reads the "after N" that asks for a later page.
@@ -84,10 +96,37 @@ fn parse_complaint(text: Str, now: Moment) -> Complaint {
     complainant: caller.complainant(),
     heard_at: parse_time(heard_at, now),
     position: positions.parse(position) else fail Refusal.position,
-    address: addresses.parse(address) else fail Refusal.address,
-    kind: Kind.from_name(kind.lower_ascii()) else fail Refusal.kind,
+    address: parse_address(address),
+    kind: parse_kind(kind),
   }
 }
+
+type Field = address | kind
+
+// Reads "FIELD VALUE | FIELD VALUE". The values are checked in the same order as a report's.
+fn parse_correction(text: Str) -> Correction {
+  var values = Map<Field, Text>()
+  for given in text.split('|') {
+    (name, value) = first_word(given)
+    field = Field.from_name(name.lower_ascii()) else fail Refusal.usage
+    if values.has(field) { fail Refusal.usage }
+    values[field] = value
+  }
+
+  // It mustn't be compared with the caller, since a refusal would confirm a guess at their number.
+  if values.get(:address) is some(address) and phone_numbers.are_in(address) {
+    fail Refusal.private
+  }
+
+  Correction {
+    address: values.get(:address).map(value => parse_address(value)),
+    kind: values.get(:kind).map(value => parse_kind(value)),
+  }
+}
+
+fn parse_address(text: Str) -> Address { addresses.parse(text) else fail Refusal.address }
+
+fn parse_kind(text: Str) -> Kind { Kind.from_name(text.lower_ascii()) else fail Refusal.kind }
 
 fn parse_time(text: Str, now: Moment) -> Moment {
   if text.equals_no_case_ascii("now") { return now }

@@ -147,6 +147,28 @@ test "list may ask for a later page, and close takes just one number" {
   expect parse_at_noon(each("list 9", "close", "close 7 8")) fails :usage
 }
 
+test "withdraw and restore take just one number" {
+  expect parse_at_noon("Withdraw 7") == :withdraw(7) and parse_at_noon("restore  7 ") == :restore(7)
+  command = each("withdraw", "restore")
+  expect parse_at_noon("{command}{each("", " 7 8")}") fails :usage
+  expect parse_at_noon("{command} -7") fails :number
+}
+
+test "a correction ignores case, spacing and order, but keeps an address as it was written" {
+  line =
+    each("correct 7 kind party|address 1, Oak St", " CORRECT\t7  Address 1, Oak St | KIND\tParty ")
+  expect parse_at_noon(line)
+    == :correct(7, Correction { address: addresses.parse("1, Oak St"), kind: :party })
+}
+
+test "a correction needs a number, and known fields that aren't repeated" {
+  fields =
+    each("", "|", "kind party |", "name Bo", "kind loud | phone 1", "kind party | Kind party")
+  expect parse_at_noon("correct 7 {fields}") fails :usage
+  expect parse_at_noon("correct") fails :usage
+  expect parse_at_noon("correct kind party") fails :number
+}
+
 test "repeats takes a position and a radius" {
   expect parse_at_noon("repeats 1.5, -2 500 after 100") is :repeats(area, 100)
     and area.center.text() == "1.500000,-2.000000"
@@ -163,7 +185,10 @@ test "no text makes the parser panic" (fields: [Text; 6], rest: Text) {
     _ = parse_at_noon("report {line}") catch _ {}
   }
 
-  for command in ["", "list after", "show", "close", "repeats", "repeats 1,2"] {
+  for command in [
+    "", "list after", "show", "close", "repeats", "repeats 1,2", "withdraw", "restore", "correct",
+    "correct 1", "correct 1 address",
+  ] {
     _ = parse_at_noon("{command} {rest}") catch _ {}
   }
 }

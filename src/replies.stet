@@ -3,7 +3,7 @@ import time
 import ./addresses { Address }
 import ./callers { Headcount }
 import ./complaints { Kind, Noise, Reach }
-import ./incidents { ComplaintId, Filing, Incident, IncidentId, Outcome, State }
+import ./incidents { ComplaintId, Filing, Incident, IncidentId, Outcome, Revision, State }
 import ./refusal { Refusal }
 import ./sources { Area, has_reached_threshold, Repeat, RepeatRule, Sources, Standing, Threshold }
 
@@ -17,10 +17,12 @@ pub fn help(reach: Reach, threshold: Threshold) -> Text {
     list                     list the open incidents
     show N                   show incident N, or the one that has complaint N
     close N                  close incident N
+    correct N FIELD VALUE    change complaint N; divide several fields with |
     withdraw N               take complaint N out of its incident
     restore N                file a withdrawn complaint again
     repeats LAT,LON METERS   list the repeat sources in an area
     quit                     disconnect
+    FIELD is address or kind.
     TIME is now, or like 2027-01-06T23:10:00-05:00. NAME may be blank.
     KIND is one of {Kind.all.map(kind => kind.name).join(", ")}.
     Complaints within {time.format_duration(reach.gap)} and {reach.distance} meters of each other are grouped.
@@ -37,6 +39,7 @@ pub fn confirmed(outcome: Outcome) -> Text {
     :filed(filing) | :restored(filing) => filed(filing)
     :closed(incident) => "OK closed incident {incident}\n"
     :withdrew(it) => "OK withdrew complaint {it.complaint}{leaving_text(it.leaving)}\n"
+    :corrected(revision) => corrected(revision)
   }
 }
 
@@ -44,6 +47,11 @@ fn filed(filing: Filing) -> Text {
   var reply = "OK complaint {filing.complaint} {filing.effect.name} incident {filing.incident}"
   if not filing.merged.is_empty() { reply.add(", and merged {numbers(filing.merged)} into it") }
   reply + "\n"
+}
+
+fn corrected(revision: Revision) -> Text {
+  "was {complaint_line(revision.complaint, revision.was)}"
+    + "OK corrected complaint {revision.complaint} in incident {revision.incident}\n"
 }
 
 fn leaving_text(left: [IncidentId]) -> Text {
@@ -122,10 +130,7 @@ pub fn show(state: State, id: ComplaintId, rule: RepeatRule, after: ComplaintId)
 
   rest = incident.noises[incident.noises.partition_point(((number, _)) => number <= after)..]
   page = rest.first_items(page_size)
-  for (number, noise) in page {
-    reply.add("  complaint {number}: {timestamp(noise.heard_at)}, {noise.kind.name}")
-    reply.add(" at {noise.address.text()} ({noise.position.text()})\n")
-  }
+  for (number, noise) in page { reply.add("  {complaint_line(number, noise)}") }
 
   found = sources.find(state, page.map(it => it.0), rule)
   for mention in sources_named(page, found) {
@@ -135,6 +140,12 @@ pub fn show(state: State, id: ComplaintId, rule: RepeatRule, after: ComplaintId)
   }
 
   reply + end_of_page("show {incident.id}", rest.map(((number, _)) => number))
+}
+
+fn complaint_line(id: ComplaintId, noise: Noise) -> Text {
+  mark = if noise.is_corrected { ", corrected" } else { "" }
+  "complaint {id}: {timestamp(noise.heard_at)}, {noise.kind.name}"
+    + " at {noise.address.text()} ({noise.position.text()}){mark}\n"
 }
 
 fn source_line(mention: Mention, standing: Standing, linked: [IncidentId]) -> Text {

@@ -1,4 +1,4 @@
-import ./complaints { Complaint }
+import ./complaints { Complaint, Correction }
 import ./samples { filed_in_order, noise }
 
 fn at_one_am() -> RepeatRule { RepeatRule { threshold: 3, now: samples.midnight() + 1h } }
@@ -38,6 +38,9 @@ test "a phone number that an earlier release saved in an address is never printe
   for reply in [show(state, 1, rule, 0), list(state, rule, 0), repeats(state, area, rule, 0)] {
     expect reply.contains("12 Oak St, call ###-###-####") and not reply.contains("555")
   }
+
+  var amended = copy state
+  expect corrected(amended.correct(1, Correction { kind: :party })).contains("call ###-###-#### (")
 }
 
 type FewCallers = Int where 0 <= it <= 4

@@ -6,7 +6,9 @@ pub State is saved_state.Stored {
     State { complaints, withdrawn, open } = after
 
     are_kept = complaints.all_changes(before.complaints, (id, was, now) => {
-      was is none or was?.complaint == (now?.complaint else withdrawn.get(id)?.complaint)
+      some(earlier) = was?.complaint else return true
+      some(later) = now?.complaint else return withdrawn.get(id)?.complaint == earlier
+      later == earlier or is_correction(earlier, later)
     })
       and withdrawn.all_changes(before.withdrawn, (id, was, _) => {
         was is none or was?.complaint == complaints.get(id)?.complaint
@@ -17,7 +19,7 @@ pub State is saved_state.Stored {
       (id, _, _) => not after.has_twice(id),
     ) and withdrawn.all_changes(before.withdrawn, (id, _, _) => not after.has_twice(id))
 
-    // Whether a complaint was withdrawn.
+    // Whether a complaint was withdrawn or corrected.
     is_amended = not complaints.all_changes(before.complaints, (_, was, now) => {
       was is none or was?.complaint == now?.complaint
     })
@@ -46,7 +48,7 @@ pub State is saved_state.Stored {
     lists_incidents = open.all_changes(before.open, (id, _, _) => after.is_listed_rightly(id))
       and complaints.all_changes(before.complaints, (id, _, _) => after.is_listed_rightly(id))
 
-    kept = tx.keeps_rule("a complaint is never changed or removed", are_kept)
+    kept = tx.keeps_rule("a complaint is kept, and only a correction changes it", are_kept)
     proved require kept
 
     numbered = tx.keeps_rule("a number belongs to one complaint", have_own_numbers)
@@ -70,6 +72,10 @@ pub State is saved_state.Stored {
       }
     }
   }
+}
+
+fn is_correction(earlier: Complaint, later: Complaint) -> Bool {
+  later.complainant == earlier.complainant and later.corrections > earlier.corrections
 }
 
 fn State.has_twice(self, id: Int) -> Bool { @complaints.has(id) and @withdrawn.has(id) }

@@ -76,6 +76,7 @@ fn respond(line: Str, policy: Policy) -> Text? {
     :close(id) => write(:close(id), policy.reach)
     :withdraw(id) => write(:withdraw(id), policy.reach)
     :restore(id) => write(:restore(id), policy.reach)
+    :correct(id, correction) => write(:correct(id, correction), policy.reach)
     :repeats(area, after) => query(state => replies.repeats(state, area, rule, after))
     :help => replies.help(policy.reach, policy.threshold)
     :quit => none
@@ -102,6 +103,10 @@ fn log(outcome: Outcome) {
   match outcome {
     :filed(filing) => log_filing("complaint filed", filing)
     :restored(filing) => log_filing("complaint restored", filing)
+    :corrected(revision) => logging.info("complaint corrected", [
+      ("complaint", "{revision.complaint}"),
+      ("incident", "{revision.incident}"),
+    ])
     :closed(incident) => logging.info("incident closed", [("incident", "{incident}")])
     :withdrew(withdrawal) => logging.info("complaint withdrawn", [
       ("complaint", "{withdrawal.complaint}"),
