@@ -61,11 +61,20 @@ pub fn Complaint.noise(self) -> Noise {
 }
 
 // New values for some of what a complaint says.
-pub data Correction { address: Address? = none, kind: Kind? = none }
+pub data Correction {
+  heard_at: Moment? = none,
+  position: Position? = none,
+  address: Address? = none,
+  kind: Kind? = none,
+}
+
+pub fn Correction.regroups(self) -> Bool { @heard_at is not none or @position is not none }
 
 pub fn Complaint.corrected(self, correction: Correction) -> Complaint {
   Complaint {
     ..self,
+    heard_at: correction.heard_at else @heard_at,
+    position: correction.position else @position,
     address: correction.address else @address,
     kind: correction.kind else @kind,
     corrections: @corrections + 1,

@@ -104,7 +104,7 @@ pub fn State.apply(edit self, change: Change, reach: Reach) -> Outcome {
     }
     :withdraw(id) => :withdrew(@withdraw(id, reach))
     :restore(id) => :restored(@restore(id, reach))
-    :correct(id, correction) => :corrected(@correct(id, correction))
+    :correct(id, correction) => :corrected(@correct(id, correction, reach))
   }
 }
 
@@ -127,15 +127,28 @@ pub fn State.file(edit self, take complaint: Complaint, reach: Reach) -> Filing 
 // Adds a complaint to the incident that it's near, or to a new one. If it's near several, they
 // become one. Either way, that incident is then open.
 fn State.file_as(edit self, id: ComplaintId, take complaint: Complaint, reach: Reach) -> Filing {
-  require not @withdrawn.has(id)
   claim result == (old self).plan_filing(id, old complaint, reach)
-  claim is_filing(old self, self, old complaint, reach, result.complaint, result.incident)
+  claim is_filing(old self, self, old complaint, reach, id, result.incident)
   claim if (old self).is_well_formed() { @is_well_formed() }
   claim if (old self).keeps_neighbors_together(reach) { @keeps_neighbors_together(reach) }
   claim if (old self).is_well_formed() and (old self).has_no_strays(reach) { @has_no_strays(reach) }
 
   filing = @plan_filing(id, complaint, reach)
-  Filing { incident, merged, .. } = filing
+  @place(id, complaint, filing.incident, filing.merged)
+  proof filing_leaves_no_strays(old self, self, old complaint, reach, id, filing.incident)
+  filing
+}
+
+// Puts a complaint in `incident`, along with those of `merged`, and opens it.
+fn State.place(
+  edit self,
+  id: ComplaintId,
+  take complaint: Complaint,
+  incident: IncidentId,
+  merged: [IncidentId],
+) {
+  require not @withdrawn.has(id)
+
   for done, other in merged {
     invariant every at: Int {
       @complaint_at(at) == (old self).complaint_at(at)
@@ -156,8 +169,6 @@ fn State.file_as(edit self, id: ComplaintId, take complaint: Complaint, reach: R
 
   @complaints.insert(id, Filed { complaint, incident })
   @open.put(incident, Open {})
-  proof filing_leaves_no_strays(old self, self, old complaint, reach, id, incident)
-  filing
 }
 
 // Decides where a complaint goes.

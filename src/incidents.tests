@@ -128,6 +128,57 @@ test "a complaint that's restored under a lower number doesn't take over the inc
   expect state.restore(each(0, 5), reach) fails :missing
 }
 
+// ## Correcting
+
+fn State.move_to(edit self, id: ComplaintId, block: Int, today: Reach = reach) -> Revision {
+  @correct(id, Correction { position: noise(0m, block).position }, today)
+}
+
+test "all that an old incident gives a group count toward its number, even across a split" {
+  // Incident 1 is a row from block 0 to block 4, and incident 4 is out of its reach in time.
+  var state =
+    filed_in_order([0, 2, 4].map(block => noise(0m, block)) + List.filled(3, noise(60m, 2)))
+  revision = state.correct(2, Correction { heard_at: samples.midnight() + 30m }, reach)
+  expect revision.incident == 1 and revision.merged == [4] and revision.leaving.is_empty()
+}
+
+test "a part of the old incident has no number to keep or give up, however large it is" {
+  var state = filed_in_order([0, 2, 4, 4, 4, 8].map(block => noise(0m, block)))
+  revision = state.move_to(2, 6)
+  expect revision.incident == 6 and revision.merged.is_empty() and revision.leaving == [1]
+  expect state.grouping(6) == [1, 6, 6, 6, 6, 6]
+}
+
+test "a group with no incident's number takes that of its lowest complaint" {
+  var state = filed_in_order([0, 2, 4].map(block => noise(0m, block)))
+  expect state.move_to(2, 6).incident == 2
+  expect state.grouping(3) == [1, 2, 2]
+
+  // Here the one in the middle is complaint 3, since 2 was moved to the end of the row.
+  state = filed_in_order([0, 2, 2].map(block => noise(0m, block)))
+  _ = state.move_to(2, 4)
+  expect state.move_to(3, 6).incident == 2
+  expect state.grouping(3) == [1, 2, 2]
+}
+
+test "the old incident's number is given up to a larger one, and is reported unless it's N" {
+  var state = filed_in_order([0, 0, 4, 4, 4].map(block => noise(0m, block)))
+  id = each(1, 2)
+  revision = state.move_to(id, 2)
+  expect revision.incident == 3 and revision.merged == [1].filter(it => it != id)
+}
+
+test "with a new distance, a position that's given again regroups, and an address or kind doesn't" {
+  var state = filed_in_order([0, 2, 4, 9, 11].map(block => noise(0m, block)))
+  short = Reach { ..reach, distance: 10 }
+  state.close(1)
+  _ = state.correct(2, Correction { address: noise(0m, 0).address, kind: :party }, short)
+  expect state.grouping(5) == [1, 1, 1, 4, 4] and state.open.all().keys() == [4]
+
+  expect state.move_to(2, 2, short).leaving == [1, 3]
+  expect state.grouping(5) == [1, 2, 3, 4, 4] and state.open.all().keys() == [2, 4]
+}
+
 // ## The store's rules
 
 // The rule that the store would refuse a change for. Incident 1 has complaints 1 and 2, incident 3
@@ -152,9 +203,15 @@ test "the store accepts a close, and a complaint that opens, joins, merges or re
   expect rule_broken_by((edit state) => { _ = state.file(noise(0m, block), reach) }) is none
 }
 
+test "the store accepts any move, even one that changes only how an incident is divided" {
+  (id, block) = (each(1..=4), each(0..=11))
+  today = each(reach, Reach { ..reach, distance: 10 })
+  expect rule_broken_by((edit state) => { _ = state.move_to(id, block, today) }) is none
+}
+
 test "the store accepts a correction, but not of the caller" {
   correction = Correction { kind: :party }
-  expect rule_broken_by((edit state) => { _ = state.correct(2, correction) }) is none
+  expect rule_broken_by((edit state) => { _ = state.correct(2, correction, reach) }) is none
   other = Filed { complaint: noise(0m, 1, caller: 1).corrected(correction), incident: 1 }
   expect rule_broken_by((edit state) => state.complaints.put(2, other))
     == "a complaint is kept, and only a correction changes it"

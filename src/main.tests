@@ -717,7 +717,7 @@ test "correcting a slip in an address lifts the flag, and the slip is printed on
       was complaint 3: {days_ago(1)}, music at 12 Oak St (40.730000,-73.980000)
       OK corrected complaint 3 in incident 3
       """
-    expect since.log_lines() == ["info: complaint corrected complaint=3 incident=3"]
+    expect since.log_lines() == [`info: complaint corrected complaint=3 incident=3 leaving=""`]
 
     restart_for_staff()
     expect send("staff", "repeats 40.73,-73.98 500") == "OK no repeat sources in that area"
@@ -767,5 +767,73 @@ test "a corrected address gets the same answer whether or not it has its caller'
     expect send("staff", "correct 1 address {address}").ends_with("in incident 1")
     restart_for_staff()
     expect send("staff", "correct 1 kind party").contains("music at {address} (")
+  })
+}
+
+fn expect_corrected(fields: Str, ending: Str) {
+  expect send("staff", "correct {fields}").lines()[1..] == ["OK corrected complaint {ending}"]
+}
+
+test "a complaint that's moved ends in an open incident, and what it leaves stays closed" {
+  with_server(() => {
+    file_row()
+    expect_corrected("1 time {days_ago(1, "22:01")}", "1 in incident 1")
+    _ = send("staff", "close 1")
+    expect_corrected(
+      "2 position 40.740,-73.98 | address 80 Elm St",
+      "2 in incident 2, leaving incidents 1, 3",
+    )
+    expect open_incidents() == ["2"]
+    expect send("staff", "show 2").contains("80 Elm St (40.740000,-73.980000), corrected\n")
+  })
+}
+
+test "a complaint that's moved merges incidents, and takes its incident's number away with it" {
+  with_server(() => {
+    for latitude in ["40.730", "40.732", "40.732", "40.740"] { _ = complain(latitude) }
+    expect open_incidents() == ["1", "2", "4"]
+
+    since = checkpoint()
+    expect_corrected("4 position 40.731,-73.98", "4 in incident 2, and merged 1 into it")
+    expect_corrected("2 position 40.750,-73.98", "2 in incident 2, leaving incident 1")
+    expect since.log_lines() == [
+      "info: incident merged incident=1 into=2",
+      `info: complaint corrected complaint=4 incident=2 leaving=""`,
+      `info: complaint corrected complaint=2 incident=2 leaving="1"`,
+    ]
+
+    shown = send("staff", "show 1")
+    for id in 1..=4 { expect shown.contains("  complaint {id}: ") == (id != 2) }
+  })
+}
+
+test "a refused correction changes nothing, even if some of its fields are good" {
+  with_server(() => {
+    _ = complain()
+    shown = send("staff", "show 1")
+    for (line, refusal) in [
+      ("correct 1 kind party | time 2099-01-01T00:00:00Z", "future"),
+      ("correct 1 address 12 Oak St, call 555-0101", "private"),
+      ("correct 1", "usage"),
+      ("correct 1 phone 555-0102", "usage"),
+      ("correct 1 kind party | kind alarm", "usage"),
+      ("withdraw 9", "missing"),
+      ("restore 9", "missing"),
+      ("correct 9 kind party", "missing"),
+    ] {
+      expect send("staff", line).starts_with("ERR {refusal}: ")
+    }
+
+    expect send("staff", "show 1") == shown
+    expect_corrected("1 address 104-20 68 Dr", "1 in incident 1")
+  })
+}
+
+test "help lists the commands that mend a complaint" {
+  with_server(() => {
+    help = send("staff", "help")
+    for form in ["withdraw N", "restore N", "correct N FIELD VALUE"] {
+      expect help.contains("\n{form} ")
+    }
   })
 }

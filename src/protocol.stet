@@ -6,7 +6,7 @@ import ./callers { Caller }
 import ./complaints { Complaint, Correction, Kind }
 import ./incidents { ComplaintId, IncidentId }
 import ./phone_numbers
-import ./positions { Meters }
+import ./positions { Meters, Position }
 import ./refusal { Refusal }
 import ./sources { Area }
 
@@ -42,7 +42,7 @@ pub fn parse(line: Str, now: Moment) -> Request {
     "correct" => {
       (id, fields) = first_word(rest)
       if fields.is_empty() { fail Refusal.usage }
-      :correct(parse_number(id), parse_correction(fields))
+      :correct(parse_number(id), parse_correction(fields, now))
     }
     "repeats" => {
       [center, radius, ..] = words else fail Refusal.usage
@@ -78,10 +78,7 @@ fn parse_number(word: Str) -> Int { word.parse_digits(10) else fail Refusal.numb
 
 fn parse_area(center: Str, radius: Str) -> Area {
   meters = radius.parse_digits(10) else fail Refusal.radius
-  Area {
-    center: positions.parse(center) else fail Refusal.position,
-    radius: Meters.of(meters) else fail Refusal.radius,
-  }
+  Area { center: parse_position(center), radius: Meters.of(meters) else fail Refusal.radius }
 }
 
 fn parse_complaint(text: Str, now: Moment) -> Complaint {
@@ -95,16 +92,16 @@ fn parse_complaint(text: Str, now: Moment) -> Complaint {
   Complaint {
     complainant: caller.complainant(),
     heard_at: parse_time(heard_at, now),
-    position: positions.parse(position) else fail Refusal.position,
+    position: parse_position(position),
     address: parse_address(address),
     kind: parse_kind(kind),
   }
 }
 
-type Field = address | kind
+type Field = time | position | address | kind
 
 // Reads "FIELD VALUE | FIELD VALUE". The values are checked in the same order as a report's.
-fn parse_correction(text: Str) -> Correction {
+fn parse_correction(text: Str, now: Moment) -> Correction {
   var values = Map<Field, Text>()
   for given in text.split('|') {
     (name, value) = first_word(given)
@@ -119,10 +116,14 @@ fn parse_correction(text: Str) -> Correction {
   }
 
   Correction {
+    heard_at: values.get(:time).map(value => parse_time(value, now)),
+    position: values.get(:position).map(value => parse_position(value)),
     address: values.get(:address).map(value => parse_address(value)),
     kind: values.get(:kind).map(value => parse_kind(value)),
   }
 }
+
+fn parse_position(text: Str) -> Position { positions.parse(text) else fail Refusal.position }
 
 fn parse_address(text: Str) -> Address { addresses.parse(text) else fail Refusal.address }
 

@@ -161,6 +161,29 @@ test "a correction ignores case, spacing and order, but keeps an address as it w
     == :correct(7, Correction { address: addresses.parse("1, Oak St"), kind: :party })
 }
 
+fn outcome_of(line: Str) -> Text {
+  request = parse_at_noon(line) catch refusal { return refusal.name }
+  match request {
+    :report(it) => "{it.heard_at} {it.position.text()} {it.address.text()} {it.kind}"
+    :correct(_, Correction {
+      heard_at: some(heard_at),
+      position: some(position),
+      address: some(address),
+      kind: some(kind),
+    }) => "{heard_at} {position.text()} {address.text()} {kind}"
+    else => panic("not a whole complaint")
+  }
+}
+
+test "a correction's values are read and refused just as a report's are" {
+  when = each("NOW", "2027-01-07T12:05:00Z", "2027-01-07T12:05:01Z", "")
+  place = each("1, -2", "91,2", "")
+  address = each("104-20 68 Dr", "Oak St 555-0101", "Oak\u{1b}St", "a".repeat(201), "")
+  kind = each("Party", "")
+  expect outcome_of("correct 1 kind {kind} | address {address} | position {place} | time {when}")
+    == outcome_of("report | 867-5309 | {when} | {place} | {address} | {kind}")
+}
+
 test "a correction needs a number, and known fields that aren't repeated" {
   fields =
     each("", "|", "kind party |", "name Bo", "kind loud | phone 1", "kind party | Kind party")
@@ -187,7 +210,7 @@ test "no text makes the parser panic" (fields: [Text; 6], rest: Text) {
 
   for command in [
     "", "list after", "show", "close", "repeats", "repeats 1,2", "withdraw", "restore", "correct",
-    "correct 1", "correct 1 address",
+    "correct 1", "correct 1 address", "correct 1 time", "correct 1 position",
   ] {
     _ = parse_at_noon("{command} {rest}") catch _ {}
   }

@@ -22,7 +22,7 @@ pub fn help(reach: Reach, threshold: Threshold) -> Text {
     restore N                file a withdrawn complaint again
     repeats LAT,LON METERS   list the repeat sources in an area
     quit                     disconnect
-    FIELD is address or kind.
+    FIELD is time, position, address or kind.
     TIME is now, or like 2027-01-06T23:10:00-05:00. NAME may be blank.
     KIND is one of {Kind.all.map(kind => kind.name).join(", ")}.
     Complaints within {time.format_duration(reach.gap)} and {reach.distance} meters of each other are grouped.
@@ -44,14 +44,18 @@ pub fn confirmed(outcome: Outcome) -> Text {
 }
 
 fn filed(filing: Filing) -> Text {
-  var reply = "OK complaint {filing.complaint} {filing.effect.name} incident {filing.incident}"
-  if not filing.merged.is_empty() { reply.add(", and merged {numbers(filing.merged)} into it") }
-  reply + "\n"
+  "OK complaint {filing.complaint} {filing.effect.name} incident {filing.incident}"
+    + "{merged_text(filing.merged)}\n"
 }
 
 fn corrected(revision: Revision) -> Text {
   "was {complaint_line(revision.complaint, revision.was)}"
-    + "OK corrected complaint {revision.complaint} in incident {revision.incident}\n"
+    + "OK corrected complaint {revision.complaint} in incident {revision.incident}"
+    + "{merged_text(revision.merged)}{leaving_text(revision.leaving)}\n"
+}
+
+fn merged_text(merged: [IncidentId]) -> Text {
+  if merged.is_empty() { "" } else { ", and merged {numbers(merged)} into it" }
 }
 
 fn leaving_text(left: [IncidentId]) -> Text {

@@ -40,7 +40,8 @@ test "a phone number that an earlier release saved in an address is never printe
   }
 
   var amended = copy state
-  expect corrected(amended.correct(1, Correction { kind: :party })).contains("call ###-###-#### (")
+  expect corrected(amended.correct(1, Correction { kind: :party }, samples.reach))
+    .contains("call ###-###-#### (")
 }
 
 type FewCallers = Int where 0 <= it <= 4

@@ -103,10 +103,14 @@ fn log(outcome: Outcome) {
   match outcome {
     :filed(filing) => log_filing("complaint filed", filing)
     :restored(filing) => log_filing("complaint restored", filing)
-    :corrected(revision) => logging.info("complaint corrected", [
-      ("complaint", "{revision.complaint}"),
-      ("incident", "{revision.incident}"),
-    ])
+    :corrected(revision) => {
+      log_merges(revision.merged, into: revision.incident)
+      logging.info("complaint corrected", [
+        ("complaint", "{revision.complaint}"),
+        ("incident", "{revision.incident}"),
+        ("leaving", ids_field(revision.leaving)),
+      ])
+    }
     :closed(incident) => logging.info("incident closed", [("incident", "{incident}")])
     :withdrew(withdrawal) => logging.info("complaint withdrawn", [
       ("complaint", "{withdrawal.complaint}"),
