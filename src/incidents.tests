@@ -1,3 +1,5 @@
+import random
+import ./model { Grouping }
 import ./samples { filed_in_order, noise, reach }
 
 // Files the complaints in order, and returns the incident that each ends up in.
@@ -177,6 +179,143 @@ test "with a new distance, a position that's given again regroups, and an addres
 
   expect state.move_to(2, 2, short).leaving == [1, 3]
   expect state.grouping(5) == [1, 2, 3, 4, 4] and state.open.all().keys() == [2, 4]
+}
+
+// ## Any series of changes
+
+type Near = Int where 0 <= it <= 3
+
+// A complaint is picked from those that have been filed.
+type Action =
+  | file(Spot)
+  | close(Step)
+  | withdraw(Step)
+  | restore(Step)
+  | move(Step, Spot)
+  | set_reach(Near, Near)
+
+fn Spot.complaint(self) -> Complaint { noise(15m * @quarter_hour, @block) }
+
+fn Spot.modeled(self) -> model.Spot { model.Spot { time: @quarter_hour, block: @block } }
+
+// The program and the model, side by side. `spots` has every complaint, as it now reads.
+data Office {
+  state: State = State(),
+  model: Grouping = Grouping {},
+  spots: List<Spot> = [],
+  steps: model.Spot = model.Spot { time: 2, block: 2 },
+}
+
+// Makes a change, which the store's rules have to accept.
+fn Office.make(edit self, change: Change) -> Outcome {
+  var tx = saved_state.fake_tx("", samples.midnight())
+  before = copy @state
+  outcome = @state.apply(change, Reach { gap: 15m * @steps.time, distance: 60 * @steps.block })
+  saved_state.run_rules(before, @state, edit tx)
+  expect tx.broken_rule is none
+  outcome
+}
+
+fn Office.expect_filed(edit self, id: Int) -> Filing {
+  before = copy @model
+  merged = @model.regroup(id, @spots[id - 1].modeled(), @steps).merged
+  incident = @model.incidents[id]
+  effect: Effect = if incident == id {
+    :opened
+  } else if before.open.has(incident) {
+    :joined
+  } else {
+    :reopened
+  }
+
+  Filing { complaint: id, incident, effect, merged }
+}
+
+fn Office.act(edit self, action: Action) {
+  id = match action {
+    :close(pick) | :withdraw(pick) | :restore(pick) | :move(pick, _) => 1 + pick % @spots.size
+    :file(_) | :set_reach(_, _) => @spots.size + 1
+  }
+
+  former = copy @model.incidents.get(id)
+  match (action, former) {
+    (:set_reach(time, block), _) => @steps = model.Spot { time, block }
+    (:file(spot), _) => {
+      @spots.push(spot)
+      expect @make(:file(spot.complaint())) == :filed(@expect_filed(id))
+    }
+    (:restore(_), none) => { expect @make(:restore(id)) == :restored(@expect_filed(id)) }
+    (:restore(_), some(_)) => { expect @make(:restore(id)) fails :standing }
+    (_, none) => {
+      for change in [Change.close(id), :withdraw(id), :correct(id, Correction { kind: :party })] {
+        expect @make(change) fails :withdrawn
+      }
+    }
+    (:close(_), some(incident)) => {
+      if @model.open.has(incident) { _ = @make(:close(incident)) }
+      @model.open.retain(other => other != incident)
+    }
+    (:withdraw(_), some(incident)) => {
+      leaving = @model.regroup(id, none, @steps).leaving
+      expect @make(:withdraw(id)) == :withdrew(Withdrawal { complaint: id, incident, leaving })
+    }
+    (:move(_, spot), some(_)) => {
+      @spots[id - 1] = spot
+      model.Regrouped { merged, leaving } = @model.regroup(id, spot.modeled(), @steps)
+      (was, incident) = (@state.entry(id).noise, @model.incidents[id])
+      Point { heard_at, position } = spot.complaint().point()
+      expect @make(:correct(id, Correction { heard_at, position }))
+        == :corrected(Revision { complaint: id, was, incident, merged, leaving })
+    }
+  }
+
+  expect @state.grouping(@spots.size)
+    == List.filled_by(@spots.size, at => @model.incidents.get(at + 1) else 0)
+  expect @state.open.all().keys() == @model.open.keys().sorted()
+}
+
+// Compares the incidents with those of a new server that's given only the standing complaints.
+fn Office.expect_as_if_filed(self) {
+  ids = @model.spots.keys()
+  fresh = grouped(ids.map(id => @spots[id - 1].complaint()))
+  actual = ids.map(id => @state.incident_of(id))
+  expect actual.map(it => actual.find(it)) == fresh.map(it => fresh.find(it))
+}
+
+type Actions = List<Action> where it.size <= 40
+
+test "any series of changes gives the model's numbers, outcomes and open list" (
+  first: Spot,
+  actions: Actions,
+) {
+  var office = Office {}
+  office.act(:file(first))
+  for action in actions { office.act(action) }
+}
+
+// Generated series are mostly sparse, so these are dense enough for incidents to split and merge.
+test "so do busy ones, which group as if only what stands was filed until the reach changes" {
+  set_time_limit(120s)
+  var rng = random.new(each(0..200)), office = Office {}
+  for turn in 0..70 {
+    pick = Step(rng.below(13))
+    spot = Spot { quarter_hour: Step(rng.below(5)), block: Step(rng.below(13)) }
+    action: Action = match if turn < 10 {
+      0
+    } else {
+      1 + rng.below(if turn < 40 { 6 } else { 7 })
+    } {
+      0 => :file(spot)
+      1 => :close(pick)
+      2 => :withdraw(pick)
+      3 | 4 => :restore(pick)
+      5 | 6 => :move(pick, spot)
+      else => :set_reach(Near(rng.below(4)), Near(rng.below(4)))
+    }
+
+    office.act(action)
+    if turn < 40 { office.expect_as_if_filed() }
+  }
 }
 
 // ## The store's rules
