@@ -4,6 +4,7 @@ import time
 import server/scenarios {
   checkpoint, day, move_clock, power_loss, set_disk_fault, start, write_bytes,
 }
+import ./model { Grouping, Spot }
 
 with scenarios
 
@@ -213,7 +214,10 @@ test "no reply or log line has a name or a number, whatever is sent and whatever
         lines.push("report {misplaced.join("|")}")
       }
 
-      for command in ["show", "close", "list after", "show 1 after", "repeats", "repeats 0,0"] {
+      for command in [
+        "show", "close", "list after", "show 1 after", "repeats", "repeats 0,0", "withdraw",
+        "restore", "correct", "correct 1", "correct 1 time", "correct 1 position", "correct 1 kind",
+      ] {
         lines.push("{command} {secret}")
       }
     }
@@ -267,6 +271,11 @@ type Action =
   | report_with_number_of(Person)
   | report_with_name_of(Person)
   | close(Number)
+  | withdraw(Number)
+  | restore(Number)
+  | move(Number, Block, Night)
+  | correct_with_number_of(Number, Person)
+  | correct_with_name_of(Number, Person)
   | show(Number)
   | list
   | repeats
@@ -278,10 +287,18 @@ fn name_of(who: Int) -> Text { ["Ann Lee", "Bo Diaz", "Cy Wu", "Di Roy", "Zelda 
 
 fn phone_of(who: Int) -> Text { "555-010{who}" }
 
+fn Night.moment(self) -> Moment {
+  (time.parse("2027-03-01T00:00:00Z") else panic("not a time")) - @ago
+}
+
 fn Call.line(self, who: Int, kind: Str = "party") -> Text {
-  heard_at = (time.parse("2027-03-01T00:00:00Z") else panic("not a time")) - @night.ago
   place = "0,{F64(@block) / 1000.0} | {@block} Oak St"
-  "report {name_of(who)} | {phone_of(who)} | {heard_at} | {place} | {kind}"
+  "report {name_of(who)} | {phone_of(who)} | {@night.moment()} | {place} | {kind}"
+}
+
+fn move_line(number: Int, block: Block, night: Night) -> Text {
+  place = "position 0,{F64(block) / 1000.0} | address {block} Oak St"
+  "correct {number} time {night.moment()} | {place}"
 }
 
 // Returns every reply, and then every log line. `caller` says who really makes each call.
@@ -305,6 +322,11 @@ fn transcript(actions: [Action], caller: fn(Person) -> Int) -> List<Text> {
         :report_with_number_of(who) => "{probe} call {phone_of(who)} | party"
         :report_with_name_of(who) => "{probe} above {name_of(who)} | party"
         :close(number) => "close {number}"
+        :withdraw(number) => "withdraw {number}"
+        :restore(number) => "restore {number}"
+        :move(number, block, night) => move_line(number, block, night)
+        :correct_with_number_of(number, who) => "correct {number} address 5550 10{who} Oak St"
+        :correct_with_name_of(number, who) => "correct {number} address above {name_of(who)}"
         :show(number) => "show {number}"
         :list => "list"
         :repeats => "repeats 0,0 200"
@@ -369,35 +391,52 @@ test "nor does one when callers repeat, incidents merge and reopen, and sources 
   expect_callers_hidden(actions)
 }
 
+test "nor when complaints are withdrawn, restored, moved or given a guess at their caller" {
+  var actions = List<Action>()
+  for (who, block) in [(0, 0), (1, 1), (2, 2), (0, 3)] {
+    actions.push(:report(Call { who, block, night: :last }))
+  }
+
+  for number in [2, 1, 4] {
+    actions.extend([:withdraw(number), :withdraw(number), :show(number), :list, :restore(number)])
+    actions.extend([:restore(number), :move(number, 3, :last), :move(number, 0, :earlier), :list])
+    for who in [0, 1] {
+      actions.extend([:correct_with_number_of(number, who), :correct_with_name_of(number, who)])
+    }
+
+    actions.extend([:restart, :show(number), :repeats])
+  }
+
+  expect_callers_hidden(actions)
+}
+
 // ## A plain model
 
 data ModelComplaint { number: Int, call: Call, incident: Int }
-data Model { complaints: List<ModelComplaint> = [], open: Set<Int> = Set() }
+data Model { calls: List<Call> = [], grouping: Grouping = Grouping {} }
+
+// Those that stand.
+fn Model.complaints(self) -> List<ModelComplaint> {
+  @grouping.incidents.keys().sorted().map(number => {
+    ModelComplaint { number, call: @calls[number - 1], incident: @grouping.incidents[number] }
+  })
+}
 
 fn Model.members(self, incident: Int) -> List<ModelComplaint> {
-  @complaints.filter(it => it.incident == incident)
+  @complaints().filter(it => it.incident == incident)
 }
 
 // Calls are linked if they're on the same night, and at most a block apart.
-fn Model.file(edit self, call: Call) {
-  number = @complaints.size + 1
-  near = @complaints
-    .filter(it => it.call.night == call.night and (it.call.block - call.block).abs() <= 1)
-    .map(it => it.incident)
-  incident = near.max_by(other => (@members(other).size, -other)) else number
-  for edit other in @complaints {
-    if near.has(other.incident) { other.incident = incident }
-  }
-
-  @complaints.push(ModelComplaint { number, call, incident })
-  @open.retain(other => not near.has(other))
-  @open.add(incident)
+fn Model.regroup(edit self, number: Int, stands: Bool) {
+  call = @calls[number - 1]
+  spot = if stands { some(Spot { time: Int(call.night), block: call.block }) } else { none }
+  _ = @grouping.regroup(number, spot, Spot { time: 0, block: 1 })
 }
 
 // The threshold is two, which is every recent night.
 fn Model.is_repeat(self, block: Int) -> Bool {
   [Night.last, :earlier].all(night => {
-    @complaints.any(it => it.call.block == block and it.call.night == night)
+    @complaints().any(it => it.call.block == block and it.call.night == night)
   })
 }
 
@@ -408,12 +447,12 @@ fn Model.expect_shown(self, incident: Int) -> List<Text> {
   reply = send("staff", "show {incident}")
   lines = reply.lines()
   expect lines[0].starts_with(
-    "incident {incident} ({if @open.has(incident) { "open" } else { "closed" }})"
+    "incident {incident} ({if @grouping.open.has(incident) { "open" } else { "closed" }})"
   )
   expect lines[1].ends_with(
     if callers < 3 { "complainants: fewer than three" } else { "complainants: {callers}" }
   )
-  for it in @complaints {
+  for it in @complaints() {
     expect reply.contains("  complaint {it.number}:") == (it.incident == incident)
   }
 
@@ -440,9 +479,9 @@ fn Model.expect_shown(self, incident: Int) -> List<Text> {
 
 fn Model.expect_served(self) {
   var listed = List<Text>()
-  for it in @complaints.filter(it => it.incident == it.number) {
+  for it in @complaints().filter(it => it.incident == it.number) {
     lines = @expect_shown(it.incident)
-    if @open.has(it.incident) { listed.extend(lines) }
+    if @grouping.open.has(it.incident) { listed.extend(lines) }
   }
 
   expect items_of(send("staff", "list")) == listed
@@ -458,22 +497,45 @@ fn items_of(reply: Str) -> List<Text> {
   reply.lines().filter(line => not line.starts_with("OK")).map(line => Text(line))
 }
 
-// Each step files a complaint, and may then try to close an incident.
-type Steps = List<(Call, Number?)> where it.size <= 20
+type Request = close | withdraw | restore | move(Block, Night)
+
+fn Model.expect_answered(edit self, request: Request, number: Int) {
+  stands = @grouping.incidents.has(number)
+  (line, is_allowed) = match request {
+    :close => ("close {number}", @grouping.open.has(number))
+    :withdraw => ("withdraw {number}", stands)
+    :restore => ("restore {number}", not stands and number <= @calls.size)
+    :move(block, night) => (move_line(number, block, night), stands)
+  }
+
+  expect send("staff", line).starts_with("ERR") != is_allowed
+  if not is_allowed { return }
+  match request {
+    :close => @grouping.open.retain(other => other != number)
+    :withdraw => @regroup(number, stands: false)
+    :restore => @regroup(number, stands: true)
+    :move(block, night) => {
+      @calls[number - 1] = Call { ..@calls[number - 1], block, night }
+      @regroup(number, stands: true)
+    }
+  }
+}
+
+// Each step files a complaint, and may then try to close an incident, and make one more request.
+type Steps = List<(Call, Number?, (Request, Number)?)> where it.size <= 20
 
 test "the counts, the flags and the open list agree with a plain model" (steps: Steps) {
   set_time_limit(120s)
   with_options(["--threshold", "2"], () => {
-    var model = Model {}
-    for (call, closing) in steps {
+    var office = Model {}
+    for (call, closing, more) in steps {
       expect send("intake", call.line(call.who)).starts_with("OK")
-      model.file(call)
-      if closing is some(number) {
-        expect send("staff", "close {number}").starts_with("OK") == model.open.has(number)
-        model.open.retain(other => other != number)
-      }
+      office.calls.push(call)
+      office.regroup(office.calls.size, stands: true)
+      if closing is some(number) { office.expect_answered(:close, number) }
+      if more is some((request, number)) { office.expect_answered(request, number) }
 
-      model.expect_served()
+      office.expect_served()
     }
   })
 }
@@ -834,6 +896,66 @@ test "help lists the commands that mend a complaint" {
     help = send("staff", "help")
     for form in ["withdraw N", "restore N", "correct N FIELD VALUE"] {
       expect help.contains("\n{form} ")
+    }
+  })
+}
+
+// This runs many times, with a crash, a power loss or a bad disk at each step of the write.
+test "whatever fails, a complaint is mended whole or not at all, and a confirmed change is kept" {
+  (line, before, after) = each(
+    ("withdraw 2", "1", "1 3"),
+    ("restore 2", "1 3", "1"),
+    ("correct 2 position 0,1 | kind alarm", "1", "1 2 3"),
+  )
+  with_server(() => {
+    for n in 0..3 { expect send("intake", report_on(n)).starts_with("OK") }
+    if line == "restore 2" { _ = send("intake", "withdraw 2") }
+    shown = send("intake", "show 2")
+    reply = simulate(() => send("intake", line))
+
+    // If the connection broke, the write may still be on its way to a slow disk.
+    is_confirmed = reply.lines().last() is some(last) and last.starts_with("OK")
+    if not is_confirmed { _ = tasks.sleep(10s) }
+
+    was_saved = send("staff", "show 2") != shown
+    expect open_incidents().join(" ") == if was_saved { after } else { before }
+    if is_confirmed { expect was_saved }
+    if reply.starts_with("ERR not_saved") { expect not was_saved }
+  })
+}
+
+fn send_at_once(lines: [Str]) -> List<Text> {
+  simulate(only: [], () => tasks.map_index(lines.size, i => send("staff-{i}", lines[i])))
+}
+
+test "when two staff withdraw a complaint at once, one of them is told that it's withdrawn" {
+  with_server(() => {
+    file_row()
+    replies = send_at_once(["withdraw 2", "withdraw 2"]).sorted()
+    expect replies[0].starts_with("ERR withdrawn")
+    expect replies[1] == "OK withdrew complaint 2, leaving incidents 1, 3"
+  })
+}
+
+test "when two corrections cross, both are kept, and the later one's reply shows the earlier" {
+  with_server(() => {
+    file_row()
+    replies = send_at_once(["correct 2 kind party", "correct 2 position 40.740,-73.98"])
+    expect replies[0].contains("music at 12 Oak St (40.740000,-73.980000), corrected\n")
+      != replies[1].contains("party at 12 Oak St (40.731000,-73.980000), corrected\n")
+    expect send("staff", "show 2").contains("party at 12 Oak St (40.740000,-73.980000), corrected")
+  })
+}
+
+test "when a withdrawal and a close cross, a part stays open if the close came second" {
+  with_server(() => {
+    file_row()
+    replies = send_at_once(["withdraw 1", "close 1"])
+    expect replies[0] == "OK withdrew complaint 1, leaving incident 2"
+    if replies[1].starts_with("ERR withdrawn") {
+      expect open_incidents() == ["2"]
+    } else {
+      expect replies[1] == "OK closed incident 1" and open_incidents().is_empty()
     }
   })
 }
