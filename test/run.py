@@ -1,7 +1,8 @@
 #!/usr/bin/env python3
 """Runs the built server with real sockets, many clients and a large amount of data.
 
-The test runner sets PROGRAM and PORT. SIZE is the number of complaints in each load.
+The test runner sets PROGRAM and PORT. SIZE is the number of complaints in each load, and MENDED
+is the number in each incident that staff mend.
 """
 import os
 import socket
@@ -12,6 +13,7 @@ from datetime import datetime, timedelta, timezone
 
 PORT = int(os.environ["PORT"])
 SIZE = int(os.environ.get("SIZE", 3000))
+MENDED = int(os.environ.get("MENDED", 5000))
 CLIENTS = 50
 COMMAND = [os.environ["PROGRAM"], "--listen", f"127.0.0.1:{PORT}", "--data", "data"]
 NOW = datetime.now(timezone.utc)
@@ -41,9 +43,9 @@ class Client:
         return lines
 
 
-def start():
+def start(*options):
     with open("log", "a") as log:
-        server = subprocess.Popen(COMMAND, stdout=subprocess.PIPE, stderr=log)
+        server = subprocess.Popen(COMMAND + list(options), stdout=subprocess.PIPE, stderr=log)
     assert server.stdout.readline().startswith(b"listening"), "the server didn't start"
     return server
 
@@ -109,6 +111,48 @@ def one_address():
     assert all(", 3 incidents" in line for line in repeats[1:]), repeats
 
 
+def mend(line):
+    """Returns the OK line. A change may take a second in an incident of 5,000."""
+    began = time.monotonic()
+    status = timed(line, lambda: Client().send(line))[-1].rstrip()
+    assert MENDED > 5000 or time.monotonic() - began < 1, f"{line} was too slow"
+    return status
+
+
+def file_one(line):
+    return int(Client().send(line)[0].split()[2])
+
+
+def two_crowds():
+    """One complaint joins two crowds, so each in one has to be measured against all of the other."""
+    def at(n, latitude):
+        return report(n, timedelta(days=40, milliseconds=n), f"{latitude},30", "é" * 100)
+
+    west, middle, east = (file_one(at(0, latitude)) for latitude in (30, 30.001, 30.002))
+    file_all([at(n, 30 + n % 2 * 0.002) for n in range(3, MENDED)])
+    assert mend(f"withdraw {middle}").endswith(f"leaving incidents {west}, {east}")
+    assert ", and merged" in mend(f"restore {middle}")
+    assert mend(f"correct {west} position 30.00001,30 | kind music").startswith("OK corrected")
+    assert mend(f"correct {west} address 1 Elm St").startswith("OK corrected")
+    assert f"{MENDED:,} complaints" in "".join(Client().send(f"show {west}"))
+
+
+def one_road():
+    """Each complaint is near only the next, so dividing finds them one at a time."""
+    lines = [report(n, timedelta(days=50, seconds=n), f"{-40 + n / 1000:.3f},40", f"{n} Long Rd") for n in range(MENDED)]
+    first = file_one(lines[0])
+    client = Client()
+    for line in lines[1:]:
+        assert client.send(line)[0].endswith(f"joined incident {first}\n")
+    middle = first + MENDED // 2 - 1
+    assert mend(f"withdraw {first}").endswith(f"leaving incident {first + 1}")
+    assert mend(f"restore {first}").endswith(f"joined incident {first + 1}")
+    assert mend(f"correct {middle} time now").endswith(f"leaving incidents {first + 1}, {middle + 1}")
+    back = (NOW - timedelta(days=50, seconds=middle - first)).isoformat()
+    assert f"in incident {middle + 1}, and merged {first + 1} into it" in mend(f"correct {middle} time {back}")
+    return first
+
+
 def longest_line():
     line = report(0, timedelta(0), "-5,-5", "é" * 100).encode().ljust(1024).decode()
     assert Client().send(line)[0].startswith("OK complaint")
@@ -126,6 +170,8 @@ try:
     assert sum(line.startswith("incident") for line in listed) == SIZE // 3 * 3 + 1
 
     one_address()
+    two_crowds()
+    road = one_road()
     listed = Client().all_pages("list")
 
     assert subprocess.run(COMMAND, capture_output=True, timeout=60).returncode == 3
@@ -134,13 +180,18 @@ try:
 
     server.kill()
     server.wait()
-    server = timed("restart", start)
+    server = timed("restart", lambda: start("--distance", "10"))
     assert Client().all_pages("list") == listed
+
+    # With that distance, the road falls into as many parts as it can.
+    parts = ", ".join(str(road + n) for n in range(1, MENDED))
+    assert mend(f"withdraw {road}") == f"OK withdrew complaint {road}, leaving incidents {parts}"
 
     server.terminate()
     assert server.wait(30) == 0
     with open("log") as log:
         logged = log.read()
     assert "complaint filed" in logged and "Zelda" not in logged and "555-" not in logged
+    assert "complaint corrected" in logged and "elm st" not in logged.lower() and "long rd" not in logged.lower()
 finally:
     server.kill()
