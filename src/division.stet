@@ -25,9 +25,10 @@ fn take_group(first: Member, edit waiting: List<Member>, reach: Reach) -> List<M
   var group: List<Member> = [first], done = 0
   while done < group.size {
     from = group[done].point
-    near = waiting.filter(it => reach.links(from, it.point))
-    if not near.is_empty() { waiting.retain(it => not reach.links(from, it.point)) }
-    group.extend(near)
+    for at in reverse 0..waiting.size {
+      if reach.links(from, waiting[at].point) { group.push(waiting.swap_remove(at)) }
+    }
+
     done += 1
   }
 

@@ -78,6 +78,9 @@ def one_concert():
     timed("file one incident", lambda: file_all(lines))
     head = timed("show", lambda: Client().send("show 1"))
     assert head[1].endswith(f"{SIZE:,} complaints, complainants: {SIZE:,}\n"), head[1]
+    assert mend("withdraw 2") == "OK withdrew complaint 2, leaving incident 1"
+    assert mend("restore 2") == "OK complaint 2 joined incident 1"
+    assert mend("correct 1 position 10,10") == "OK corrected complaint 1 in incident 1"
 
 
 def a_month():
@@ -126,7 +129,7 @@ def file_one(line):
 def two_crowds():
     """One complaint joins two crowds, so each in one has to be measured against all of the other."""
     def at(n, latitude):
-        return report(n, timedelta(days=40, milliseconds=n), f"{latitude},30", "é" * 100)
+        return report(n, timedelta(days=40, seconds=10 * n), f"{latitude},30", "é" * 100)
 
     west, middle, east = (file_one(at(0, latitude)) for latitude in (30, 30.001, 30.002))
     file_all([at(n, 30 + n % 2 * 0.002) for n in range(3, MENDED)])
@@ -139,7 +142,7 @@ def two_crowds():
 
 def one_road():
     """Each complaint is near only the next, so dividing finds them one at a time."""
-    lines = [report(n, timedelta(days=50, seconds=n), f"{-40 + n / 1000:.3f},40", f"{n} Long Rd") for n in range(MENDED)]
+    lines = [report(n, timedelta(days=50, minutes=n), f"{-40 + n / 1000:.3f},40", f"{n} Long Rd") for n in range(MENDED)]
     first = file_one(lines[0])
     client = Client()
     for line in lines[1:]:
@@ -148,7 +151,7 @@ def one_road():
     assert mend(f"withdraw {first}").endswith(f"leaving incident {first + 1}")
     assert mend(f"restore {first}").endswith(f"joined incident {first + 1}")
     assert mend(f"correct {middle} time now").endswith(f"leaving incidents {first + 1}, {middle + 1}")
-    back = (NOW - timedelta(days=50, seconds=middle - first)).isoformat()
+    back = (NOW - timedelta(days=50, minutes=middle - first)).isoformat()
     assert f"in incident {middle + 1}, and merged {first + 1} into it" in mend(f"correct {middle} time {back}")
     return first
 
