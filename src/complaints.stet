@@ -106,3 +106,5 @@ pub spec fn Reach.covers(self, a: Point, b: Point) -> Bool {
 }
 
 pub proof fn Reach.is_mutual(self, a: Point, b: Point) { claim @covers(a, b) == @covers(b, a) }
+
+pub proof fn Reach.is_reflexive(self, point: Point) { claim @covers(point, point) }
