@@ -71,6 +71,8 @@ pub data Correction {
 pub fn Correction.regroups(self) -> Bool { @heard_at is not none or @position is not none }
 
 pub fn Complaint.corrected(self, correction: Correction) -> Complaint {
+  claim result.is_correction_of(self, correction)
+
   Complaint {
     ..self,
     heard_at: correction.heard_at else @heard_at,
@@ -79,6 +81,16 @@ pub fn Complaint.corrected(self, correction: Correction) -> Complaint {
     kind: correction.kind else @kind,
     corrections: @corrections + 1,
   }
+}
+
+// Whether it has the values that were given, and otherwise those of `was`, and is marked.
+pub spec fn Complaint.is_correction_of(self, was: Complaint, correction: Correction) -> Bool {
+  @complainant == was.complainant
+    and @heard_at == (correction.heard_at else was.heard_at)
+    and @position == (correction.position else was.position)
+    and @address == (correction.address else was.address)
+    and @kind == (correction.kind else was.kind)
+    and @corrections > was.corrections
 }
 
 // When and where a noise was heard, which is all that grouping goes by.

@@ -1,5 +1,5 @@
 // The saved complaints, and how they're grouped into incidents. Only this module can change them.
-part amending, privacy, reading, store_rules
+part amending, grouping_proofs, privacy, reading, store_rules
 
 import server/rules
 import server/saved_state
@@ -7,7 +7,7 @@ import server/store
 import ./addresses { AddressKey }
 import ./callers { Complainant, Headcount }
 import ./complaints { Complaint, Correction, Noise, Point, Reach }
-import ./division { Member }
+import ./division { Member, Numbers }
 import ./refusal { Refusal }
 
 // Complaints are numbered from 1, in the order that they arrive.
@@ -90,16 +90,34 @@ pub fn save(change: Change, reach: Reach) -> Outcome {
     claim if succeeds { has_made(state, change, result) }
     claim keeps_grouping(old state, state, reach)
     claim keeps_open(old state, state, change)
+    claim keeps_complaints(old state, state, change)
+    claim keeps_incidents_whole(old state, state, change)
 
     state.apply(change, reach)
   })
 }
 
 pub fn State.apply(edit self, change: Change, reach: Reach) -> Outcome {
+  claim if fails { identical(self, old self) }
+  claim if succeeds { has_made(self, change, result) }
+  claim if (old self).is_well_formed() { @is_well_formed() }
+  claim keeps_grouping(old self, self, reach)
+  claim keeps_open(old self, self, change)
+  claim keeps_complaints(old self, self, change)
+  claim keeps_incidents_whole(old self, self, change)
+
+  // These are what the store's rules ask.
+  claim @complaints.has_same_origin(old @complaints)
+  claim if succeeds { keeps_numbers(old self, self) }
+  claim if succeeds and (old self).is_well_formed() {
+    keeps_status(old self, self) and (has_amended(old self, self) or only_merges(old self, self))
+  }
+
   match change {
     :file(complaint) => :filed(@file(complaint, reach))
     :close(id) => {
       @close(id)
+      proof grouping_ignores_the_rest(old self, self, reach)
       :closed(id)
     }
     :withdraw(id) => :withdrew(@withdraw(id, reach))
@@ -121,21 +139,32 @@ pub data Filing {
 }
 
 pub fn State.file(edit self, take complaint: Complaint, reach: Reach) -> Filing {
-  @file_as(@complaints.size() + @withdrawn.size() + 1, complaint, reach)
+  claim result == (old self).plan_filing((old self).next_number(), old complaint, reach)
+  claim is_filing(old self, self, old complaint, reach, result.complaint, result.incident)
+  claim identical(@withdrawn, old @withdrawn) and @withdrawn.row(result.complaint) is none
+  claim if (old self).is_well_formed() { @is_well_formed() }
+  claim keeps_grouping(old self, self, reach)
+  claim @complaints.has_same_origin(old @complaints)
+
+  @file_as(@next_number(), complaint, reach)
 }
+
+fn State.next_number(self) -> ComplaintId { @complaints.size() + @withdrawn.size() + 1 }
 
 // Adds a complaint to the incident that it's near, or to a new one. If it's near several, they
 // become one. Either way, that incident is then open.
 fn State.file_as(edit self, id: ComplaintId, take complaint: Complaint, reach: Reach) -> Filing {
   claim result == (old self).plan_filing(id, old complaint, reach)
   claim is_filing(old self, self, old complaint, reach, id, result.incident)
+  claim identical(@withdrawn, old @withdrawn) and @withdrawn.row(id) is none
   claim if (old self).is_well_formed() { @is_well_formed() }
   claim if (old self).keeps_neighbors_together(reach) { @keeps_neighbors_together(reach) }
-  claim if (old self).is_well_formed() and (old self).has_no_strays(reach) { @has_no_strays(reach) }
+  claim keeps_grouping(old self, self, reach)
+  claim @complaints.has_same_origin(old @complaints)
 
   filing = @plan_filing(id, complaint, reach)
   @place(id, complaint, filing.incident, filing.merged)
-  proof filing_leaves_no_strays(old self, self, old complaint, reach, id, filing.incident)
+  proof filing_keeps_grouping(old self, self, old complaint, reach, id, filing.incident)
   filing
 }
 
@@ -148,6 +177,9 @@ fn State.place(
   merged: [IncidentId],
 ) {
   require not @withdrawn.has(id)
+  claim is_placing(old self, self, old complaint, id, incident, merged)
+  claim identical(@withdrawn, old @withdrawn) and @withdrawn.row(id) is none
+  claim @complaints.has_same_origin(old @complaints)
 
   for done, other in merged {
     invariant every at: Int {
@@ -173,6 +205,7 @@ fn State.place(
 
 // Decides where a complaint goes.
 fn State.plan_filing(self, id: ComplaintId, complaint: Complaint, reach: Reach) -> Filing {
+  claim result.complaint == id
   claim if any other: Int { @is_near(other, complaint.point(), reach) } {
     @is_near(result.incident, complaint.point(), reach)
   } else {
@@ -235,6 +268,7 @@ fn State.merge(edit self, from: IncidentId, into: IncidentId) {
   }
 
   claim every id: Int { @is_open(id) == ((old self).is_open(id) and id != from) }
+  claim @complaints.has_same_origin(old @complaints)
 
   ids = @complaints.all_with_key(it => it.incident, from).keys()
   for done, moved in ids {
@@ -260,6 +294,8 @@ pub fn State.close(edit self, id: IncidentId) {
   }
 
   claim identical(@complaints, old @complaints)
+  claim if fails { identical(self, old self) }
+  claim identical(@withdrawn, old @withdrawn)
   claim if (old self).is_well_formed() { @is_well_formed() }
 
   if @standing(id).incident != id { fail Refusal.merged }
@@ -273,6 +309,10 @@ spec fn State.complaint_at(self, id: Int) -> Complaint? { @complaints.row(id)?.c
 
 pub spec fn State.incident_at(self, id: Int) -> Int? { @complaints.row(id)?.incident }
 
+spec fn State.withdrawn_at(self, id: Int) -> Complaint? { @withdrawn.row(id)?.complaint }
+
+spec fn State.point_at(self, id: Int) -> Point? { @complaint_at(id)?.point() }
+
 spec fn State.is_open(self, id: Int) -> Bool { @open.row(id) is not none }
 
 // Whether `incident` has a complaint that's within reach of this point.
@@ -281,6 +321,22 @@ spec fn State.is_near(self, incident: Int, point: Point, reach: Reach) -> Bool {
     @complaints.row(id) is some(filed)
       and filed.incident == incident
       and reach.covers(point, filed.complaint.point())
+  }
+}
+
+spec fn is_placing(
+  before: State,
+  after: State,
+  complaint: Complaint,
+  id: Int,
+  incident: Int,
+  merged: [Int],
+) -> Bool {
+  before.complaint_at(id) is none and every at: Int {
+    is_moved = at == id or (before.incident_at(at) is some(was) and merged.has(was))
+    after.complaint_at(at) == (if at == id { some(complaint) } else { before.complaint_at(at) })
+      and after.incident_at(at) == (if is_moved { some(incident) } else { before.incident_at(at) })
+      and after.is_open(at) == (at == incident or (before.is_open(at) and not merged.has(at)))
   }
 }
 
@@ -354,6 +410,35 @@ spec fn State.has_no_strays(self, reach: Reach) -> Bool {
   }
 }
 
+// Whether steps within reach lead from any of an incident's complaints to any other. That's so just
+// when, however it's cut in two, some step crosses the cut.
+spec fn State.is_one_chain(self, incident: Int, reach: Reach) -> Bool {
+  every side: List<Point> {
+    if @is_cut(incident, side) { @is_crossed(incident, side, reach) }
+  }
+}
+
+spec fn State.is_cut(self, incident: Int, side: [Point]) -> Bool {
+  any a: Int, b: Int { @are_across(a, b, incident, side) }
+}
+
+spec fn State.is_crossed(self, incident: Int, side: [Point], reach: Reach) -> Bool {
+  any a: Int, b: Int {
+    @are_across(a, b, incident, side) and @are_neighbors(a, b, reach)
+  }
+}
+
+spec fn State.are_across(self, a: Int, b: Int, incident: Int, side: [Point]) -> Bool {
+  @incident_at(a) == incident
+    and @incident_at(b) == incident
+    and @is_on(a, side)
+    and not @is_on(b, side)
+}
+
+spec fn State.is_on(self, id: Int, side: [Point]) -> Bool {
+  @point_at(id) is some(point) and side.has(point)
+}
+
 // Whether `state` has what `outcome` confirms.
 spec fn has_made(state: State, change: Change, outcome: Outcome) -> Bool {
   match change {
@@ -371,14 +456,17 @@ spec fn has_made(state: State, change: Change, outcome: Outcome) -> Bool {
       and state.withdrawn.row(id) is none
       and state.incident_at(id) == filing.incident
       and state.is_open(filing.incident)
-    :correct(id, _) => outcome is :corrected(revision)
+    :correct(id, correction) => outcome is :corrected(revision)
       and revision.complaint == id
+      and (state.is_open(revision.incident) or not correction.regroups())
       and state.incident_at(id) == revision.incident
   }
 }
 
 spec fn State.is_grouped(self, reach: Reach) -> Bool {
-  @is_well_formed() and @keeps_neighbors_together(reach) and @has_no_strays(reach)
+  @is_well_formed()
+    and @keeps_neighbors_together(reach)
+    and every incident: Int { @is_one_chain(incident, reach) }
 }
 
 spec fn keeps_grouping(before: State, after: State, reach: Reach) -> Bool {
@@ -397,30 +485,36 @@ spec fn keeps_open(before: State, after: State, change: Change) -> Bool {
   }
 }
 
-pub proof fn rules_hold_at_first(reach: Reach) { claim State {}.is_grouped(reach) }
-
-proof fn filing_leaves_no_strays(
-  before: State,
-  after: State,
-  complaint: Complaint,
-  reach: Reach,
-  id: Int,
-  incident: Int,
-) {
-  require is_filing(before, after, complaint, reach, id, incident)
-  claim if before.is_well_formed() and before.has_no_strays(reach) { after.has_no_strays(reach) }
-
-  if not (before.is_well_formed() and before.has_no_strays(reach)) { return }
-
-  // No complaint loses a neighbor.
-  prove every at: Int {
-    if before.has_neighbor(at, reach) { after.has_neighbor(at, reach) }
+// Every complaint keeps its number. It stands or is withdrawn as it was, and says what it did,
+// unless staff asked to change that.
+spec fn keeps_complaints(before: State, after: State, change: Change) -> Bool {
+  every id: Int {
+    (if before.complaint_at(id) is some(was) {
+      after.complaint_at(id) == was
+        or (change == :withdraw(id) and after.withdrawn_at(id) == was)
+        or (change is :correct(corrected, correction)
+          and corrected == id
+          and after.complaint_at(id) is some(now)
+          and now.is_correction_of(was, correction))
+    })
+      and (if before.withdrawn_at(id) is some(was) {
+        after.withdrawn.row(id) == before.withdrawn.row(id)
+          or (change == :restore(id) and after.complaint_at(id) == was)
+      })
   }
+}
 
-  // In an incident that it joins, a complaint either had a neighbor or is the one that it's near.
-  prove every at: Int {
-    if before.incident_at(at) is some(was) and before.is_near(was, complaint.point(), reach) {
-      after.has_neighbor(at, reach) and after.has_neighbor(id, reach)
+// An incident is split only if one of its own complaints is withdrawn, or given a time or position.
+spec fn keeps_incidents_whole(before: State, after: State, change: Change) -> Bool {
+  every a: Int, b: Int {
+    if before.incident_at(a) is some(was) and before.incident_at(b) == was {
+      after.incident_at(a) == after.incident_at(b)
+        or (change is :withdraw(id) and before.incident_at(id) == was)
+        or (change is :correct(id, correction)
+          and correction.regroups()
+          and before.incident_at(id) == was)
     }
   }
 }
+
+pub proof fn rules_hold_at_first(reach: Reach) { claim State {}.is_grouped(reach) }

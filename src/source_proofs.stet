@@ -41,10 +41,11 @@ pub proof fn distant_incidents_never_count(
   claim not is_recent_at(state, id, now, incident)
 }
 
-// Two states with the same complaints, under any numbers, have the same sources.
+// Two states with the same addresses at the same positions, under any numbers, have the same
+// sources, whether they were filed that way or corrected.
 pub proof fn order_is_ignored(a: State, b: State, in_a: (Int, Int), in_b: (Int, Int)) {
-  require has_noises_of(a, b), has_noises_of(b, a)
-  require a.noise_at(in_a.0) == b.noise_at(in_b.0), a.noise_at(in_a.1) == b.noise_at(in_b.1)
+  require has_places_of(a, b), has_places_of(b, a)
+  require place_at(a, in_a.0) == place_at(b, in_b.0), place_at(a, in_a.1) == place_at(b, in_b.1)
   claim are_one_source(a, in_a.0, in_a.1) == are_one_source(b, in_b.0, in_b.1)
 
   prove every address: AddressKey, side: List<Position> {
@@ -52,10 +53,15 @@ pub proof fn order_is_ignored(a: State, b: State, in_a: (Int, Int), in_b: (Int, 
   }
 }
 
-spec fn has_noises_of(state: State, other: State) -> Bool {
+spec fn place_at(state: State, id: Int) -> (AddressKey, Position)? {
+  noise = try state.noise_at(id)
+  (noise.address.key, noise.position)
+}
+
+spec fn has_places_of(state: State, other: State) -> Bool {
   every id: Int {
-    if other.noise_at(id) is some(noise) {
-      any same: Int { state.noise_at(same) == noise }
+    if place_at(other, id) is some(place) {
+      any same: Int { place_at(state, same) == place }
     }
   }
 }

@@ -16,8 +16,12 @@ pub State is saved_state.Stored {
 
     have_own_numbers = complaints.all_changes(
       before.complaints,
-      (id, _, _) => not after.has_twice(id),
-    ) and withdrawn.all_changes(before.withdrawn, (id, _, _) => not after.has_twice(id))
+      (id, was, _) => was is not none or not withdrawn.has(id),
+    )
+      and withdrawn.all_changes(
+        before.withdrawn,
+        (id, was, _) => was is not none or not complaints.has(id),
+      )
 
     // Whether a complaint was withdrawn or corrected.
     is_amended = not complaints.all_changes(before.complaints, (_, was, now) => {
@@ -63,13 +67,11 @@ pub State is saved_state.Stored {
     // A new store is well formed, by `rules_hold_at_first`.
     if not tx.skips_proof {
       proved require if before.is_well_formed() { after.is_well_formed() }
-      proved require if before.is_well_formed() {
-        have_incidents
-          and leave_no_orphans
-          and move_together
-          and join_open_incidents
-          and lists_incidents
-      }
+      proved require if before.is_well_formed() { have_incidents }
+      proved require if before.is_well_formed() { leave_no_orphans }
+      proved require if before.is_well_formed() { move_together }
+      proved require if before.is_well_formed() { join_open_incidents }
+      proved require if before.is_well_formed() { lists_incidents }
     }
   }
 }
@@ -78,6 +80,38 @@ fn is_correction(earlier: Complaint, later: Complaint) -> Bool {
   later.complainant == earlier.complainant and later.corrections > earlier.corrections
 }
 
-fn State.has_twice(self, id: Int) -> Bool { @complaints.has(id) and @withdrawn.has(id) }
-
 fn State.is_listed_rightly(self, id: Int) -> Bool { not @open.has(id) or @incident_of(id) == id }
+
+// ## What the proofs of those rules need to know of a change
+
+spec fn keeps_numbers(before: State, after: State) -> Bool {
+  every id: Int {
+    if after.complaint_at(id) is not none and after.withdrawn_at(id) is not none {
+      before.complaint_at(id) is not none and before.withdrawn_at(id) is not none
+    }
+  }
+}
+
+spec fn has_amended(before: State, after: State) -> Bool {
+  any id: Int {
+    before.complaint_at(id) is some(was) and after.complaint_at(id) != was
+  }
+}
+
+spec fn only_merges(before: State, after: State) -> Bool {
+  every id: Int {
+    if before.incident_at(id) is some(from)
+        and after.incident_at(id) is some(into)
+        and from != into {
+      after.incident_at(from) == into and after.is_open(into)
+    }
+  }
+}
+
+spec fn keeps_status(before: State, after: State) -> Bool {
+  every id: Int {
+    if after.incident_at(id) is some(into) and not after.is_open(into) {
+      before.incident_at(id) is some(from) and (from == into or not before.is_open(from))
+    }
+  }
+}
