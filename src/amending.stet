@@ -38,9 +38,7 @@ pub fn State.withdraw(edit self, id: ComplaintId, reach: Reach) -> Withdrawal {
 
   Filed { complaint, incident } = @standing(id)
   leaving = @take_out(id, incident, reach)
-  spec divided = self
   @withdrawn.insert(id, Withdrawn { complaint, leaving })
-  proof grouping_ignores_the_rest(divided, self, reach)
   Withdrawal { complaint: id, incident, leaving }
 }
 
@@ -88,7 +86,6 @@ fn State.rest_of(self, id: ComplaintId, incident: IncidentId) -> List<Member> {
   )
   prove every at: Int { ids.has(at) == (at != id and @incident_at(at) == incident) }
   rest = ids.map(at => Member { id: at, point: @point_of(at) })
-  prove rest.map(it => it.id) == ids
   prove every at in 0..ids.size {
     rest[at].id == ids[at] and @point_at(ids[at]) == rest[at].point
   }
@@ -162,7 +159,6 @@ pub fn State.restore(edit self, id: ComplaintId, reach: Reach) -> Filing {
   Withdrawn { complaint, .. } = @withdrawn.get(id) else fail Refusal.missing
   @withdrawn.remove(id)
   proof grouping_ignores_the_rest(old self, self, reach)
-  proof plans_agree(old self, self, id, complaint, complaint, reach)
   @file_as(id, complaint, reach)
 }
 

@@ -22,6 +22,7 @@ pub fn divide(members: [Member], incident: Int, reach: Reach) -> Numbers {
 
   var numbers = Numbers(), waiting = copy members
   while waiting.pop() is some(first) {
+    // Each round takes one whole group, so nothing that's numbered is near what still waits.
     invariant is_under_way(members, waiting, numbers, incident, reach)
 
     spec earlier = numbers
@@ -56,17 +57,13 @@ fn take_group(first: Member, edit waiting: List<Member>, reach: Reach) -> List<M
 
   var group: List<Member> = [first], done = 0
   while done < group.size {
-    invariant every it: Member {
-      (group.has(it) or waiting.has(it)) == (it == first or (old waiting).has(it))
-    }
-
     invariant 0 <= done <= group.size and group.has(first) and is_chain(group, reach)
+
+    // Once every member has been searched from, the group is whole.
     invariant are_apart(group[..done], waiting, reach)
 
     from = group[done]
-    spec earlier = group
     take_near(from.point, edit waiting, edit group, reach)
-    proof chain_grows(earlier, group, from, reach)
     done += 1
   }
 
@@ -85,15 +82,9 @@ fn take_near(from: Point, edit waiting: List<Member>, edit group: List<Member>, 
   }
 
   for at in reverse 0..waiting.size {
-    invariant (old group).is_prefix_of(group) and at <= waiting.size
     invariant every later in at..waiting.size { not reach.covers(from, waiting[later].point) }
-    invariant every it in waiting { (old waiting).has(it) }
     invariant every it in old waiting {
       waiting.has(it) or (group.has(it) and reach.covers(from, it.point))
-    }
-
-    invariant every it in group {
-      (old group).has(it) or ((old waiting).has(it) and reach.covers(from, it.point))
     }
 
     if reach.links(from, waiting[at].point) { group.push(waiting.swap_remove(at)) }

@@ -27,20 +27,6 @@ spec fn are_apart(these: [Member], those: [Member], reach: Reach) -> Bool {
   }
 }
 
-proof fn chain_grows(before: [Member], after: [Member], from: Member, reach: Reach) {
-  require is_chain(before, reach), before.has(from)
-  require every it in before { after.has(it) }
-  require every it in after { before.has(it) or reach.covers(from.point, it.point) }
-  claim is_chain(after, reach)
-
-  prove every it in after { before.has(it) or reach.covers(it.point, from.point) }
-  prove every side: List<Point> {
-    if cuts(side, after) { has_step_from(side, after, reach) }
-  } by {
-    cases cuts(side, before)
-  }
-}
-
 spec fn is_head(head: Member, group: [Member], incident: Int) -> Bool {
   group.has(head)
     and (head.id == incident or every it in group { it.id != incident and head.id <= it.id })
@@ -90,20 +76,17 @@ proof fn adding_a_group(
   claim is_under_way(members, waiting, after, incident, reach)
 
   prove every it in group { members.has(it) and not before.has(it.id) }
-  prove every it in group { not waiting.has(it) } by { reach.is_reflexive(it.point) }
+  prove every it in group { not waiting.has(it) }
   prove every it in members {
     after.get(it.id) == if group.has(it) { some(head.id) } else { before.get(it.id) }
   }
 
-  prove every id: Int { before.get(id) != head.id }
   prove every it in members { (after.get(it.id) == head.id) == group.has(it) }
   prove are_numbered(after, incident)
   prove every a in group {
     every b in members {
       if reach.covers(a.point, b.point) or reach.covers(b.point, a.point) { group.has(b) }
     }
-  } by {
-    reach.is_mutual(a.point, b.point)
   }
 
   prove keeps_neighbors(members, after, reach)
@@ -111,10 +94,8 @@ proof fn adding_a_group(
     if is_cut(members, after, number, side) { is_crossed(members, after, number, side, reach) }
   } by {
     if number == head.id {
-      prove cuts(side, group)
       prove has_step_from(side, group, reach)
     } else {
-      prove is_cut(members, before, number, side)
       prove is_crossed(members, before, number, side, reach)
     }
   }

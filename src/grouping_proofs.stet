@@ -97,7 +97,6 @@ proof fn stays_together(x: State, y: State, in_x: (Int, Int), in_y: (Int, Int), 
       if y.point_at(id) == it.point { y.incident_at(id) == there }
     } by {
       reach.is_reflexive(it.point)
-      prove id == it.id or y.are_neighbors(id, it.id, reach)
     }
   }
 
@@ -105,8 +104,6 @@ proof fn stays_together(x: State, y: State, in_x: (Int, Int), in_y: (Int, Int), 
     if y.are_neighbors(a, b, reach) { y.is_on(a, side) == y.is_on(b, side) }
   }
 
-  prove x.are_across(in_x.0, in_x.1, here, side)
-  prove x.is_crossed(here, side, reach)
   prove every a: Int, b: Int {
     if x.are_neighbors(a, b, reach) { x.is_on(a, side) == x.is_on(b, side) }
   }
@@ -126,8 +123,6 @@ proof fn grouping_ignores_the_rest(before: State, after: State, reach: Reach) {
 
   prove every incident: Int {
     if before.is_one_chain(incident, reach) { after.is_one_chain(incident, reach) }
-  } by {
-    chain_is_kept(before, after, incident, reach)
   }
 }
 
@@ -142,17 +137,6 @@ proof fn chain_is_kept(before: State, after: State, incident: Int, reach: Reach)
   }
 
   claim after.is_one_chain(incident, reach)
-
-  prove every side: List<Point> {
-    if after.is_cut(incident, side) { after.is_crossed(incident, side, reach) }
-  } by {
-    prove every a: Int, b: Int {
-      after.are_across(a, b, incident, side) == before.are_across(a, b, incident, side)
-    }
-
-    prove before.is_cut(incident, side)
-    prove before.is_crossed(incident, side, reach)
-  }
 }
 
 proof fn filing_keeps_grouping(
@@ -168,9 +152,6 @@ proof fn filing_keeps_grouping(
   claim if before.keeps_neighbors_together(reach) { after.keeps_neighbors_together(reach) }
   claim keeps_grouping(before, after, reach)
 
-  prove if before.is_well_formed() { after.is_well_formed() }
-  prove if before.keeps_neighbors_together(reach) { after.keeps_neighbors_together(reach) }
-
   if not before.is_grouped(reach) { return }
 
   prove every other: Int { after.is_one_chain(other, reach) } by {
@@ -180,9 +161,7 @@ proof fn filing_keeps_grouping(
       } by {
         filing_joins_chains(before, after, complaint, reach, id, incident, side)
       }
-    } else if before.is_near(other, complaint.point(), reach) {
-      prove every at: Int { after.incident_at(at) != other }
-    } else {
+    } else if not before.is_near(other, complaint.point(), reach) {
       chain_is_kept(before, after, other, reach)
     }
   }
@@ -209,19 +188,10 @@ proof fn filing_joins_chains(
         and after.are_neighbors(a, b, reach) {
       after.is_on(a, side) == after.is_on(b, side)
     }
-  } by {
-    prove after.are_neighbors(b, a, reach)
-    prove not after.are_across(a, b, incident, side) and not after.are_across(b, a, incident, side)
   }
 
   prove every was: Int {
     if before.is_near(was, complaint.point(), reach) { not before.is_crossed(was, side, reach) }
-  }
-
-  prove every was: Int {
-    if before.is_near(was, complaint.point(), reach) { not before.is_cut(was, side) }
-  } by {
-    prove before.is_one_chain(was, reach)
   }
 
   prove every at: Int, near: Int {
@@ -232,10 +202,8 @@ proof fn filing_joins_chains(
     }
   } by {
     if before.incident_at(at) is some(same) {
-      prove before.is_near(same, complaint.point(), reach)
       prove not before.are_across(at, near, same, side)
         and not before.are_across(near, at, same, side)
-      prove after.is_on(near, side) == after.is_on(id, side)
     }
   }
 
@@ -344,14 +312,8 @@ proof fn division_keeps_grouping(
   claim if before.is_well_formed() { after.is_well_formed() }
   claim keeps_grouping(before, after, reach)
 
-  prove if before.is_well_formed() { after.is_well_formed() }
-
   if not before.is_grouped(reach) { return }
-  prove every a: Int, b: Int {
-    if after.are_neighbors(a, b, reach) { before.are_neighbors(a, b, reach) }
-  }
 
-  prove after.keeps_neighbors_together(reach)
   prove every other: Int { after.is_one_chain(other, reach) } by {
     if before.incident_at(other) != incident { chain_is_kept(before, after, other, reach) }
   }

@@ -186,12 +186,7 @@ proof fn divisions_agree(a: State, b: State, id: Int, reach: Reach) {
 
   some(incident) = a.incident_at(id) else return
   (x, y) = (a.rest_of(id, incident), b.rest_of(id, incident))
-  prove every at: Int { a.point_at(at) == b.point_at(at) }
-  prove every at: Int { x.map(it => it.id).has(at) == y.map(it => it.id).has(at) }
   are_same(x.map(it => it.id), y.map(it => it.id))
-  prove x.size == y.size
-  prove every at in 0..x.size { x[at] == y[at] }
-  prove identical(x, y)
 }
 
 proof fn shares_agree(a: State, b: State, point: Point, reach: Reach) {
@@ -218,9 +213,7 @@ proof fn moves_end_alike(
     and is_filing(b, b_after, y, reach, id, incident)
   claim stand_alike(a_after, b_after)
 
-  some(point) = a_after.point_at(id) else return
   prove every at: Int { a.point_at(at) == b.point_at(at) }
-  prove every at: Int { a.is_near(at, point, reach) == b.is_near(at, point, reach) }
 }
 
 proof fn have_same_size<V>(a: SpecMap<Int, V>, b: SpecMap<Int, V>) {
