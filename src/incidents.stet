@@ -143,6 +143,7 @@ pub fn State.file(edit self, take complaint: Complaint, reach: Reach) -> Filing 
   claim is_filing(old self, self, old complaint, reach, result.complaint, result.incident)
   claim identical(@withdrawn, old @withdrawn) and @withdrawn.row(result.complaint) is none
   claim if (old self).is_well_formed() { @is_well_formed() }
+  claim if (old self).keeps_neighbors_together(reach) { @keeps_neighbors_together(reach) }
   claim keeps_grouping(old self, self, reach)
   claim @complaints.has_same_origin(old @complaints)
 
