@@ -29,15 +29,18 @@ Connect with any line client, such as `nc` or `telnet`. The last line of a reply
 | `list` | lists the open incidents |
 | `show N` | shows incident N, or the one that has complaint N |
 | `close N` | closes incident N, until another complaint joins it |
+| `correct N FIELD VALUE` | changes complaint N's `time`, `position`, `address` or `kind` |
+| `withdraw N` | takes complaint N out of its incident, and out of every count and flag |
+| `restore N` | files a withdrawn complaint again, under its own number |
 | `repeats LAT,LON METERS` | lists the repeat sources in that circle, with the most incidents first |
 | `help`, `quit` | |
 
 NAME may be blank. TIME is `now`, or like `2027-01-06T23:10:00-05:00`. The position and the address
 are those of the noise, and an address with the caller's name or a phone number in it is refused.
 KIND is `music`, `party`, `voices`, `animal`, `construction`, `machinery`, `vehicle`, `alarm` or
-`other`. An incident has the number of the complaint that opened it, and a complaint that's near
-several incidents merges them. A listing stops after 100 items, and its `OK` line then gives the
-command for the next page.
+`other`. An incident has the number of one of its complaints, at first the one that opened it, and a
+complaint that's near several incidents merges them. A listing stops after 100 items, and its `OK`
+line then gives the command for the next page.
 
 An address may share one word with its caller if that word is in the street's name, as when Ann Lee
 reports `12 Lee Hwy`. The name has to be one or two words after a house number, and end in Street,
@@ -80,14 +83,45 @@ This session was on 7 January 2027. `>` marks what was typed.
     > close 3
     OK closed incident 3
 
+### Mending a complaint
+`correct` takes several fields in any order, divided by `|`. Its reply begins with the complaint's
+former line, so that a mistake can be put back, and that's the last time it's printed. Given a time or
+a position, the complaint is grouped afresh and ends in an open incident. A withdrawal or a move may
+split an incident, and the reply names the parts that are left. NOTES.md says how they're numbered.
+
+    > correct 4 address 14 Oak St | kind party
+    was complaint 4: 2027-01-05T23:40:00Z, voices at 16 Oak St (40.730900,-73.986200)
+    OK corrected complaint 4 in incident 3
+    > withdraw 3
+    OK withdrew complaint 3, leaving incident 4
+    > show 3
+    complaint 3 was withdrawn, leaving incident 4
+    OK
+    > restore 3
+    OK complaint 3 reopened incident 4
+
+There are two limits to privacy here:
+- **A corrected address isn't compared with the caller.** The name isn't saved, and a refusal would
+  confirm a guess at the number. It's refused if it has a phone number in a usual form. But the
+  caller's name, or their number grouped like a house's, is accepted and printed, so leave those out.
+- **Someone who moves complaints about could learn from the counts whether two share a caller.**
+  Putting one in an incident that has three or more complainants either raises its count or doesn't.
+  If they filed the others themselves, that also tests a guess at the caller's number.
+
 ## What's proved
 These take the store library's word for its tables and indexes, and start from an empty store.
 
 **Of every change that the program can save,** including any that's added later:
-- No complaint is changed or removed, each is in exactly one incident, and no incident is split.
-- As long as the gap and distance stay the same, a complaint that shares its incident is within them
-  of another in it, and two complaints that are that close always share one.
-- A complaint in an open incident stays in an open one, unless a client asked to close that incident.
+- Every complaint keeps its number and its caller. It's corrected, withdrawn or restored only if a
+  client asked for that, and a correction changes just the fields that were given.
+- Each complaint that stands is in exactly one incident. An incident is split only when one of its own
+  complaints is withdrawn, or is given a time or a position.
+- As long as the gap and distance stay the same, two standing complaints share an incident just when
+  steps within those join them. So they're grouped as if only they had been filed, as they now read,
+  and one that shares its incident is within the gap and distance of another in it.
+- A standing complaint in an open incident stays in an open one, unless a client asked to close that
+  incident.
+- A change that's refused alters nothing.
 - The change is the one that a client's line was parsed as. Its `OK` is only made once the store has
   saved it.
 
@@ -96,7 +130,17 @@ These take the store library's word for its tables and indexes, and start from a
   and leaves the result open.
 - Closing succeeds exactly for an open incident, and changes nothing else.
 
-**Of counts and flags:**
+**Of withdrawing, restoring and correcting:**
+- Once its line is parsed, a withdrawal or a correction is refused only if the complaint doesn't
+  stand, and a restoration only if it isn't withdrawn.
+- A withdrawal divides the rest of its incident into just the groups that today's gap and distance
+  join, each open or closed as the incident was, and touches no other. A part keeps the incident's
+  number if it has that complaint, and otherwise takes its lowest complaint's.
+- A restoration is a filing of the same complaint, under its own number.
+- Correcting only an address or a kind changes no incident's members, number or status. After a new
+  time or position, the complaint's incident is open, and every complaint outside it keeps its status.
+
+**Of counts and flags,** which cover only the complaints that stand:
 - The count that's printed under an incident's number is that of its own different complainants if
   there are three or more, and otherwise it reads "fewer than three".
 - `list`, `show` and `repeats` print a flag only for a source whose incidents in the thirty days up
@@ -113,8 +157,8 @@ These take the store library's word for its tables and indexes, and start from a
 **Of who called:**
 - Whoever made the complaints, `list`, `show` and `repeats` get the same answers from the saved data,
   apart from an incident's count.
-- Whoever made this complaint or any earlier one, a `report` or a `close` has the same outcome, or is
-  refused for the same reason once it's parsed.
+- Whoever made this complaint or any earlier one, a `report`, `close`, `withdraw`, `restore` or
+  `correct` has the same outcome, or is refused for the same reason once it's parsed.
 - These proofs say nothing of a name or a number that's typed into an address. Refusing those is
   only tested, and misses some.
 - The proofs, in src/privacy.stet, stop before the text of the replies and the log. They cover the
@@ -124,22 +168,30 @@ These take the store library's word for its tables and indexes, and start from a
 ## What's checked in other ways
 - **By the compiler:** names and numbers are sealed as a line is parsed. Only src/callers.stet can
   open them or read the digits that are saved, and it lends the name to src/names.stet. Only the
-  module src/incidents.stet can read the table that says who made each complaint.
-- **On every write,** as well as by proof: no complaint is changed or removed, its incident exists and
-  isn't split, an incident that gains a complaint is open, and only incidents are on the open list.
-- **Only tested, about callers:** that an address is refused if it has the caller's name or number, or
-  anyone's number in a usual form, and that no reply or log line repeats those from a request. Whole sessions are also played
-  twice with different callers, and every reply and log line has to match but for the counts.
+  module src/incidents.stet can read the tables that say who made each complaint.
+- **On every write,** as well as by proof: no complaint is lost or gets another caller, or changes
+  without being marked as corrected. Its incident exists, and is split only by a write that withdraws
+  or corrects a complaint. An incident that gains a complaint is open, unless such a write moved that
+  from a closed one, and only incidents are on the open list. That a new complaint's number is unused
+  is checked on every filing.
+- **Only tested, about callers:** that a report is refused if its address has the caller's name or
+  number, that any address is refused if it has a number in a usual form, and that no reply or log
+  line repeats those from a refused request. Whole sessions are also played twice with different
+  callers, and every reply and log line has to match but for the counts.
 - **Only tested, otherwise:** parsing, turning degrees into meters, matching addresses and phone
-  numbers, an incident's links, which incident keeps its number, the order of `repeats` and that it
-  lists a source once, upgrading saved data, and the rest of each reply's text. So is that confirmed
-  writes survive crashes, full disks and clients that act at once.
+  numbers, an incident's links, which number is kept in a merge or a move, the incidents that a
+  correction's reply names as merged or left, the order of `repeats` and that it lists a source once,
+  upgrading saved data, and the rest of each reply's text. So is that the log has no address, and that
+  confirmed writes survive crashes, full disks and clients that act at once.
 - **Not checked:** an address is printed even if it has the name of someone other than its caller, a
   nickname or a misspelling, a name that reads as its street, or a number that's spelled out. So is
   one with someone else's number in parts, like "555, 0101", or grouped like a house's, like
-  "5550 101". Keeping those out is intake's job.
+  "5550 101". Keeping those out is intake's job. A corrected address may also have its own caller's.
 
 Filing takes longer the more complaints there are within the gap, across the whole city. It's under
 a millisecond with 1,000, and about 10 ms with 30,000. `list`, `show` and `repeats` read every
 complaint, of any age, at the addresses that they cover. That took under 0.2 s with 60,000 at one
 address, and about as long for `repeats` over a whole city with 300,000 from three years.
+
+Withdrawing or moving a complaint may measure every pair in its incident, and other clients wait
+meanwhile. At worst that took about 0.1 s with 5,000 complaints in the incident, and 7 s with 60,000.
