@@ -1,5 +1,10 @@
 # Notes
 
+## Open question
+- Should `list busiest` put an incident with two complainants ahead of one with a single complainant?
+  The ticket asks for that, but the order would then show which is which, and rule 4 hides it. So
+  today they tie, and go by number. Ranking them apart means giving up rule 4.
+
 ## Rules that must always hold
 1. Each complaint that was confirmed is kept, with its number and its caller. It stands unless it's
    withdrawn, and then it plays no part in any incident, count, source or area. The rules about those
@@ -10,7 +15,7 @@
    disguised numbers out of an address is intake's job. Staff have that job for a corrected address,
    where it covers the caller's too.
 4. An incident's count of complainants is shown only when it's three or more. Otherwise it reads
-   "fewer than three".
+   "fewer than three", and nothing in a reply, not even its order, tells one from two.
 5. A source is flagged as a repeat only if its own incidents in the last thirty days reach the
    threshold. Those of a distant building with the same address never count.
 6. A standing complaint in an open incident stays in an open one until staff close it.
@@ -21,6 +26,8 @@
    standing complaints had been filed, as they now read.
 10. No answer to `withdraw`, `restore` or `correct` depends on who called.
 11. A refusal changes nothing.
+12. While nothing changes, the pages of `list busiest` have every open incident exactly once, and no
+    other.
 
 ## Other rules
 - An address is free text. A name that's already saved in one stays, and is printed.
@@ -74,6 +81,11 @@
   logged without any address.
 - An incident is headed by the address that its complaints name most, or first if they tie. The
   heading goes by address alone, but the incident's flags and source lines go by source.
+- `list busiest` goes by the count of complainants that's shown, most first, and then by number, lowest
+  first. All that read "fewer than three" tie. The order is worked out afresh for each request.
+- With nothing open, every page of `list busiest` is `OK no incidents are open`. Otherwise one that's
+  past the end is only `OK`.
+- A page of `list busiest` takes under a second with 30,000 open incidents that hold 60,000 complaints.
 - Times are shown in UTC, to the second.
 - A complaint that's filed within the gap and distance of a closed incident joins it and reopens it.
 - Only `close` closes an incident, however old it is. It refuses the number of one that was merged away.
