@@ -37,7 +37,7 @@ claim never uses callers.headcount except [incidents.State.incident]
 claim never uses replies.headcount_text except [replies.summary]
 
 // Each kind of flag is printed only by the reply that claims it's deserved.
-claim never uses replies.flag_line except [replies.list]
+claim never uses replies.flag_line except [replies.listing]
 claim never uses replies.source_line except [replies.show]
 claim never uses replies.repeat_line except [replies.repeats]
 

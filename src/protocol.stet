@@ -16,6 +16,7 @@ const max_clock_lead = 5m
 pub type Request =
   | report(Complaint)
   | list(after: IncidentId)
+  | busiest(after: Int)
   | show(id: ComplaintId, after: ComplaintId)
   | close(IncidentId)
   | withdraw(ComplaintId)
@@ -31,7 +32,10 @@ pub fn parse(line: Str, now: Moment) -> Request {
   words = unicode.words(arguments)
   match command.lower_ascii() {
     "report" => :report(parse_complaint(rest, now))
-    "list" => :list(parse_after(words))
+    "list" => match words {
+      ["busiest", ..] => :busiest(parse_after(words[1..]))
+      else => :list(parse_after(words))
+    }
     "show" => {
       [id, ..] = words else fail Refusal.usage
       :show(parse_number(id), parse_after(words[1..]))

@@ -147,6 +147,15 @@ test "list may ask for a later page, and close takes just one number" {
   expect parse_at_noon(each("list 9", "close", "close 7 8")) fails :usage
 }
 
+test "list busiest may ask for a later page, and no other word may follow list" {
+  expect parse_at_noon(each("list busiest", " LIST  Busiest ")) == :busiest(0)
+  expect parse_at_noon("list busiest AFTER 100") == :busiest(100)
+  expect parse_at_noon("list busiest after {each("x", "-1", "99999999999999999999")}") fails :number
+  for rest in ["busy", "busiest 5", "busiest after", "busiest busiest", "after 1 busiest"] {
+    expect parse_at_noon("list {rest}") fails :usage
+  }
+}
+
 test "withdraw and restore take just one number" {
   expect parse_at_noon("Withdraw 7") == :withdraw(7) and parse_at_noon("restore  7 ") == :restore(7)
   command = each("withdraw", "restore")
@@ -210,7 +219,8 @@ test "no text makes the parser panic" (fields: [Text; 6], rest: Text) {
 
   for command in [
     "", "list after", "show", "close", "repeats", "repeats 1,2", "withdraw", "restore", "correct",
-    "correct 1", "correct 1 address", "correct 1 time", "correct 1 position",
+    "correct 1", "correct 1 address", "correct 1 time", "correct 1 position", "list busiest",
+    "list busiest after",
   ] {
     _ = parse_at_noon("{command} {rest}") catch _ {}
   }

@@ -4,17 +4,20 @@ import ./addresses { Address }
 import ./callers { Headcount }
 import ./complaints { Kind, Noise, Reach }
 import ./incidents { ComplaintId, Filing, Incident, IncidentId, Outcome, Revision, State }
+import ./ranking
 import ./refusal { Refusal }
 import ./sources { Area, has_reached_threshold, Repeat, RepeatRule, Sources, Standing, Threshold }
 
 const page_size = 100
 const max_links = 20
+const none_open = "OK no incidents are open\n"
 
 pub fn help(reach: Reach, threshold: Threshold) -> Text {
   """
     report NAME | PHONE | TIME | LAT,LON | ADDRESS | KIND
                              file a complaint; the place is where the noise is
     list                     list the open incidents
+    list busiest             list them with the most complainants first
     show N                   show incident N, or the one that has complaint N
     close N                  close incident N
     correct N FIELD VALUE    change complaint N; divide several fields with |
@@ -65,14 +68,29 @@ fn leaving_text(left: [IncidentId]) -> Text {
 
 // Lists a page of the open incidents.
 pub fn list(state: State, rule: RepeatRule, after: IncidentId) -> Text {
+  if state.open.size() == 0 { return none_open }
+
+  rest = state.open.all().after(after).limit(page_size + 1).keys()
+  listing(state, rest.first_items(page_size), rule) + end_of_page("list", rest)
+}
+
+// Lists a page of the open incidents, with the most complainants first. `after` is a rank.
+pub fn busiest(state: State, rule: RepeatRule, after: Int) -> Text {
+  ranked = ranking.busiest_first(state)
+  if ranked.is_empty() { return none_open }
+
+  rest = ranks_after(after, ranked.size)
+  page = rest.first_items(page_size).map(rank => ranked[rank - 1])
+  listing(state, page, rule) + end_of_page("list busiest", rest)
+}
+
+// Each incident's summary, and its flag if it has one.
+fn listing(state: State, ids: [IncidentId], rule: RepeatRule) -> Text {
   claim before flag_line(flagged) {
     every mention in flagged { is_repeat(state, mention, rule) }
   }
 
-  if state.open.size() == 0 { return "OK no incidents are open\n" }
-
-  rest = state.open.all().after(after).limit(page_size + 1).keys()
-  page = rest.first_items(page_size).map(id => state.incident(id))
+  page = ids.map(id => state.incident(id))
 
   // Many incidents may share an address, so their sources are found together.
   found = sources.find(state, page.flat_map(incident => incident.noises.map(it => it.0)), rule)
@@ -83,7 +101,7 @@ pub fn list(state: State, rule: RepeatRule, after: IncidentId) -> Text {
     reply.add(flag_line(repeats_among(sources_named(incident.noises, found), found, state, rule)))
   }
 
-  reply + end_of_page("list", rest)
+  reply
 }
 
 fn repeats_among(
@@ -180,7 +198,7 @@ pub fn repeats(state: State, area: Area, rule: RepeatRule, after: Int) -> Text {
   if found.is_empty() { return "OK no repeat sources in that area\n" }
 
   var reply = ""
-  rest = List.filled_by(found.size, at => at + 1).filter(rank => rank > after)
+  rest = ranks_after(after, found.size)
   for rank in rest.first_items(page_size) { reply.add(repeat_line(rank, found[rank - 1])) }
 
   reply + end_of_page("repeats {area.center.text()} {area.radius}", rest)
@@ -193,6 +211,11 @@ fn repeat_line(rank: Int, repeat: Repeat) -> Text {
 
   Noise { address, position, .. } = repeat.noise
   "repeat {rank}: {address.text()} ({position.text()}), {recent_text(repeat.standing)}\n"
+}
+
+// Ranks are counted from 1.
+fn ranks_after(after: Int, last: Size) -> List<Int> {
+  List.filled_by(last, at => at + 1).filter(rank => rank > after)
 }
 
 // `rest` has the numbers of this page's items, and of at least one more if there are any.

@@ -97,6 +97,32 @@ test "closing incidents between pages of the list doesn't skip any" {
   expect second.starts_with("incident 101 ") and second.ends_with("\nOK\n")
 }
 
+test "the pages of the busiest have the lines of the list, and end with the last open incident" {
+  count = each(1, 99, 100, 101, 200, 201)
+
+  // Incident 1 is closed, so a rank isn't an incident's number.
+  var state = filed_in_order(List.filled_by(count + 1, day => noise(-24h * day, 0)))
+  state.close(1)
+  for after in 0..count by 100 {
+    ending = if count > after + 100 {
+      " for more, send: list busiest after {after + 100}"
+    } else {
+      ""
+    }
+
+    (lines, _) = list(state, at_one_am(), after: after + 1).cut_text("OK")
+    expect busiest(state, at_one_am(), after) == "{lines}OK{ending}\n"
+  }
+
+  for after in [count, count + 1, Int.max_value()] {
+    expect busiest(state, at_one_am(), after) == "OK\n"
+  }
+}
+
+test "with nothing open, every page of the busiest says so" {
+  expect busiest(State(), at_one_am(), after: each(0, 100)) == "OK no incidents are open\n"
+}
+
 test "repeat sources are listed in pages" {
   state = filed_in_order(List.filled_by(101, house => noise(0m, 0, "{house.zero_pad(3)} Oak St")))
   area = Area { center: noise(0m, 0).position, radius: 10 }

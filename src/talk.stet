@@ -61,6 +61,7 @@ fn respond(line: Str, policy: Policy) -> Text? {
 
   // Sources are flagged by the office's threshold, and the time of the request.
   claim before replies.list(_, rule, _) { is_in_force(rule, policy) }
+  claim before replies.busiest(_, rule, _) { is_in_force(rule, policy) }
   claim before replies.show(_, _, rule, _) { is_in_force(rule, policy) }
   claim before replies.repeats(_, _, rule, _) { is_in_force(rule, policy) }
 
@@ -72,6 +73,7 @@ fn respond(line: Str, policy: Policy) -> Text? {
   match protocol.parse(line, now) {
     :report(complaint) => write(:file(complaint), policy.reach)
     :list(after) => query(state => replies.list(state, rule, after))
+    :busiest(after) => query(state => replies.busiest(state, rule, after))
     :show(id, after) => query(state => replies.show(state, id, rule, after))
     :close(id) => write(:close(id), policy.reach)
     :withdraw(id) => write(:withdraw(id), policy.reach)
