@@ -217,6 +217,7 @@ test "no reply or log line has a name or a number, whatever is sent and whatever
       for command in [
         "show", "close", "list after", "show 1 after", "repeats", "repeats 0,0", "withdraw",
         "restore", "correct", "correct 1", "correct 1 time", "correct 1 position", "correct 1 kind",
+        "list", "list busiest", "list busiest after",
       ] {
         lines.push("{command} {secret}")
       }
@@ -226,7 +227,14 @@ test "no reply or log line has a name or a number, whatever is sent and whatever
     set_disk_fault(:full)
     replies.push(send("client", good))
     set_disk_fault(:ok)
-    for line in ["list", "show 1", "repeats 0,0 9", "close 1", "{good}{" ".repeat(1_000)}"] {
+    for line in [
+      "list",
+      "list busiest",
+      "show 1",
+      "repeats 0,0 9",
+      "close 1",
+      "{good}{" ".repeat(1_000)}",
+    ] {
       replies.push(send("client", line))
     }
 
@@ -301,8 +309,9 @@ fn move_line(number: Int, block: Block, night: Night) -> Text {
   "correct {number} time {night.moment()} | {place}"
 }
 
-// Returns every reply, and then every log line. `caller` says who really makes each call.
-fn transcript(actions: [Action], caller: fn(Person) -> Int) -> List<Text> {
+// Returns every reply, and then every log line. `caller` says who really makes each call, and
+// `list` is the form of that command to send.
+fn transcript(actions: [Action], caller: fn(Person) -> Int, list: Str = "list") -> List<Text> {
   var seen = List<Text>()
   with_options(["--threshold", "2"], () => {
     since = checkpoint()
@@ -328,7 +337,7 @@ fn transcript(actions: [Action], caller: fn(Person) -> Int) -> List<Text> {
         :correct_with_number_of(number, who) => "correct {number} address 5550 10{who} Oak St"
         :correct_with_name_of(number, who) => "correct {number} address above {name_of(who)}"
         :show(number) => "show {number}"
-        :list => "list"
+        :list => Text(list)
         :repeats => "repeats 0,0 200"
         :restart => {
           restart()
@@ -340,7 +349,7 @@ fn transcript(actions: [Action], caller: fn(Person) -> Int) -> List<Text> {
       if action is :report_to_full_disk(_) { set_disk_fault(:ok) }
     }
 
-    for line in ["list", "show 1", "show 2", "repeats 0,0 999"] { seen.push(send("client", line)) }
+    for line in [list, "show 1", "show 2", "repeats 0,0 999"] { seen.push(send("client", line)) }
     seen.extend(since.log_lines())
     seen.push(since.output())
   })
@@ -410,6 +419,18 @@ test "nor when complaints are withdrawn, restored, moved or given a guess at the
   expect_callers_hidden(actions)
 }
 
+test "list busiest is the same whether two people made the calls or one did" (actions: Actions) {
+  set_time_limit(120s)
+
+  // Two people call about the second incident, and one about the first.
+  opening = [(0, 0), (0, 3), (1, 3)].map(((who, block)) => {
+    Action.report(Call { who, block, night: :last })
+  })
+
+  all = opening + actions
+  expect transcript(all, who => who % 2, "list busiest") == transcript(all, _ => 4, "list busiest")
+}
+
 // ## A plain model
 
 data ModelComplaint { number: Int, call: Call, incident: Int }
@@ -424,6 +445,10 @@ fn Model.complaints(self) -> List<ModelComplaint> {
 
 fn Model.members(self, incident: Int) -> List<ModelComplaint> {
   @complaints().filter(it => it.incident == incident)
+}
+
+fn Model.callers(self, incident: Int) -> Int {
+  Set.of(@members(incident).map(it => it.call.who)).size
 }
 
 // Calls are linked if they're on the same night, and at most a block apart.
@@ -443,7 +468,7 @@ fn Model.is_repeat(self, block: Int) -> Bool {
 // Checks an incident's own reply, and returns the lines that `list` should have for it.
 fn Model.expect_shown(self, incident: Int) -> List<Text> {
   members = @members(incident)
-  callers = Set.of(members.map(it => it.call.who)).size
+  callers = @callers(incident)
   reply = send("staff", "show {incident}")
   lines = reply.lines()
   expect lines[0].starts_with(
@@ -479,12 +504,20 @@ fn Model.expect_shown(self, incident: Int) -> List<Text> {
 
 fn Model.expect_served(self) {
   var listed = List<Text>()
+  var four = List<Text>(), three = List<Text>(), fewer = List<Text>()  // There are four people.
   for it in @complaints().filter(it => it.incident == it.number) {
     lines = @expect_shown(it.incident)
-    if @grouping.open.has(it.incident) { listed.extend(lines) }
+    if not @grouping.open.has(it.incident) { continue }
+    listed.extend(lines)
+    match @callers(it.incident) {
+      4 => four.extend(lines)
+      3 => three.extend(lines)
+      else => fewer.extend(lines)
+    }
   }
 
   expect items_of(send("staff", "list")) == listed
+  expect items_of(send("staff", "list busiest")) == four + three + fewer
 
   repeats = [0, 1, 2].filter(block => @is_repeat(block))
   expect items_of(send("staff", "repeats 0,0 250")) == List.filled_by(repeats.size, at => {
@@ -1016,6 +1049,27 @@ test "the busiest follow a report, a withdrawal, a restoration and a restart" {
     _ = send("staff", "restore 8")
     restart_for_staff()
     expect busiest() == "4 1"
+  })
+}
+
+test "the busiest follow a correction that moves a complaint" {
+  with_server(() => {
+    House.oak.reported_by([1, 2, 3])
+    House.elm.reported_by([4, 5, 6])
+    expect busiest() == "1 4"
+    expect_corrected("3 position 40.740,-73.98", "3 in incident 4, leaving incident 1")
+    expect busiest() == "4 1"
+  })
+}
+
+test "when a withdrawal and list busiest cross, the order agrees with the counts that are shown" {
+  with_server(() => {
+    House.oak.reported_by([1, 2, 3])
+    House.elm.reported_by([4, 5, 6])
+    before = send("staff", "list busiest")
+    replies = send_at_once(["withdraw 3", "list busiest"])
+    expect busiest() == "4 1"
+    expect replies[1] == before or replies[1] == send("staff", "list busiest")
   })
 }
 
