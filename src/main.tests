@@ -291,7 +291,11 @@ type Action =
 
 type Actions = List<Action> where it.size <= 24
 
-fn name_of(who: Int) -> Text { ["Ann Lee", "Bo Diaz", "Cy Wu", "Di Roy", "Zelda Quux"][who] }
+const eve = 5  // She sends the reports that have someone else's details in the address.
+
+fn name_of(who: Int) -> Text {
+  ["Ann Lee", "Bo Diaz", "Cy Wu", "Di Roy", "Zelda Quux", "Eve"][who]
+}
 
 fn phone_of(who: Int) -> Text { "555-010{who}" }
 
@@ -324,7 +328,7 @@ fn transcript(actions: [Action], caller: fn(Person) -> Int, list: Str = "list") 
         set_disk_fault(:full)
       }
 
-      probe = "report Eve | 555-0199 | 2027-02-28T00:00:00Z | 0,0 | 0 Oak St,"
+      probe = "report {name_of(eve)} | {phone_of(eve)} | 2027-02-28T00:00:00Z | 0,0 | 0 Oak St,"
       line = match action {
         :report(call) | :report_to_full_disk(call) => call.line(caller(call.who))
         :report_bad_kind(call) => call.line(caller(call.who), kind: "loud")
@@ -428,7 +432,8 @@ test "list busiest is the same whether two people made the calls or one did" (ac
   })
 
   all = opening + actions
-  expect transcript(all, who => who % 2, "list busiest") == transcript(all, _ => 4, "list busiest")
+  expect transcript(all, who => eve - who % 2, "list busiest")
+    == transcript(all, _ => eve, "list busiest")
 }
 
 // ## A plain model
