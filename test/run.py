@@ -5,6 +5,8 @@ The test runner sets PROGRAM and PORT. SIZE is the number of complaints in each 
 is the number in each incident that staff mend.
 """
 import os
+import re
+import shutil
 import socket
 import subprocess
 import time
@@ -156,6 +158,39 @@ def one_road():
     return first
 
 
+def busiest_first(listed):
+    """The text of each incident in the lines of `list`, in the order that `list busiest` should give."""
+    def shown_count(text):
+        count = re.search("complainants: (.*)", text)[1]
+        return 0 if count == "fewer than three" else int(count.replace(",", ""))
+
+    return sorted(re.findall(r"incident .*\n(?:  .*\n)+", "".join(listed)), key=lambda text: -shown_count(text))
+
+
+def busy_city():
+    """30,000 incidents hold 60,000 complaints. One has a quarter of those, each at its own address."""
+    callers = [[0], [0, 0], [0], [0, 1], [0], [0], [0, 1, 2], [0], [0], [0, 1]]
+    lines = [
+        report(caller, timedelta(minutes=n), f"{n // 200 / 100},{n % 200 / 100}", f"{n} Oak St")
+        for n in range(29_999)
+        for caller in callers[n % 10]
+    ]
+    lines += [report(n, timedelta(minutes=n), "-5,-5", f"{n} Elm St") for n in range(60_000 - len(lines))]
+    timed("file a busy city", lambda: file_all(lines))
+
+
+def check_busy_city():
+    expected = busiest_first(Client().all_pages("list"))
+    assert len(expected) == 30_000
+    for after in (0, 2_950, 15_000, 29_900):
+        line = f"list busiest after {after}"
+        began = time.monotonic()
+        *page, status = timed(line, lambda: Client().send(line))
+        assert time.monotonic() - began < 1, f"{line} was too slow"
+        assert "".join(page) == "".join(expected[after:after + 100]), line
+        assert status == ("OK\n" if after == 29_900 else f"OK for more, send: list busiest after {after + 100}\n")
+
+
 def longest_line():
     line = report(0, timedelta(0), "-5,-5", "é" * 100).encode().ljust(1024).decode()
     assert Client().send(line)[0].startswith("OK complaint")
@@ -176,6 +211,7 @@ try:
     two_crowds()
     road = one_road()
     listed = Client().all_pages("list")
+    assert "".join(Client().all_pages("list busiest")) == "".join(busiest_first(listed))
 
     assert subprocess.run(COMMAND, capture_output=True, timeout=60).returncode == 3
     for bad in (["--threshold", "0"], ["--gap=-1h"], ["--distance=-1"]):
@@ -196,5 +232,14 @@ try:
         logged = log.read()
     assert "complaint filed" in logged and "Zelda" not in logged and "555-" not in logged
     assert "complaint corrected" in logged and "elm st" not in logged.lower() and "long rd" not in logged.lower()
+
+    # The busy city starts from no data, and is listed from what was saved.
+    shutil.rmtree("data")
+    server = start()
+    busy_city()
+    server.kill()
+    server.wait()
+    server = start()
+    check_busy_city()
 finally:
     server.kill()
