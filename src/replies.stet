@@ -76,6 +76,20 @@ pub fn list(state: State, rule: RepeatRule, after: IncidentId) -> Text {
 
 // Lists a page of the open incidents, with the most complainants first. `after` is a rank.
 pub fn busiest(state: State, rule: RepeatRule, after: Int) -> Text {
+  require after >= 0
+
+  // A page has the next hundred, and the one that it points to begins just after them.
+  claim before listing(_, ids, _) {
+    all = ranking.busiest_first(state)
+    ids == all[min(after, all.size)..].first_items(100)
+  }
+
+  claim if ranking.busiest_first(state).size > after + 100 {
+    result.ends_with("OK for more, send: list busiest after {after + 100}\n")
+  } else if ranking.busiest_first(state).size > 0 {
+    result.ends_with("OK\n")
+  }
+
   ranked = ranking.busiest_first(state)
   if ranked.is_empty() { return none_open }
 
@@ -215,7 +229,7 @@ fn repeat_line(rank: Int, repeat: Repeat) -> Text {
 
 // Ranks are counted from 1.
 fn ranks_after(after: Int, last: Size) -> List<Int> {
-  List.filled_by(last, at => at + 1).filter(rank => rank > after)
+  List.filled_by(max(last - after, 0), at => after + at + 1)
 }
 
 // `rest` has the numbers of this page's items, and of at least one more if there are any.
