@@ -85,12 +85,7 @@ fn State.rest_of(self, id: ComplaintId, incident: IncidentId) -> List<Member> {
     @complaints.all_with_key(it => it.incident, incident).keys().filter(at => at != id)
   )
   prove every at: Int { ids.has(at) == (at != id and @incident_at(at) == incident) }
-  rest = ids.map(at => Member { id: at, point: @point_of(at) })
-  prove every at in 0..ids.size {
-    rest[at].id == ids[at] and @point_at(ids[at]) == rest[at].point
-  }
-
-  rest
+  ids.map(at => Member { id: at, point: @point_of(at) })
 }
 
 fn State.point_of(self, id: ComplaintId) -> Point {

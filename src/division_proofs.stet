@@ -93,6 +93,7 @@ proof fn adding_a_group(
   prove every number: Int, side: List<Point> {
     if is_cut(members, after, number, side) { is_crossed(members, after, number, side, reach) }
   } by {
+    // A step within the new group crosses any cut of it, and the earlier groups are as they were.
     if number == head.id {
       prove has_step_from(side, group, reach)
     } else {

@@ -46,6 +46,7 @@ pub fn find(state: State, ids: [ComplaintId], rule: RepeatRule) -> Sources {
         every member in group { found.has(member) }
       }
 
+      // Adding a source leaves those that were already found right.
       invariant every member, source in found { is_source_of(state, member, rule, source) }
 
       add_source(edit found, state, complaints, rule)
