@@ -26,7 +26,8 @@ Connect with any line client, such as `nc` or `telnet`. The last line of a reply
 | Command | What it does |
 |-|-|
 | `report NAME \| PHONE \| TIME \| LAT,LON \| ADDRESS \| KIND` | files a complaint |
-| `list` | lists the open incidents |
+| `list` | lists the open incidents, by number |
+| `list busiest` | lists them with the most complainants first |
 | `show N` | shows incident N, or the one that has complaint N |
 | `close N` | closes incident N, until another complaint joins it |
 | `correct N FIELD VALUE` | changes complaint N's `time`, `position`, `address` or `kind` |
@@ -41,6 +42,11 @@ KIND is `music`, `party`, `voices`, `animal`, `construction`, `machinery`, `vehi
 `other`. An incident has the number of one of its complaints, at first the one that opened it, and a
 complaint that's near several incidents merges them. A listing stops after 100 items, and its `OK`
 line then gives the command for the next page.
+
+`list busiest` counts each complainant once, and incidents that tie go by number, lowest first. All
+those with "fewer than three" tie, so that the order doesn't give away which have one and which two.
+In `list busiest after 100`, the number is a place in that order, and not an incident's. The order is
+worked out afresh for each page, so a change between two pages can repeat an incident or skip one.
 
 An address may share one word with its caller if that word is in the street's name, as when Ann Lee
 reports `12 Lee Hwy`. The name has to be one or two words after a house number, and end in Street,
@@ -143,9 +149,9 @@ These take the store library's word for its tables and indexes, and start from a
 **Of counts and flags,** which cover only the complaints that stand:
 - The count that's printed under an incident's number is that of its own different complainants if
   there are three or more, and otherwise it reads "fewer than three".
-- `list`, `show` and `repeats` print a flag only for a source whose incidents in the thirty days up
-  to the request reach the threshold. A source's line in `show` is flagged whenever they do, and the
-  search behind `repeats` misses no such source in the area.
+- Both forms of `list`, and `show` and `repeats`, print a flag only for a source whose incidents in
+  the thirty days up to the request reach the threshold. A source's line in `show` is flagged whenever
+  they do, and the search behind `repeats` misses no such source in the area.
 - A source has just the complaints with matching addresses that steps of up to 1,000 meters join,
   whatever their age and whatever order they were filed in. So an incident at a distant building with
   the same address never counts toward its flag.
@@ -154,16 +160,24 @@ These take the store library's word for its tables and indexes, and start from a
 - They stop at the functions that write those lines. Putting lines together into a page is only
   tested, and so is that no other text looks like a count or a flag.
 
+**Of `list busiest`:**
+- Its order has every open incident exactly once, and no other. It goes by the count that's shown,
+  most first, and then by number.
+- A page takes the next 100 in that order. If there are more, it ends with the command for the place
+  where it stopped, and otherwise with `OK`. That it prints each incident that it took is only tested.
+
 **Of who called:**
 - Whoever made the complaints, `list`, `show` and `repeats` get the same answers from the saved data,
   apart from an incident's count.
+- The order of `list busiest` depends only on which incidents are open and the counts that they show.
+  So it never tells one complainant from two.
 - Whoever made this complaint or any earlier one, a `report`, `close`, `withdraw`, `restore` or
   `correct` has the same outcome, or is refused for the same reason once it's parsed.
 - These proofs say nothing of a name or a number that's typed into an address. Refusing those is
   only tested, and misses some.
-- The proofs, in src/privacy.stet, stop before the text of the replies and the log. They cover the
-  ways to read the data that exist today, so a new one has to be added there. They say nothing of how
-  long a reply takes.
+- The proofs, in src/privacy.stet and src/ranking.stet, stop before the text of the replies and the
+  log. They cover the ways to read the data that exist today, so a new one has to be added to the
+  first. They say nothing of how long a reply takes.
 
 ## What's checked in other ways
 - **By the compiler:** names and numbers are sealed as a line is parsed. Only src/callers.stet can
@@ -192,6 +206,9 @@ Filing takes longer the more complaints there are within the gap, across the who
 a millisecond with 1,000, and about 10 ms with 30,000. `list`, `show` and `repeats` read every
 complaint, of any age, at the addresses that they cover. That took under 0.2 s with 60,000 at one
 address, and about as long for `repeats` over a whole city with 300,000 from three years.
+
+Each page of `list busiest` also reads every complaint of every open incident. With 60,000 in 30,000
+incidents, a page took about 0.05 s, and 0.35 s when it held half of those complaints.
 
 Withdrawing or moving a complaint may measure every pair in its incident, and other clients wait
 meanwhile. At worst that took about 0.1 s with 5,000 complaints in the incident, and 7 s with 60,000.
