@@ -110,21 +110,24 @@ There are two limits to privacy here:
 - **A corrected address isn't compared with the caller.** The name isn't saved, and a refusal would
   confirm a guess at the number. It's refused if it has a phone number in a usual form. But the
   caller's name, or their number grouped like a house's, is accepted and printed, so leave those out.
-- **Someone who moves complaints about could learn from the counts whether two share a caller.**
-  Putting one in an incident that has three or more complainants either raises its count or doesn't.
-  If they filed the others themselves, that also tests a guess at the caller's number.
+- **Anyone who can file or move complaints can learn about callers from the counts.** A complaint
+  raises an incident's count only if its caller is new to that incident. So a report from a guessed
+  number shows whether that number complained, and a move shows whether two complaints share a caller.
+  "Fewer than three" doesn't stop this, since made-up callers can be added until a count appears.
 
 ## What's proved
-These take the store library's word for its tables and indexes, and start from an empty store.
+These take the store library's word for its tables and indexes, and start from an empty store. A
+complaint *stands* unless it's withdrawn. Two complaints are *near* if they're within the gap and
+distance of each other.
 
 **Of every change that the program can save,** including any that's added later:
 - Every complaint keeps its number and its caller. It's corrected, withdrawn or restored only if a
   client asked for that, and a correction changes just the fields that were given.
 - Each complaint that stands is in exactly one incident. An incident is split only when one of its own
   complaints is withdrawn, or is given a time or a position.
-- As long as the gap and distance stay the same, two standing complaints share an incident just when
-  steps within those join them. So they're grouped as if only they had been filed, as they now read,
-  and one that shares its incident is within the gap and distance of another in it.
+- Two standing complaints share an incident exactly when they're near, or a chain of near ones joins
+  them. So withdrawn complaints and replaced values make no difference to the groups. This holds as
+  long as `--gap` and `--distance` have never been changed.
 - A standing complaint in an open incident stays in an open one, unless a client asked to close that
   incident.
 - A change that's refused alters nothing.
@@ -132,13 +135,13 @@ These take the store library's word for its tables and indexes, and start from a
   saved it.
 
 **Of filing and closing:**
-- Filing merges just the incidents that have a complaint within the gap and distance of the new one,
-  and leaves the result open.
+- Filing merges just the incidents that have a complaint near the new one, and leaves the result
+  open.
 - Closing succeeds exactly for an open incident, and changes nothing else.
 
 **Of withdrawing, restoring and correcting:**
-- Once its line is parsed, a withdrawal or a correction is refused only if the complaint doesn't
-  stand, and a restoration only if it isn't withdrawn.
+- Any complaint that stands can be withdrawn or corrected, and any that's withdrawn can be restored,
+  as long as the command is well formed and the store can save it.
 - A withdrawal divides the rest of its incident into just the groups that today's gap and distance
   join, each open or closed as the incident was, and touches no other. A part keeps the incident's
   number if it has that complaint, and otherwise takes its lowest complaint's.
@@ -152,9 +155,9 @@ These take the store library's word for its tables and indexes, and start from a
 - Both forms of `list`, and `show` and `repeats`, print a flag only for a source whose incidents in
   the thirty days up to the request reach the threshold. A source's line in `show` is flagged whenever
   they do, and the search behind `repeats` misses no such source in the area.
-- A source has just the complaints with matching addresses that steps of up to 1,000 meters join,
-  whatever their age and whatever order they were filed in. So an incident at a distant building with
-  the same address never counts toward its flag.
+- Complaints with matching addresses are one source exactly when they're within 1,000 meters, directly
+  or through others with that address. Their age and the order of filing make no difference. So an
+  incident at a distant building with the same address never counts toward a flag.
 - These proofs take it as given which addresses match, and which phone numbers are one complainant.
   Deciding that is only tested, and a mistake there would give a wrong flag or count.
 - They stop at the functions that write those lines. Putting lines together into a page is only
@@ -163,21 +166,23 @@ These take the store library's word for its tables and indexes, and start from a
 **Of `list busiest`:**
 - Its order has every open incident exactly once, and no other. It goes by the count that's shown,
   most first, and then by number.
-- A page takes the next 100 in that order. If there are more, it ends with the command for the place
-  where it stopped, and otherwise with `OK`. That it prints each incident that it took is only tested.
+- The next 100 in that order are chosen for a page. If there are more, the page ends with the command
+  for the next one, and otherwise with `OK`.
+- That a page prints just the incidents that were chosen, and in that order, is only tested.
 
 **Of who called:**
 - Whoever made the complaints, `list`, `show` and `repeats` get the same answers from the saved data,
   apart from an incident's count.
 - The order of `list busiest` depends only on which incidents are open and the counts that they show.
-  So it never tells one complainant from two.
+  So the order never tells one complainant from two.
 - Whoever made this complaint or any earlier one, a `report`, `close`, `withdraw`, `restore` or
   `correct` has the same outcome, or is refused for the same reason once it's parsed.
-- These proofs say nothing of a name or a number that's typed into an address. Refusing those is
-  only tested, and misses some.
-- The proofs, in src/privacy.stet and src/ranking.stet, stop before the text of the replies and the
-  log. They cover the ways to read the data that exist today, so a new one has to be added to the
-  first. They say nothing of how long a reply takes.
+- These proofs don't cover what can be worked out from the counts. Someone who files reports can
+  learn from those whether a number complained, or whether "fewer than three" is one or two.
+- Nor do they cover a name or a number that's typed into an address. Refusing those is only tested,
+  and misses some.
+- They stop before the text of the replies and the log, and say nothing of how long a reply takes.
+  They cover only today's ways to read the data, so a new one needs its own proof in src/privacy.stet.
 
 ## What's checked in other ways
 - **By the compiler:** names and numbers are sealed as a line is parsed. Only src/callers.stet can
