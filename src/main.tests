@@ -1135,3 +1135,33 @@ test "list busiest may be in any case, and help gives it" {
     expect send("staff", "help").contains("\nlist busiest ")
   })
 }
+
+// ## Text that isn't UTF-8
+
+// Sends a line that has these bytes in place of its *.
+fn send_with_bytes(line: Str, bytes: [u8]) -> Text {
+  (before, after) = line.cut('*')
+  sent = concat([before, bytes, after else panic("it has a *"), "\n"])
+  write_bytes("staff", sent, 10s).bytes().utf8_lossy().trim_end()
+}
+
+fn report_line(address: Str, name: Str = "") -> Text {
+  "report {name} | 555-0101 | now | 40.73,-73.98 | {address} | music"
+}
+
+const bad_encoding = "ERR encoding: the line has a character that can't be read; send it in UTF-8"
+
+test "a report or a correction in another encoding is refused, and the connection stays open" {
+  with_server(() => {
+    // Ленина in Windows-1251, and José Núñez in Windows-1252.
+    expect send_with_bytes(report_line("* 12"), [0xcb, 0xe5, 0xed, 0xe8, 0xed, 0xe0])
+      == bad_encoding
+    name = concat(["Jos", [0xe9], " N", [0xfa, 0xf1], "ez"])
+    expect send_with_bytes(report_line("12 Oak St", name: "*"), name) == bad_encoding
+    expect send("staff", report_line("12 Pe\u{fffd}a St")) == bad_encoding
+    expect send("staff", report_line("12 Peña St")) == "OK complaint 1 opened incident 1"
+
+    expect send_with_bytes("correct 1 address 14 Pe*a St", [0xf1]) == bad_encoding
+    expect send("staff", "show 1").contains("music at 12 Peña St (40.730000,-73.980000)\n")
+  })
+}
