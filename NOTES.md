@@ -28,6 +28,7 @@
 11. A refusal changes nothing.
 12. While nothing changes, the pages of `list busiest` have every open incident exactly once, and no
     other.
+13. An address is saved with every letter that was sent, or it's refused.
 
 ## Other rules
 - An address is free text. A name that's already saved in one stays, and is printed.

@@ -23,6 +23,10 @@ Back that folder up before an upgrade, since an older release may refuse what a 
 Connect with any line client, such as `nc` or `telnet`. The last line of a reply begins with `OK` or
 `ERR`. A write is on disk before its `OK`, and a report that's sent twice is filed twice.
 
+Lines are UTF-8, in both directions. A `report` or `correct` line with any other bytes, or with `�`
+(U+FFFD), gets `ERR encoding` before its parts are checked, and the connection stays open. An address
+that an earlier release saved with `�` stays as it is until staff correct it.
+
 | Command | What it does |
 |-|-|
 | `report NAME \| PHONE \| TIME \| LAT,LON \| ADDRESS \| KIND` | files a complaint |

@@ -31,6 +31,7 @@ pub fn parse(line: Str, now: Moment) -> Request {
   arguments = rest.lower_ascii().replace(", ", ",")  // Maps copy a position with a space in it.
   words = unicode.words(arguments)
   match command.lower_ascii() {
+    "report" | "correct" if has_lost_letters(line) => fail Refusal.encoding
     "report" => :report(parse_complaint(rest, now))
     "list" => match words {
       ["busiest", ..] => :busiest(parse_after(words[1..]))
@@ -57,6 +58,9 @@ pub fn parse(line: Str, now: Moment) -> Request {
     else => fail Refusal.unknown
   }
 }
+
+// U+FFFD stands for bytes that weren't UTF-8, whether talk.stet or the client put it there.
+fn has_lost_letters(line: Str) -> Bool { line.contains("\u{fffd}") }
 
 // Returns the first word of a text, and the rest.
 fn first_word(text: Str) -> (Str, Str) {

@@ -93,7 +93,8 @@ test "any caller's number is refused in someone else's address, unless it's grou
   // A digit just before the number would make it a different one.
   space = if before.chars.list().last() is some(c) and unicode.is_digit(c) { " " } else { "" }
   address = "{before}{space}{number} {after}".replace("|", " ")
-  expect parse_at_noon("report Bo | 555-0102 | now | 1,2 | {address} | music") fails :private
+  expect outcome_of("report Bo | 555-0102 | now | 1,2 | {address} | music")
+    == if address.contains("\u{fffd}") { "encoding" } else { "private" }
 }
 
 test "anyone's number is refused in its usual forms, even beside a house's" (digits: [Digit; 7]) {

@@ -2,6 +2,7 @@
 // any of the request, because a field that's out of place could be a name or a phone number.
 pub table Refusal | advice: Str {
   unknown         | "that isn't a command; send help for the list"
+  encoding        | "the line has a character that can't be read; send it in UTF-8"
   usage           | "the command has too few or too many parts; send help for its form"
   phone           | "a phone number has 7 to 15 digits, and may have spaces and + - . ( )"
   time            | "give the time as now, or like 2027-01-06T23:10:00-05:00"
