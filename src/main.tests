@@ -1222,3 +1222,24 @@ test "the encoding is checked first, wherever the fault is and whatever else is 
     expect send_with_bytes("show *", [0xff]).starts_with("ERR number")
   })
 }
+
+// ## A name that reads as a street
+
+test "a caller's name in the possessive is refused, even where a street's name would be" {
+  with_server(() => {
+    for (name, address) in [
+      ("Ann Lee", "12 Broadway #3 Lee's place"),
+      ("Ann Lee", "12 Broadway 2B Lee‘s place"),
+      ("Ann Lee", "12 Broadway bldg 2 Ann's place"),
+      ("Ann Lee", "12 Broadway Lee's place"),
+      ("Ann Jones", "12 Broadway #3 Jones' place"),
+      ("Ann Mark", "8 St Mark's Pl"),
+    ] {
+      expect send("staff", report_line(address, name)).starts_with("ERR private")
+    }
+
+    for address in ["12 Lee Pl", "#3, 12 Lee Hwy", "8 St Mark's Pl"] {
+      expect send("staff", report_line(address, "Ann Lee")).starts_with("OK")
+    }
+  })
+}
