@@ -1,3 +1,5 @@
+import ./samples { apostrophes }
+
 test "a name is found without its title, its middle name or its initials" {
   name = each("Mrs Ann Lee", "Ann Marie Lee", "Dr. Ann B. Lee, Jr.", "Lee, Ann", "Ann Lee-Smith")
   expect is_in(name, each("12 Oak St, above Ann Lee", "Ann Lee, 12 Oak St", "12 Ann Lee St"))
@@ -161,4 +163,47 @@ test "every kind of street ends one just as Avenue does" (before: Asides, after:
 test "another word doesn't end a street, but a blank name gets its address in" {
   address = "12 Lee {each("Loop", "Row", "House", "Route", "Building")}"
   expect is_in("Ann Lee", address) and not is_in("", address)
+}
+
+table Owner | name: Str     | possessive: Str {
+  first     | "Ann Lee"     | "Ann's"
+  last      | "Ann Lee"     | "LEE'S"
+  family    | "Ann Lee"     | "Lees'"
+  spaced    | "Ann Lee"     | "Lee 's"
+  quoted    | "Ann Lee"     | "'Lee's'"
+  numbered  | "Ann Lee"     | "Lee's2"
+  junior    | "Al Lee Jr."  | "Lee Jr.'s"
+  bare      | "Ann Jones"   | "Jones'"
+  doubled   | "Ann Jones"   | "Jones's"
+  accented  | "Bo Díaz"     | "Diaz'"
+  irish     | "Pat O'Brien" | "O'Brien's"
+  divided   | "Al McDonald" | "Mc Donald's"
+  kind      | "Ann Park"    | "Park's"
+  japanese  | "田中 太郎"   | "田中さん's"
+}
+
+test "a name in the possessive is found with any apostrophe, whatever is around it" (
+  before: Asides,
+  after: Asides,
+) {
+  owner = each(Owner.all)
+  for apostrophe in apostrophes {
+    added = "{spaced(before)} {owner.possessive.replace("'", apostrophe)} {spaced(after)}"
+    expect ["12", "12 Broadway", "12 Broadway #3"].filter(start => {
+      not is_in(owner.name, "{start} {added} place")
+    }) == []
+  }
+}
+
+test "a street may still share a word with the caller if the possessive is another word's" {
+  (name, address) = each(
+    ("Ann Lee", "12 Lee Mark's Pl"),
+    ("Ann Lee", "12 King's Lee Rd"),
+    ("Ann Lee", "'12 Lee St', by Ashlee's"),
+    ("Ann Johns", "12 St John's Pl"),
+    ("Pat O'Brien", "12 O'Brien St"),
+    ("Pat O'Shea", "12 O'Shea St"),
+    ("田中 太郎", "12 田中 St, Joe's bar"),
+  )
+  expect not is_in(name, address.replace("'", each(apostrophes)))
 }

@@ -8,6 +8,8 @@ import ./positions
 
 pub const reach = Reach { gap: 30m, distance: 120 }
 
+pub const apostrophes: List<Text> = ["'", "’", "‘", "ʼ", "´", "`"]
+
 pub fn midnight() -> Moment { time.parse("2027-01-07T00:00:00Z") else panic("not a time") }
 
 // A noise at `after` past midnight. Blocks run east along the equator, and are 55.7 m long, so
