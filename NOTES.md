@@ -55,6 +55,8 @@
 - But one word of the name may be in the street's, as when Ann Park reports 12 Park Ave. The street is
   what follows a house number, up to one of the words that README.md lists, such as Ave or Hwy. The
   exception is off if the address seems to have two streets, as "12 Lee Ave, 1 Oak Plaza" does.
+- That exception never covers a word of the name in the possessive. That's one with 's or a bare
+  apostrophe after it, whatever its last letter, so a closing quote counts too.
 - A complaint's time may be any time in the past, or up to five minutes ahead of the server's clock.
 - A connection is closed if its first line isn't a command, if a line has over 1,024 bytes, or after
   30 idle minutes. Blank lines get no reply.

@@ -59,6 +59,11 @@ Freeway, Expressway, Turnpike, Circle, Crescent, Alley, Plaza or Trail, or a sho
 The address is refused if the word is anywhere else, or if it seems to have a second street, though a
 shared title or initial doesn't count. To get an honest one in, such as `12 Lee Loop`, leave NAME blank.
 
+That exception never covers a word of the name in the possessive, such as `Lee's` or `Jones'`. So Ann
+Mark has to leave NAME blank to report `8 St Mark's Pl`. Any of `'`, `’`, `‘`, `ʼ`, `´` and the
+backtick is an apostrophe. No rule can always tell a street from a person, and with no apostrophe Ann
+Lee's `12 Broadway #3 Lees place` is still accepted and printed.
+
 Seven or more digits in a row count as a phone number, even with spaces or punctuation among them.
 The exception is seven to nine digits in two or three groups of up to five, as in `104-20 68 Dr` or a
 ZIP+4 code, unless a group of three is directly followed by a group of four. So someone else's number

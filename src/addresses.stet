@@ -85,6 +85,13 @@ pub fn space_numbers(text: Str) -> Text {
   spaced
 }
 
+// Writes every kind of apostrophe as '.
+pub fn with_plain_apostrophes(text: Str) -> Text {
+  unicode.split_where(text, c => is_apostrophe(c)).join("'")
+}
+
+fn is_apostrophe(c: Char) -> Bool { c is '\'' | '’' | '‘' | 'ʼ' | '´' | '`' }
+
 // The words and numbers of a text, without case or punctuation. "St.Mark's 2B" has "st", "marks",
 // "2" and "b".
 fn plain_words(text: Str) -> List<Text> {

@@ -26,13 +26,15 @@ const max_pieces = 4
 const min_embedded_size = 6
 
 // Whether `address` has all of the name, or any part that could tell who it is. One word may be in
-// the name of the street, as when Ann Park reports 12 Park Ave.
+// the name of the street, as when Ann Park reports 12 Park Ave, but not in the possessive.
 pub fn is_in(name: Str, address: Str) -> Bool {
   (given, words) = (words_of(name), phrased_words(address))
   parts = pieces_of(without_apostrophes(given))
+  telling = parts.filter(part => is_telling(part)) + runs_of(given)
   has_every_word(words, given)
     or has_run_together(words, parts)
-    or has_part_outside_street(words, parts.filter(part => is_telling(part)) + runs_of(given))
+    or has_part_outside_street(words, telling)
+    or has_possessive(address, telling)
 }
 
 fn has_every_word(words: [Text], name: [Text]) -> Bool {
@@ -69,6 +71,19 @@ fn has_part_outside_street(words: [Text], parts: [Text]) -> Bool {
     and street_in(words).all(at => has_any(words[..at], parts) or has_any(words[at + 1..], parts))
 }
 
+// Whether 's or a bare apostrophe follows one of `parts`, as in Lee's, Jones' and Mc Donald's.
+fn has_possessive(address: Str, parts: [Text]) -> Bool {
+  words = words_with_apostrophes(addresses.space_numbers(address))
+  for at, word in words {
+    owner = word.trim_suffix("'").trim_suffix("'s")
+    if owner == word { continue }
+    pieces = pieces_of(words[..at] + [Text(owner)])
+    if parts.any(part => ends_with(pieces.last_items(max_pieces), part)) { return true }
+  }
+
+  false
+}
+
 // Each telling piece of a name, alone and joined to its neighbors: Cruz, Lacruz and Delacruz.
 fn runs_of(name: [Text]) -> List<Text> {
   pieces = pieces_of(name)
@@ -103,6 +118,16 @@ fn begins_with(pieces: [Text], part: Str) -> Bool {
   for piece in pieces {
     if spells(piece, rest) { return true }
     rest = rest.strip_prefix(piece) else break
+  }
+
+  false
+}
+
+// Whether the pieces have `part`, and it takes the last of them to finish it.
+fn ends_with(pieces: [Text], part: Str) -> Bool {
+  for start in 0..pieces.size {
+    tail = pieces[start..]
+    if begins_with(tail, part) and not begins_with(tail[..tail.size - 1], part) { return true }
   }
 
   false
@@ -159,16 +184,23 @@ fn phrased_words(address: Str) -> List<Text> {
 
 // The words of a text, without case or accents. Any punctuation but an apostrophe ends one.
 fn words_of(text: Str) -> List<Text> {
+  words_with_apostrophes(text)
+    .map(word => Text(word.trim_chars("'")))
+    .filter(word => not word.is_empty())
+}
+
+// The same, but with any apostrophes at a word's ends.
+fn words_with_apostrophes(text: Str) -> List<Text> {
+  // The apostrophes come first, since NFKD would make ´ a space and an accent.
   var bare = ""
-  for c in unicode.nfkd(text).chars {
+  for c in unicode.nfkd(addresses.with_plain_apostrophes(text)).chars {
     if unicode.char_width(c) > 0 or unicode.is_letter(c) or c.is_space() { bare.push_char(c) }
   }
 
-  folded = text_search.fold(unicode.name_key(bare)).replace("’", "'")
+  folded = text_search.fold(unicode.name_key(bare))
   unicode
     .split_where(folded, c => c.is_space() or (c != '\'' and unicode.is_punctuation_or_symbol(c)))
-    .map(word => Text(word.trim_chars("'")))
-    .filter(word => not word.is_empty())
+    .map(word => Text(word))
 }
 
 // Divides words at their apostrophes and numbers, as in O'Brien and apt2lee.
