@@ -1243,3 +1243,27 @@ test "a caller's name in the possessive is refused, even where a street's name w
     }
   })
 }
+
+// ## Short names
+
+test "a caller's surname is refused however short it is, but an initial isn't" {
+  with_server(() => {
+    for (name, address) in [
+      ("王 小明", "12 Oak St, above 王"),
+      ("王 小明", "12 王府井大街"),
+      ("林 太郎", "12 Oak St, 林さん宅"),
+      ("김 민수", "12 Oak St, 김 씨 집"),
+      ("रवि झा", "12 Oak St, झा जी का घर"),
+    ] {
+      expect send("staff", report_line(address, name)).starts_with("ERR private")
+    }
+
+    for (name, address) in [
+      ("王 小明", "12 Oak St, above 李"),
+      ("J Smith", "12 Oak St Apt J"),
+      ("Ж Петров", "12 Oak St Apt Ж"),
+    ] {
+      expect send("staff", report_line(address, name)).starts_with("OK")
+    }
+  })
+}
