@@ -208,3 +208,44 @@ test "a street may still share a word with the caller if the possessive is anoth
   )
   expect not is_in(name, address.replace("'", each(apostrophes)))
 }
+
+// Runs of letters, and how a name that's just one of them is found.
+type Finding = as_initial | as_word | inside_words
+
+table Alphabet | first: Char | last: Char | finding: Finding {
+  latin        | 'A'         | 'Z'        | :as_initial
+  accented     | 'à'         | 'å'        | :as_initial
+  wide_latin   | 'Ａ'        | 'Ｚ'       | :as_initial
+  greek        | 'α'         | 'ω'        | :as_initial
+  cyrillic     | 'А'         | 'я'        | :as_initial
+  armenian     | 'Ա'         | 'Ֆ'        | :as_initial
+  hebrew       | '\u{5d0}'   | '\u{5ea}'  | :as_word
+  arabic       | '\u{627}'   | '\u{63a}'  | :as_word
+  devanagari   | 'क'         | 'ह'        | :as_word
+  thai         | 'ก'         | 'ฮ'        | :as_word
+  han          | '一'        | '龥'       | :inside_words
+  hiragana     | 'ぁ'        | 'ん'       | :inside_words
+  narrow_kana  | 'ｱ'         | 'ﾝ'        | :inside_words
+  hangul       | '가'        | '힣'       | :inside_words
+}
+
+fn Alphabet.letter(self, pick: u16) -> Text {
+  code = Int(@first) + Int(pick) % (Int(@last) - Int(@first) + 1)
+  "{Char.of(u32(code)) else panic("not a letter")}"
+}
+
+test "a name's word of one letter is found, unless its alphabet has capitals" (picks: [u16; 3]) {
+  alphabet = each(Alphabet.all)
+  (letter, before, after) =
+    (alphabet.letter(picks[0]), alphabet.letter(picks[1]), alphabet.letter(picks[2]))
+  name = each("{letter} Quux", "Quux {letter}.", "Dr Zelda {letter} Quux")
+  expect is_in(name, "12 Oak St, above {letter}") == (alphabet.finding != :as_initial)
+  expect is_in(name, "12 Oak St, 2{before}{letter}{after}") == (alphabet.finding == :inside_words)
+  expect not is_in(name, "12 {letter} St")
+}
+
+test "a letter that an apostrophe divides from the rest of its word isn't a word of the name" {
+  // The Hebrew for John, and the letter that it begins with.
+  (john, gimel) = ("\u{5d2}'\u{5d5}\u{5df}", "\u{5d2}")
+  expect is_in("{john} Lee", "12 Oak St, {john}") and not is_in("{john} Lee", "12 Oak St {gimel}")
+}
