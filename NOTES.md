@@ -52,6 +52,8 @@
 - A report is refused if its address has the caller's own number, all of their name, or any word of
   it but a title, an initial or a particle such as "de". Case, accents, spaces and punctuation make no
   difference, so "Mc Donald" and "mcdonald84" both have the name McDonald.
+- In Thai, Lao, Khmer and Burmese a name also counts inside a longer word, unless it's one character
+  once its accents are gone. Then it counts only as a word of its own.
 - But one word of the name may be in the street's, as when Ann Park reports 12 Park Ave. The street is
   what follows a house number, up to one of the words that README.md lists, such as Ave or Hwy. The
   exception is off if the address seems to have two streets, as "12 Lee Ave, 1 Oak Plaza" does.

@@ -64,6 +64,12 @@ Mark has to leave NAME blank to report `8 St Mark's Pl`. Any of `'`, `’`, `‘
 backtick is an apostrophe. No rule can always tell a street from a person, and with no apostrophe Ann
 Lee's `12 Broadway #3 Lees place` is still accepted and printed.
 
+Only a lone letter from an alphabet that has capitals is an initial, as in J Smith or Ж Петров. Other
+words of a name count however short they are, apart from titles and particles such as Mrs and de. In
+Chinese, Japanese and Korean they count inside a longer word too, so 王 小明 has to leave NAME blank to
+report `12 王府井大街`. A name is only divided where it's written apart, so `above 王` from 王小明 is
+accepted and printed.
+
 Seven or more digits in a row count as a phone number, even with spaces or punctuation among them.
 The exception is seven to nine digits in two or three groups of up to five, as in `104-20 68 Dr` or a
 ZIP+4 code, unless a group of three is directly followed by a group of four. So someone else's number

@@ -84,7 +84,8 @@ fn has_possessive(address: Str, parts: [Text]) -> Bool {
   false
 }
 
-// Each telling piece of a name, alone and joined to its neighbors: Cruz, Lacruz and Delacruz.
+// Each telling piece of a name, alone and joined to its neighbors: Cruz, Lacruz and Delacruz. A
+// single letter isn't a run, since it only counts if it's a whole word.
 fn runs_of(name: [Text]) -> List<Text> {
   pieces = pieces_of(name)
   var runs = List<Text>()
@@ -95,12 +96,16 @@ fn runs_of(name: [Text]) -> List<Text> {
     }
   }
 
-  runs
+  runs.filter(run => run.char_count() > 1)
 }
 
-// An initial, a number or a title isn't.
+// An initial, a number or a title isn't. Only an alphabet with capitals has initials.
 fn is_telling(part: Str) -> Bool {
-  part.chars.filter(c => unicode.is_letter(c)).size >= 2 and not titles_and_particles.has(part)
+  match part.chars.filter(c => unicode.is_letter(c)) {
+    [] => false
+    [letter] => not unicode.is_lower(letter) and not unicode.is_upper(letter)
+    else => not titles_and_particles.has(part)
+  }
 }
 
 // Whether the words have one of `parts`, in one piece or spread over several, as in Mc Donald.
@@ -114,6 +119,11 @@ fn has_any(words: [Text], parts: [Text]) -> Bool {
 }
 
 fn begins_with(pieces: [Text], part: Str) -> Bool {
+  // In a script such as Thai, one letter would be inside most words by chance.
+  if part.char_count() == 1 and not part.chars.any(c => is_wide(c)) {
+    return pieces.first() == part
+  }
+
   var rest = part
   for piece in pieces {
     if spells(piece, rest) { return true }
@@ -140,10 +150,12 @@ fn spells(piece: Str, part: Str) -> Bool {
     or (piece.contains(part) and part.chars.any(c => is_unspaced(c)))
 }
 
-// The characters of Chinese and Japanese are wide.
 fn is_unspaced(c: Char) -> Bool {
-  unicode.char_width(c) == 2 or unicode.script(c) is :thai | :lao | :khmer | :myanmar
+  is_wide(c) or unicode.script(c) is :thai | :lao | :khmer | :myanmar
 }
+
+// The characters of Chinese, Japanese and Korean are wide.
+fn is_wide(c: Char) -> Bool { unicode.char_width(c) == 2 }
 
 // The places of the words that name the address's street: one or two after a house number, and a
 // kind such as St. If two phrases look like that, either could be a person, so neither counts.
