@@ -73,11 +73,11 @@ fn has_part_outside_street(words: [Text], parts: [Text]) -> Bool {
 
 // Whether 's or a bare apostrophe follows one of `parts`, as in Lee's, Jones' and Mc Donald's.
 fn has_possessive(address: Str, parts: [Text]) -> Bool {
-  words = words_with_apostrophes(addresses.space_numbers(address))
-  for at, word in words {
+  var pieces = List<Text>()
+  for word in words_with_apostrophes(addresses.space_numbers(address)) {
     owner = word.trim_suffix("'").trim_suffix("'s")
+    pieces.append(pieces_of([Text(owner)]))
     if owner == word { continue }
-    pieces = pieces_of(words[..at] + [Text(owner)])
     if parts.any(part => ends_with(pieces.last_items(max_pieces), part)) { return true }
   }
 
