@@ -5,6 +5,7 @@ import server/scenarios {
   checkpoint, day, move_clock, power_loss, set_disk_fault, start, write_bytes,
 }
 import ./model { Grouping, Spot }
+import ./samples
 
 with scenarios
 
@@ -1266,4 +1267,36 @@ test "a caller's surname is refused however short it is, but an initial isn't" {
       expect send("staff", report_line(address, name)).starts_with("OK")
     }
   })
+}
+
+// ## Initials and apostrophes
+
+// Reports the first address, the second and the first again, on three nights.
+fn are_flagged_as_one(first: Str, second: Str) -> Bool {
+  var reply = ""
+  with_server(() => {
+    for at, address in [first, second, first] { file_at(address, at + 1) }
+    reply = send("staff", "repeats 40.73,-73.98 100")
+  })
+
+  if reply == "OK no repeat sources in that area" { return false }
+  expect reply == "repeat 1: {first} (40.730000,-73.980000), 3 incidents in the last 30 days\nOK"
+  true
+}
+
+test are_flagged_as_one {
+  "100 M.L. King Blvd", "100 M. L. King Blvd"          => true
+  "100 M.L. King Blvd", "100 M L King Blvd"            => true
+  "100 M.L. King Blvd", "100 ML King Blvd"             => true
+  "100 N. M. L. King Blvd", "100 North M.L. King Blvd" => true
+  "100 N. M. L. King Blvd", "100 N ML King Blvd"       => true
+  "100 N. M. L. King Blvd", "100 S. M. L. King Blvd"   => false
+  "12 Oak St N. W.", "12 Oak St NW"                    => true
+  "12 S.R. 9", "12 SR 9"                               => true
+  "12 Oak Wood St", "12 Oakwood St"                    => false
+}
+
+test "an address is one source with any apostrophe, or with none" {
+  spelling = "8 St Mark{each(samples.apostrophes)}s Pl"
+  expect are_flagged_as_one(each("8 St Mark's Pl", "8 St Marks Pl"), spelling)
 }
