@@ -1,3 +1,5 @@
+import ./samples { apostrophes }
+
 test "case, spacing, punctuation and the usual abbreviations don't make a different source" {
   spelling = each("12 West St. Mark's Place", "12  w st marks pl", "12, W. ST MARK’S PL.")
   expect parse(spelling)?.key == "12 w st marks pl"
@@ -122,4 +124,74 @@ test "an address that an earlier release saved gets today's key" {
 test "a house number that the first release saved is printed in full" {
   saved = AddressV1 { text: "104-20 108 St", key: "104 20 108 st" }
   expect Address.upgrade(AddressV2.upgrade(saved)).text() == "104-20 108 St"
+}
+
+// ## Initials and apostrophes
+
+// Some of these are compass points, and some spell a word that's abbreviated or left out.
+table Letter | text: Str {
+  m          | "M"
+  l          | "L"
+  zhe        | "Ж"
+  a          | "A"
+  v          | "V"
+  p          | "P"
+  t          | "T"
+  n          | "N"
+  s          | "S"
+  e          | "E"
+  w          | "W"
+}
+
+table Spacing  | text: Str {
+  space        | " "
+  period_space | ". "
+  space_period | " . "
+}
+
+type Row = List<(Letter, Spacing)> where 1 <= it.size <= 5
+
+fn spaced(row: [(Letter, Spacing)]) -> Text {
+  row.map(((letter, spacing)) => "{letter.text}{spacing.text}").join("")
+}
+
+fn letters(row: [(Letter, Spacing)]) -> List<Str> { row.map(((letter, _)) => letter.text) }
+
+test "letters in a row are one word, however they're divided, after any compass point" (row: Row) {
+  if row[0].0 is :n | :s | :e | :w { return }
+  (before, after) = (each("100", "Oak St", "100 NW", "100 S. E."), each("King Blvd", "2", ""))
+  expect parse("{before} {spaced(row)}{after}")?.key
+    == parse("{before} {letters(row).join(each("", "."))} {after}")?.key
+
+  point = each("N", "South", "E.", "W")
+  expect parse("100 {point} {spaced(row)}{after}")?.key
+    == parse("100 {point} {letters(row).join("")} {after}")?.key
+}
+
+test "initials after a compass point may begin with another" {
+  expect parse("100 N. W. C. Handy Ave")?.key == parse("100 North W.C. Handy Ave")?.key
+  expect parse("100 W. E. B. Du Bois Ave")?.key == parse("100 W EB Du Bois Ave")?.key
+}
+
+test "a different letter in a row is a different source" (row: Row, at: u8, letter: Letter) {
+  var other = List<(Letter, Spacing)>()
+  other.extend(row)
+  other[Int(at) % row.size].0 = letter
+  expect (parse("100 {spaced(row)}St")?.key == parse("100 {spaced(other)}St")?.key)
+    == (other == row)
+}
+
+// Before spaces could join letters, M.L. was the word ML whatever was beside it.
+test "initials that only periods divide still match their word, even beside other letters" (
+  rows: [Row; 3],
+) {
+  (before, after) = (each("12", "12A", "12 NE"), each("King Blvd", "West", "#2"))
+  dotted = rows.map(row => letters(row).join(".")).join(each(" ", ". ", ", "))
+  whole = rows.map(row => letters(row).join("")).join(" ")
+  expect parse("{before} {dotted} {after}")?.key == parse("{before} {whole} {after}")?.key
+}
+
+test "every apostrophe counts as ', wherever it is" (pieces: [Text; 3]) {
+  start = each("", "12 St Mark", "12 O", "Flat 1")
+  expect key_of(start + pieces.join(each(apostrophes))) == key_of(start + pieces.join("'"))
 }
