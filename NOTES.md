@@ -4,6 +4,10 @@
 - Should `list busiest` put an incident with two complainants ahead of one with a single complainant?
   The ticket asks for that, but the order would then show which is which, and rule 4 hides it. So
   today they tie, and go by number. Ranking them apart means giving up rule 4.
+- Should `J. F.K.` match `JFK`, and `12A M.L. King` match `12A M. L. King`? They're single letters in a
+  row, but they already matched `J FK` and `12A ML King`, and rule 14 keeps that. One rule for both
+  would also make `Oak Wood` match `Oakwood`, by way of `O.A.K. W.O.O.D`. So today such a mixed row
+  keeps its old matches, and isn't joined. Joining it means giving up rule 14 for those rows.
 
 ## Rules that must always hold
 1. Each complaint that was confirmed is kept, with its number and its caller. It stands unless it's
@@ -29,6 +33,9 @@
 12. While nothing changes, the pages of `list busiest` have every open incident exactly once, and no
     other.
 13. An address is saved with every letter that was sent, or it's refused.
+14. Two addresses that matched before rows of letters were joined still match, unless one has `‘`, `ʼ`,
+    `´` or a backtick.
+15. Data that an earlier release saved still opens, with the same incidents, numbers and statuses.
 
 ## Other rules
 - An address is free text. A name that's already saved in one stays, and is printed.
@@ -40,6 +47,10 @@
   division within a word or a number counts, so 1.2 isn't 12, and Oak Wood isn't Oakwood. A different
   apartment is a different source, and addresses that differ in accents, or in naming their town, stay
   apart.
+- When addresses are matched, single letters that spaces or punctuation divide are one word, whenever
+  the complaint was saved. A compass point that's written out counts as its letters there, so
+  `F. D. R. East` matches `FDRE`, and not `FDR East`. NE, NW, SE or SW at the start of a row stays apart
+  if two or more letters follow, even if it's written `N. W.`.
 - When addresses are matched, Apt, Apartment or Unit before a number counts for nothing, as # does,
   whenever the complaint was saved. Before a letter they do count, so Apt B isn't Unit B.
 - A report or a correction is refused if its address could have anyone's phone number: seven digits

@@ -80,6 +80,15 @@ A source is one building or apartment. Complaints whose addresses match are one 
 within 1,000 meters of each other, directly or through other complaints with that address. Since two
 sources may share an address, each line of `repeats` also gives a position.
 
+When addresses are matched, all six apostrophes count for nothing within a word, and single letters in
+a row are one word. So `M.L. King`, `M. L. King`, `M L King` and `ML King` match, though `Oak Wood` and
+`Oakwood` don't. This applies to saved complaints too. It has two limits, where a repeat can be missed:
+- N, S, E or W stays apart at the start of a row if a space follows, since it may be a compass point.
+  So `N. M. L. King` matches `North ML King`, but `S. R. 9` doesn't match `S.R. 9` or `SR 9`.
+- Letters that only periods divide are a word by themselves, and don't join the letter or compass point
+  beside them. So `J. F.K.` matches `J FK` and not `JFK`, and `12A M.L. King` doesn't match
+  `12A M. L. King`. `correct` can give such complaints one spelling.
+
 This session was on 7 January 2027. `>` marks what was typed.
 
     > report Ann Lee | 555-0101 | 2027-01-01T23:10:00Z | 40.7306,-73.9866 | 12 Oak St | party

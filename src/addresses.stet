@@ -14,9 +14,22 @@ pub type Address { written: Text, pub readonly key: AddressKey }
 // Keys are saved, so a change to `key_of` needs a new version, whose upgrade works them out again.
 pub Address is store.Row {
   written as "text"
+  version = 4
+  fn upgrade(take old: AddressV3) -> Address {
+    // The saved key is used if it can be, since `without_number_of` may have changed the text.
+    has_new_apostrophe = old.written.chars.any(c => c is '‘' | 'ʼ' | '´' | '`')
+    key = if has_new_apostrophe { key_of(old.written) } else { key_of_words(old.key) }
+    Address { key, written: old.written }
+  }
+}
+
+data AddressV3 { written: Text, key: AddressKey }
+
+pub AddressV3 is store.Row {
+  written as "text"
   version = 3
-  fn upgrade(take old: AddressV2) -> Address {
-    Address { key: without_unit_labels(old.key), written: old.written }
+  fn upgrade(take old: AddressV2) -> AddressV3 {
+    AddressV3 { key: without_unit_labels(old.key), written: old.written }
   }
 }
 
@@ -55,9 +68,38 @@ pub fn parse(text: Str) -> Address? {
   if key.is_empty() { none } else { Address { written: text, key } }
 }
 
-fn key_of(text: Str) -> AddressKey { without_unit_labels(abbreviated(text)) }
+fn key_of(text: Str) -> AddressKey { key_of_words(abbreviated(text)) }
+
+fn key_of_words(words: Str) -> AddressKey { without_unit_labels(with_letters_joined(words)) }
 
 fn abbreviated(text: Str) -> Text { plain_words(text).map(word => abbreviation(word)).join(" ") }
+
+// Makes one word of single letters in a row, so "m l king" matches "ml king". It's a later step
+// than `split_at_periods`, or "12A M.L. King" would stop matching "12A ML King".
+fn with_letters_joined(words: Str) -> Text {
+  var joined = List<Text>()
+  for row in words.split(' ').list().chunks_by(word => is_single_letter(word)) {
+    apart = if is_single_letter(row[0]) { compass_size(row) } else { row.size }
+    for word in row[..apart] { joined.push(word) }
+    if apart < row.size { joined.push(abbreviation(row[apart..].join(""))) }
+  }
+
+  joined.join(" ")
+}
+
+fn is_single_letter(word: Str) -> Bool {
+  word.char_count() == 1 and word.chars.all(c => unicode.is_letter(c))
+}
+
+// How many letters at the start of a row may be a compass point. NW has become "n w" by now, so
+// that's two in "NW M. L. King", but one in "N. W. C. Handy".
+fn compass_size(row: [Str]) -> Int {
+  match row {
+    ["n" | "s", "e" | "w", _, _, ..] => 2
+    ["n" | "s" | "e" | "w", ..] => 1
+    else => 0
+  }
+}
 
 // Apt and Unit count for nothing before a number, so "Apt 2" and "Apt/Unit 2" both match "#2".
 fn without_unit_labels(words: Str) -> Text {
@@ -95,7 +137,7 @@ fn is_apostrophe(c: Char) -> Bool { c is '\'' | '’' | '‘' | 'ʼ' | '´' | '`
 // The words and numbers of a text, without case or punctuation. "St.Mark's 2B" has "st", "marks",
 // "2" and "b".
 fn plain_words(text: Str) -> List<Text> {
-  folded = space_numbers(unicode.name_key(text)).replace("'", "").replace("’", "")
+  folded = space_numbers(unicode.name_key(with_plain_apostrophes(text))).replace("'", "")
   unicode.split_where(folded, c => is_divider(c)).flat_map(dotted => split_at_periods(dotted))
 }
 

@@ -112,18 +112,20 @@ test "initials may have periods" {
   expect parse(each("12 E M.L.K. Blvd", "12 E. M.L.K Blvd"))?.key == parse("12 E MLK Blvd")?.key
 }
 
+fn upgraded(saved: AddressV2) -> Address { Address.upgrade(AddressV3.upgrade(saved)) }
+
 test "an address that an earlier release saved gets today's key" {
   saved = AddressV1 { text: "12 Oak St Apt.2", key: "12 oak st apt2" }
-  expect Address.upgrade(AddressV2.upgrade(saved)) == parse("12 Oak St Apt.2")
+  expect upgraded(AddressV2.upgrade(saved)) == parse("12 Oak St Apt.2")
 
   later = AddressV2 { written: "12 Oak St, Unit 2", key: "12 oak st unit 2" }
-  expect Address.upgrade(later) == parse("12 Oak St, Unit 2")
-  expect Address.upgrade(later).key == parse("12 Oak St #2")?.key
+  expect upgraded(later) == parse("12 Oak St, Unit 2")
+  expect upgraded(later).key == parse("12 Oak St #2")?.key
 }
 
 test "a house number that the first release saved is printed in full" {
   saved = AddressV1 { text: "104-20 108 St", key: "104 20 108 st" }
-  expect Address.upgrade(AddressV2.upgrade(saved)).text() == "104-20 108 St"
+  expect upgraded(AddressV2.upgrade(saved)).text() == "104-20 108 St"
 }
 
 // ## Initials and apostrophes
@@ -194,4 +196,21 @@ test "initials that only periods divide still match their word, even beside othe
 test "every apostrophe counts as ', wherever it is" (pieces: [Text; 3]) {
   start = each("", "12 St Mark", "12 O", "Flat 1")
   expect key_of(start + pieces.join(each(apostrophes))) == key_of(start + pieces.join("'"))
+}
+
+test "initials and apostrophes that the last release saved get today's key" {
+  (written, key) = each(
+    ("100 M. L. King Blvd", "100 m l king blvd"),
+    ("100 NW M L King Blvd A P T 2", "100 n w m l king blvd a p t 2"),
+    ("8 St Mark‘s Pl", "8 st mark s pl"),
+    ("8 St Markʼs Pl", "8 st markʼs pl"),
+    ("8 St Mark´s Pl", "8 st mark s pl"),
+    ("8 St Mark`s Pl", "8 st mark s pl"),
+  )
+  expect Address.upgrade(AddressV3 { written, key }) == parse(written)
+}
+
+test "a saved address keeps its source if its caller's number was replaced with #" {
+  saved = AddressV3 { written: "#### ### Mark’s Pl", key: "５５５０ １０１ marks pl" }
+  expect Address.upgrade(saved).key == parse("５５５０ １０１ Mark’s Pl")?.key
 }
