@@ -1300,3 +1300,20 @@ test "an address is one source with any apostrophe, or with none" {
   spelling = "8 St Mark{each(samples.apostrophes)}s Pl"
   expect are_flagged_as_one(each("8 St Mark's Pl", "8 St Marks Pl"), spelling)
 }
+
+// ## The Japanese dash
+
+test "a phone number is refused if its dash is the one that a Japanese keyboard gives" {
+  with_server(() => {
+    for number in ["03ー1234ー5678", "555ー0102", "555ｰ0102"] {
+      expect send("staff", report_line("12 Oak St tel {number}")).starts_with("ERR private")
+    }
+
+    for address in ["104ー20 68 Dr", "12 Oak St, コーポ 2"] {
+      expect send("staff", report_line(address)).starts_with("OK")
+      expect send("staff", "show 1").contains("music at {address} (")
+    }
+
+    expect send("staff", "correct 1 address 12 Oak St tel 555ー0102").starts_with("ERR private")
+  })
+}
