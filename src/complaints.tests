@@ -12,7 +12,7 @@ fn printed_after_upgrade(written: Str) -> Text {
 
 test "the caller's own number isn't printed if an early release saved it, however it's grouped" {
   digits = each("５５５０１０１", "٥٥٥٠١٠١", "555０101").char_list().map(c => "{c}")
-  (cut, between) = (each(0..=7), each(" ", "-", ", "))
+  (cut, between) = (each(0..=7), each(" ", "-", ", ", "ー", "ｰ"))
   written = "12 Oak St, call {digits[..cut].join("")}{between}{digits[cut..].join("")}"
   expect printed_after_upgrade(written)
     == "12 Oak St, call {"#".repeat(cut)}{between}{"#".repeat(7 - cut)}"

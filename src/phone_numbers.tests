@@ -1,3 +1,5 @@
+import ./samples { apostrophes }
+
 type GroupSize = Int where 1 <= it <= 7
 type GroupSizes = List<GroupSize> where 1 <= it.size <= 5
 
@@ -34,4 +36,23 @@ test "only the sizes of the groups matter, and not their script or what divides 
     each("0", "５", "٥"),
     each(" ", "-", ".", ",", ") ", " - ", "/", "\u{2013}"),
   )
+}
+
+table Piece | text: Str {
+  two       | "12"
+  three     | "555"
+  four      | "０１０２"
+  ordinal   | "68th"
+  word      | "Oak"
+  kana      | "コ"
+  space     | " "
+  comma     | ", "
+  mark      | "-"
+}
+
+test "a dash or an apostrophe hides just what a hyphen does, even if Unicode calls it a letter" (
+  pieces: List<Piece>,
+) {
+  (text, mark) = (pieces.map(piece => piece.text).join(""), each(apostrophes + ["ー", "ｰ", "－"]))
+  expect hide(text.replace("-", mark)) == hide(text).replace("-", mark)
 }
