@@ -55,7 +55,8 @@
   whenever the complaint was saved. Before a letter they do count, so Apt B isn't Unit B.
 - A report or a correction is refused if its address could have anyone's phone number: seven digits
   with no letter between them. A comma and a space end a number, and so does an ordinal such as 68th.
-  If such an address was saved earlier, those digits are shown as #.
+  If such an address was saved earlier, those digits are shown as #. There `ー` and `ｰ` count as `-`,
+  and `ʼ` as `'`, so none of them is a letter.
 - But seven to nine digits in two or three groups, none longer than five, aren't a phone number, unless
   a group of three is directly followed by a group of four. They're accepted, and printed in full
   whenever they were saved. But if an early release saved the caller's own number in another script's

@@ -70,11 +70,11 @@ Chinese, Japanese and Korean they count inside a longer word too, so 王 小明 
 report `12 王府井大街`. A name is only divided where it's written apart, so `above 王` from 王小明 is
 accepted and printed.
 
-Seven or more digits in a row count as a phone number, even with spaces or punctuation among them.
-The exception is seven to nine digits in two or three groups of up to five, as in `104-20 68 Dr` or a
-ZIP+4 code, unless a group of three is directly followed by a group of four. So someone else's number
-gets in if it's grouped oddly, like `5550 101`. The caller's own is refused however it's grouped. To
-report `204-1200 Oak St`, write `204, 1200 Oak St`.
+Seven or more digits in a row count as a phone number, even with spaces or punctuation among them,
+which includes the Japanese `ー` and `ｰ`. The exception is seven to nine digits in two or three groups
+of up to five, as in `104-20 68 Dr` or a ZIP+4 code, unless a group of three is directly followed by a
+group of four. So someone else's number gets in if it's grouped oddly, like `5550 101`. The caller's
+own is refused however it's grouped. To report `204-1200 Oak St`, write `204, 1200 Oak St`.
 
 A source is one building or apartment. Complaints whose addresses match are one source if they're
 within 1,000 meters of each other, directly or through other complaints with that address. Since two

@@ -43,7 +43,7 @@ pub fn Complainant.hide_in(self, text: Str) -> Text {
   var hidden = "", part = ""
   for c in text.chars {
     part.push_char(c)
-    if unicode.is_letter(c) { hidden.add(@hide_if_own(replace(edit part, ""))) }
+    if phone_numbers.is_letter(c) { hidden.add(@hide_if_own(replace(edit part, ""))) }
   }
 
   hidden + @hide_if_own(part)
