@@ -1317,3 +1317,29 @@ test "a phone number is refused if its dash is the one that a Japanese keyboard 
     expect send("staff", "correct 1 address 12 Oak St tel 555ー0102").starts_with("ERR private")
   })
 }
+
+// ## Data that an earlier release saved
+
+// The last release with version 3 of Address wrote these files on 7 January 2027. Complaints 1 to 3
+// are from the three days before, and incident 2 is closed. The journal's padding is cut off.
+const address_v3_files = embed "golden/address_v3/"
+
+test "saved complaints keep their incidents, and their addresses are read by today's rules" {
+  scenarios.run(main, settings: ["--listen", "127.0.0.1:8090"], files: address_v3_files, () => {
+    move_clock((time.parse("2027-01-07T13:00:00Z") else panic("not a time")) - Clock.now())
+    expect open_incidents() == ["1", "3", "4"]
+    expect send("staff", "show 2")
+      .starts_with("incident 2 (closed): music at 100 M. L. King Blvd\n")
+    expect send("staff", "repeats 40.73,-73.98 100")
+      == "repeat 1: 100 M.L. King Blvd (40.730000,-73.980000), 3 incidents in the last 30 days\nOK"
+
+    expect_corrected("4 kind party", "4 in incident 4")
+    restart_for_staff()
+    shown = send("staff", "show 4")
+    expect shown.contains("complaint 4: 2027-01-07T12:00:00Z, party at 12 Pe\u{fffd}a St (")
+    expect shown.contains("complaint 5: 2027-01-07T12:00:00Z, music at 12 Oak St tel ###ー#### (")
+
+    expect_corrected("4 address 12 Peña St", "4 in incident 4")
+    expect send("staff", "show 4").contains("party at 12 Peña St (")
+  })
+}

@@ -1,0 +1,2 @@
+
+4231415064 2925 10 2 1958
