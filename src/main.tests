@@ -1343,3 +1343,25 @@ test "saved complaints keep their incidents, and their addresses are read by tod
     expect send("staff", "show 4").contains("party at 12 Peña St (")
   })
 }
+
+// ## Advice
+
+test "a refusal's advice fits the command that was sent" {
+  with_server(() => {
+    _ = send("staff", report_line("12 Oak St"))
+    for line in ["withdraw 9", "restore 9", "correct 9 kind party"] {
+      expect send("staff", line) == "ERR missing: there's no complaint with that number"
+    }
+
+    for line in ["show 9", "close 9"] {
+      expect send("staff", line) == "ERR missing: there's no incident with that number"
+    }
+
+    expect send("staff", "correct 1 phone 555-0102")
+      .starts_with("ERR usage: the fields are time, position, address and kind")
+
+    corrected = send("staff", "correct 1 address 12 Oak St tel 555-0102")
+    expect corrected.starts_with("ERR private: ") and not corrected.contains("name")
+    expect send("staff", report_line("12 Oak St tel 555-0102")).contains("leave the name blank")
+  })
+}
