@@ -202,6 +202,23 @@ test "a correction needs a number, and known fields that aren't repeated" {
   expect parse_at_noon("correct kind party") fails :number
 }
 
+type Given = time | position | address | kind | phone | name
+type Value = blank | word | phone_number
+
+test "a correction's advice names its fields if one is wrong, and never speaks of a name" (
+  given: List<(Given, Value)>,
+) {
+  fields = given.map(((field, value)) => "{field.name} {["", "party", "555-0102"][Int(value)]}")
+  _ = parse_at_noon("correct 1 {fields.join("|")}") catch refusal {
+    expect not refusal.advice.contains("name")
+    if given.any(((field, _)) => field is :phone | :name) {
+      expect Field.all.all(field => refusal.advice.contains(field.name))
+    }
+
+    return
+  }
+}
+
 test "repeats takes a position and a radius" {
   expect parse_at_noon("repeats 1.5, -2 500 after 100") is :repeats(area, 100)
     and area.center.text() == "1.500000,-2.000000"
