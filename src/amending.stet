@@ -151,7 +151,7 @@ pub fn State.restore(edit self, id: ComplaintId, reach: Reach) -> Filing {
   claim @complaints.has_same_origin(old @complaints)
 
   if @complaints.has(id) { fail Refusal.standing }
-  Withdrawn { complaint, .. } = @withdrawn.get(id) else fail Refusal.missing
+  Withdrawn { complaint, .. } = @withdrawn.get(id) else fail Refusal.no_complaint
   @withdrawn.remove(id)
   proof grouping_ignores_the_rest(old self, self, reach)
   @file_as(id, complaint, reach)

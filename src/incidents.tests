@@ -127,7 +127,7 @@ test "a complaint that's restored under a lower number doesn't take over the inc
   expect state.restore(1, reach)
     == Filing { complaint: 1, incident: 3, effect: :joined, merged: [2] }
   expect state.restore(1, reach) fails :standing
-  expect state.restore(each(0, 5), reach) fails :missing
+  expect state.restore(each(0, 5), reach) fails :no_complaint
 }
 
 // ## Correcting

@@ -113,14 +113,14 @@ fn parse_correction(text: Str, now: Moment) -> Correction {
   var values = Map<Field, Text>()
   for given in text.split('|') {
     (name, value) = first_word(given)
-    field = Field.from_name(name.lower_ascii()) else fail Refusal.usage
-    if values.has(field) { fail Refusal.usage }
+    field = Field.from_name(name.lower_ascii()) else fail Refusal.field
+    if values.has(field) { fail Refusal.field }
     values[field] = value
   }
 
   // It mustn't be compared with the caller, since a refusal would confirm a guess at their number.
   if values.get(:address) is some(address) and phone_numbers.are_in(address) {
-    fail Refusal.private
+    fail Refusal.has_phone
   }
 
   Correction {

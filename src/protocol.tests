@@ -172,7 +172,7 @@ test "a correction ignores case, spacing and order, but keeps an address as it w
 }
 
 fn outcome_of(line: Str) -> Text {
-  request = parse_at_noon(line) catch refusal { return refusal.name }
+  request = parse_at_noon(line) catch refusal { return refusal.code() }
   match request {
     :report(it) => "{it.heard_at} {it.position.text()} {it.address.text()} {it.kind}"
     :correct(_, Correction {
@@ -195,10 +195,9 @@ test "a correction's values are read and refused just as a report's are" {
 }
 
 test "a correction needs a number, and known fields that aren't repeated" {
-  fields =
-    each("", "|", "kind party |", "name Bo", "kind loud | phone 1", "kind party | Kind party")
-  expect parse_at_noon("correct 7 {fields}") fails :usage
-  expect parse_at_noon("correct") fails :usage
+  fields = each("|", "kind party |", "name Bo", "kind loud | phone 1", "kind party | Kind party")
+  expect parse_at_noon("correct 7 {fields}") fails :field
+  expect parse_at_noon(each("correct", "correct 7 ")) fails :usage
   expect parse_at_noon("correct kind party") fails :number
 }
 

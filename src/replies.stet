@@ -35,7 +35,7 @@ pub fn help(reach: Reach, threshold: Threshold) -> Text {
     """
 }
 
-pub fn refused(refusal: Refusal) -> Text { "ERR {refusal.name}: {refusal.advice}\n" }
+pub fn refused(refusal: Refusal) -> Text { "ERR {refusal.code()}: {refusal.advice}\n" }
 
 pub fn confirmed(outcome: Outcome) -> Text {
   match outcome {
