@@ -1,9 +1,6 @@
 # Notes
 
 ## Open question
-- Should `list busiest` put an incident with two complainants ahead of one with a single complainant?
-  The ticket asks for that, but the order would then show which is which, and rule 4 hides it. So
-  today they tie, and go by number. Ranking them apart means giving up rule 4.
 - Should `J. F.K.` match `JFK`, and `12A M.L. King` match `12A M. L. King`? They're single letters in a
   row, but they already matched `J FK` and `12A ML King`, and rule 14 keeps that. One rule for both
   would also make `Oak Wood` match `Oakwood`, by way of `O.A.K. W.O.O.D`. So today such a mixed row
