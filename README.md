@@ -224,8 +224,9 @@ distance of each other.
 - **Only tested, otherwise:** parsing, turning degrees into meters, matching addresses and phone
   numbers, an incident's links, which number is kept in a merge or a move, the incidents that a
   correction's reply names as merged or left, the order of `repeats` and that it lists a source once,
-  upgrading saved data, and the rest of each reply's text. So is that the log has no address, and that
-  confirmed writes survive crashes, full disks and clients that act at once.
+  upgrading saved data, and the rest of each reply's text. So is that the log has no address, that an
+  address is saved with every letter that was sent or is refused, and that confirmed writes survive
+  crashes, full disks and clients that act at once.
 - **Not checked:** an address is printed even if it has the name of someone other than its caller, a
   nickname or a misspelling, a name that reads as its street, or a number that's spelled out. So is
   one with someone else's number in parts, like "555, 0101", or grouped like a house's, like

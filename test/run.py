@@ -27,7 +27,7 @@ class Client:
         self.lines = self.socket.makefile(encoding="utf-8")
 
     def send(self, line):
-        self.socket.sendall(f"{line}\r\n".encode())
+        self.socket.sendall(f"{line}\r\n".encode(errors="surrogateescape"))
         reply = []
         while not reply or not reply[-1].startswith(("OK", "ERR")):
             reply.append(self.lines.readline())
@@ -192,6 +192,14 @@ def check_busy_city():
 
 
 def longest_line():
+    client = Client()
+    assert client.send("report ".ljust(1024, "\udcff"))[0].startswith("ERR encoding")
+
+    # Each possessive is compared with every part of the name, and then the address is too long.
+    name = " ".join(a + b for a in "abcdefg" for b in "abcdefghijklmnopqrstuvw")
+    possessives = f"report {name}|555-0101|now|-5,-5|".ljust(1018, "#").replace("###", "z' ") + "|music"
+    assert timed("many possessives", lambda: client.send(possessives))[0].startswith("ERR address")
+
     line = report(0, timedelta(0), "-5,-5", "é" * 100).encode().ljust(1024).decode()
     assert Client().send(line)[0].startswith("OK complaint")
     assert Client().send(line + " ")[0].startswith("ERR too_long")
