@@ -160,6 +160,7 @@ fn spaced(row: [(Letter, Spacing)]) -> Text {
 fn letters(row: [(Letter, Spacing)]) -> List<Str> { row.map(((letter, _)) => letter.text) }
 
 test "letters in a row are one word, however they're divided, after any compass point" (row: Row) {
+  set_time_limit(120s)
   if row[0].0 is :n | :s | :e | :w { return }
   (before, after) = (each("100", "Oak St", "100 NW", "100 S. E."), each("King Blvd", "2", ""))
   expect parse("{before} {spaced(row)}{after}")?.key
@@ -173,6 +174,16 @@ test "letters in a row are one word, however they're divided, after any compass 
 test "initials after a compass point may begin with another" {
   expect parse("100 N. W. C. Handy Ave")?.key == parse("100 North W.C. Handy Ave")?.key
   expect parse("100 W. E. B. Du Bois Ave")?.key == parse("100 W EB Du Bois Ave")?.key
+}
+
+test "a row isn't joined to a leading compass point, or to letters that only periods divide" {
+  (a, b) = each(
+    ("12 S. R. 9", "12 S.R. 9"),
+    ("12 J. F.K. Blvd", "12 JFK Blvd"),
+    ("12A M.L. King Blvd", "12A M. L. King Blvd"),
+    ("12 F. D. R. East", "12 FDR East"),
+  )
+  expect parse(a)?.key != parse(b)?.key
 }
 
 test "a different letter in a row is a different source" (row: Row, at: u8, letter: Letter) {

@@ -201,7 +201,7 @@ fn words_of(text: Str) -> List<Text> {
     .filter(word => not word.is_empty())
 }
 
-// The same, but with any apostrophes at a word's ends.
+// The same, but with any apostrophes at a word's ends. Some words may be empty.
 fn words_with_apostrophes(text: Str) -> List<Text> {
   // The apostrophes come first, since NFKD would make ´ a space and an accent.
   var bare = ""

@@ -249,3 +249,8 @@ test "a letter that an apostrophe divides from the rest of its word isn't a word
   (john, gimel) = ("\u{5d2}'\u{5d5}\u{5df}", "\u{5d2}")
   expect is_in("{john} Lee", "12 Oak St, {john}") and not is_in("{john} Lee", "12 Oak St {gimel}")
 }
+
+test "a possessive with no apostrophe gets through, as does part of a name that has no spaces" {
+  expect not is_in("Ann Lee", "12 Broadway #3 Lees place")
+  expect not is_in("王小明", "12 Oak St, above 王")
+}
