@@ -1,11 +1,5 @@
 # Notes
 
-## Open question
-- Should `J. F.K.` match `JFK`, and `12A M.L. King` match `12A M. L. King`? They're single letters in a
-  row, but they already matched `J FK` and `12A ML King`, and rule 14 keeps that. One rule for both
-  would also make `Oak Wood` match `Oakwood`, by way of `O.A.K. W.O.O.D`. So today such a mixed row
-  keeps its old matches, and isn't joined. Joining it means giving up rule 14 for those rows.
-
 ## Rules that must always hold
 1. Each complaint that was confirmed is kept, with its number and its caller. It stands unless it's
    withdrawn, and then it plays no part in any incident, count, source or area. The rules about those
@@ -16,7 +10,8 @@
    disguised numbers out of an address is intake's job. Staff have that job for a corrected address,
    where it covers the caller's too.
 4. An incident's count of complainants is shown only when it's three or more. Otherwise it reads
-   "fewer than three", and nothing in a reply, not even its order, tells one from two.
+   "fewer than three", and replies are the same, even in their order, whether one person or two made
+   its complaints. The number of complaints is still shown, so `1 complaint` means one complainant.
 5. A source is flagged as a repeat only if its own incidents in the last thirty days reach the
    threshold. Those of a distant building with the same address never count.
 6. A standing complaint in an open incident stays in an open one until staff close it.
@@ -30,9 +25,7 @@
 12. While nothing changes, the pages of `list busiest` have every open incident exactly once, and no
     other.
 13. An address is saved with every letter that was sent, or it's refused.
-14. Two addresses that matched before rows of letters were joined still match, unless one has `‘`, `ʼ`,
-    `´` or a backtick.
-15. Data that an earlier release saved still opens, with the same incidents, numbers and statuses.
+14. Data that an earlier release saved still opens, with the same incidents, numbers and statuses.
 
 ## Other rules
 - An address is free text. A name that's already saved in one stays, and is printed.
