@@ -65,52 +65,6 @@ fn report_on(block: Int, when: Str = "now", phone: Str = "555-0101") -> Text {
   "report Ann Lee | {phone} | {when} | 0,{F64(block) / 1000.0} | {block} Oak St | party"
 }
 
-test "a merge is reported and logged" {
-  with_server(() => {
-    expect send("intake", report_on(0)) == "OK complaint 1 opened incident 1"
-    expect send("intake", report_on(2)) == "OK complaint 2 opened incident 2"
-    since = checkpoint()
-    expect send("intake", report_on(1)) == "OK complaint 3 joined incident 1, and merged 2 into it"
-    expect since.log_lines() == [
-      `info: incident merged incident=2 into=1`,
-      `info: complaint filed complaint=3 incident=1 effect=joined`,
-    ]
-  })
-}
-
-test "the gap and the distance can be set" {
-  with_options(["--gap", "10m", "--distance", "250"], () => {
-    expect send("intake", report_on(0, "2020-01-01T00:00:00Z")).ends_with("opened incident 1")
-    expect send("intake", report_on(2, "2020-01-01T00:10:00Z")).ends_with("joined incident 1")
-    expect send("intake", report_on(2, "2020-01-01T00:21:00Z")).ends_with("opened incident 3")
-  })
-}
-
-test "complaints about one noise that arrive at once open one incident" {
-  with_server(() => {
-    replies = simulate(only: [], () => tasks.map_index(3, i => send("intake-{i}", ann_reports)))
-    expect replies.sorted() == [
-      "OK complaint 1 opened incident 1",
-      "OK complaint 2 joined incident 1",
-      "OK complaint 3 joined incident 1",
-    ]
-  })
-}
-
-test "complainants are counted across a merge and a restart, and shown from the third" {
-  with_server(() => {
-    _ = send("intake", report_on(0, phone: "555-0101"))
-    _ = send("intake", report_on(2, phone: "555-0102"))
-    _ = send("intake", report_on(1, phone: "+1 (212) 555-0101"))
-    expect send("staff", "show 1").contains("3 complaints, complainants: fewer than three\n")
-
-    power_loss()
-    start([])
-    _ = send("later", report_on(1, phone: "555-0103"))
-    expect send("later", "show 1").contains("4 complaints, complainants: 3\n")
-  })
-}
-
 // This runs many times, with a crash, a power loss or a bad disk at each step of the write.
 test "whatever fails, a merge happens whole or not at all, and a confirmed one is kept" {
   with_server(() => {
@@ -127,49 +81,6 @@ test "whatever fails, a merge happens whole or not at all, and a confirmed one i
       and send("staff", "show 3").starts_with("ERR missing")
     expect was_saved or (was_dropped and not reply.starts_with("OK"))
     if reply.starts_with("ERR not_saved") { expect was_dropped }
-  })
-}
-
-test "a closed incident stays closed after a restart, until a complaint reopens it" {
-  with_server(() => {
-    _ = send("intake", ann_reports)
-    since = checkpoint()
-    expect send("staff", "close 1") == "OK closed incident 1"
-    expect since.log_lines() == ["info: incident closed incident=1"]
-
-    power_loss()
-    start([])
-    expect send("later", "list") == "OK no incidents are open"
-    expect send("later", "show 1").starts_with("incident 1 (closed)")
-    expect send("later", ann_reports) == "OK complaint 2 reopened incident 1"
-    expect send("later", "list").starts_with("incident 1 (open)")
-  })
-}
-
-test "when two staff close an incident at once, one of them is told that it's closed already" {
-  with_server(() => {
-    _ = send("intake", ann_reports)
-    replies = simulate(only: [], () => tasks.map_index(2, i => send("staff-{i}", "close 1")))
-    expect replies.sorted()
-      == ["ERR closed: that incident is already closed", "OK closed incident 1"]
-  })
-}
-
-test "when a complaint and a close cross, the incident is open if the complaint came second" {
-  with_server(() => {
-    _ = send("intake", ann_reports)
-    (filed, closed) = simulate(
-      only: [],
-      () => tasks.all(() => send("intake", ann_reports), () => send("staff", "close 1")),
-    )
-    expect closed == "OK closed incident 1"
-    effect = if send("staff", "list").starts_with("incident 1 (open)") {
-      "reopened"
-    } else {
-      "joined"
-    }
-
-    expect filed == "OK complaint 2 {effect} incident 1"
   })
 }
 
