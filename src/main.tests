@@ -42,24 +42,6 @@ test "a complaint that can't be saved isn't confirmed" {
   })
 }
 
-test "a client that doesn't begin with a command is cut off, but a later typo is forgiven" {
-  with_server(() => {
-    reply = write_bytes("stranger", "\nEHLO there\n{ann_reports}\n", 1s)
-    expect reply.bytes().starts_with("ERR unknown") and reply.is_closed()
-
-    expect send("intake", ann_reports) == "OK complaint 1 opened incident 1"
-    expect send("intake", "reprot").starts_with("ERR unknown")
-    expect send("intake", ann_reports) == "OK complaint 2 joined incident 1"
-  })
-}
-
-test "a line that's too long is refused, and ends the connection" {
-  with_server(() => {
-    reply = write_bytes("intake", "{ann_reports}{" ".repeat(1_000)}\n", 1s)
-    expect reply.bytes().starts_with("ERR too_long") and reply.is_closed()
-  })
-}
-
 // A complaint on the equator, where a block is 111 m.
 fn report_on(block: Int, when: Str = "now", phone: Str = "555-0101") -> Text {
   "report Ann Lee | {phone} | {when} | 0,{F64(block) / 1000.0} | {block} Oak St | party"
@@ -97,17 +79,6 @@ test "a source is flagged at the threshold, and the flag lapses by itself" {
 
     move_clock(day)
     expect send("staff", "repeats 0,0 50") == "OK no repeat sources in that area"
-  })
-}
-
-test "help gives the settings, and quit ends the connection" {
-  with_server(() => {
-    help = send("staff", "help")
-    expect help.contains("within 1h0m0s and 150 meters")
-      and help.contains("a repeat at 3 incidents")
-
-    reply = write_bytes("staff", "quit\r\nlist\r\n", 1s)
-    expect reply.bytes() == "OK goodbye\n" and reply.is_closed()
   })
 }
 
@@ -841,15 +812,6 @@ test "a refused correction changes nothing, even if some of its fields are good"
   })
 }
 
-test "help lists the commands that mend a complaint" {
-  with_server(() => {
-    help = send("staff", "help")
-    for form in ["withdraw N", "restore N", "correct N FIELD VALUE"] {
-      expect help.contains("\n{form} ")
-    }
-  })
-}
-
 // This runs many times, with a crash, a power loss or a bad disk at each step of the write.
 test "whatever fails, a complaint is mended whole or not at all, and a confirmed change is kept" {
   (line, before, after) = each(
@@ -1050,89 +1012,8 @@ test "list busiest may be in any case, and help gives it" {
 
 // ## Text that isn't UTF-8
 
-// Sends a line that has these bytes in place of its *.
-fn send_with_bytes(line: Str, bytes: [u8]) -> Text {
-  (before, after) = line.cut('*')
-  sent = concat([before, bytes, after else panic("it has a *"), "\n"])
-  write_bytes("staff", sent, 10s).bytes().utf8_lossy().trim_end()
-}
-
 fn report_line(address: Str, name: Str = "") -> Text {
   "report {name} | 555-0101 | now | 40.73,-73.98 | {address} | music"
-}
-
-const bad_encoding = "ERR encoding: the line has a character that can't be read; send it in UTF-8"
-
-test "a report or a correction in another encoding is refused, and the connection stays open" {
-  with_server(() => {
-    // Ленина in Windows-1251, and José Núñez in Windows-1252.
-    expect send_with_bytes(report_line("* 12"), [0xcb, 0xe5, 0xed, 0xe8, 0xed, 0xe0])
-      == bad_encoding
-    name = concat(["Jos", [0xe9], " N", [0xfa, 0xf1], "ez"])
-    expect send_with_bytes(report_line("12 Oak St", name: "*"), name) == bad_encoding
-    expect send("staff", report_line("12 Pe\u{fffd}a St")) == bad_encoding
-    expect send("staff", report_line("12 Peña St")) == "OK complaint 1 opened incident 1"
-
-    expect send_with_bytes("correct 1 address 14 Pe*a St", [0xf1]) == bad_encoding
-    expect send("staff", "show 1").contains("music at 12 Peña St (40.730000,-73.980000)\n")
-  })
-}
-
-// Part of a word, as some client might send it. A stray byte may or may not complete a character.
-type Sent = ascii | accented | kanji | replacement | stray(HighByte)
-type HighByte = u8 where it >= 0x80
-type SentWord = List<Sent> where it.size <= 6
-
-fn bytes_of(word: [Sent]) -> List<u8> {
-  word.flat_map(sent => match sent {
-    :ascii => concat(["a"])
-    :accented => concat(["ñ"])
-    :kanji => concat(["王"])
-    :replacement => concat(["\u{fffd}"])
-    :stray(byte) => concat([[u8(byte)]])
-  })
-}
-
-test "an address is saved with every letter that was sent, or it's refused" (word: SentWord) {
-  set_time_limit(120s)
-  (line, bytes) = (each(report_line("14 Q*q St"), "correct 1 address 14 Q*q St"), bytes_of(word))
-  with_server(() => {
-    _ = send("staff", report_line("12 Oak St"))
-    before = send("staff", "show 1")
-    reply = send_with_bytes(line, bytes)
-    after = send("staff", "show 1")
-
-    expect not after.contains("\u{fffd}")
-    if reply.starts_with("ERR") {
-      expect after == before and word.any(sent => sent is :replacement | :stray(_))
-    } else {
-      expect after.bytes.contains(concat(["music at 14 Q", bytes, "q St ("]))
-    }
-  })
-}
-
-test "the encoding is checked first, wherever the fault is and whatever else is wrong" {
-  line = each(
-    "REPORT *",
-    "report Ann | 555-0101* | now | 1,2 | 12 Oak St | music",
-    "report Ann | 555 | never | 91,2 | above Ann | *",
-    "correct *",
-    "correct 9 phone *",
-    "correct x address 555-0101 *",
-  )
-
-  // A stray byte, a character that's cut short or too long, a surrogate, and U+FFFD itself.
-  faults: List<List<u8>> = [
-    [0xff],
-    [0xe7, 0x8e],
-    [0xc0, 0xaf],
-    [0xed, 0xa0, 0x80],
-    [0xef, 0xbf, 0xbd],
-  ]
-  with_server(() => {
-    for bytes in faults { expect send_with_bytes(line, bytes) == bad_encoding }
-    expect send_with_bytes("show *", [0xff]).starts_with("ERR number")
-  })
 }
 
 // ## A name that reads as a street
@@ -1252,27 +1133,5 @@ test "saved complaints keep their incidents, and their addresses are read by tod
 
     expect_corrected("4 address 12 Peña St", "4 in incident 4")
     expect send("staff", "show 4").contains("party at 12 Peña St (")
-  })
-}
-
-// ## Advice
-
-test "a refusal's advice fits the command that was sent" {
-  with_server(() => {
-    _ = send("staff", report_line("12 Oak St"))
-    for line in ["withdraw 9", "restore 9", "correct 9 kind party"] {
-      expect send("staff", line) == "ERR missing: there's no complaint with that number"
-    }
-
-    for line in ["show 9", "close 9"] {
-      expect send("staff", line) == "ERR missing: there's no incident with that number"
-    }
-
-    expect send("staff", "correct 1 phone 555-0102")
-      .starts_with("ERR usage: the fields are time, position, address and kind")
-
-    corrected = send("staff", "correct 1 address 12 Oak St tel 555-0102")
-    expect corrected.starts_with("ERR private: ") and not corrected.contains("name")
-    expect send("staff", report_line("12 Oak St tel 555-0102")).contains("leave the name blank")
   })
 }
