@@ -5,7 +5,6 @@ import server/scenarios {
   checkpoint, day, move_clock, power_loss, set_disk_fault, start, write_bytes,
 }
 import ./model { Grouping, Spot }
-import ./samples
 
 with scenarios
 
@@ -24,62 +23,9 @@ fn send(connection: Str, line: Str) -> Text {
 
 const ann_reports = "report Ann Lee | 555-0101 | now | 40.7306,-73.9866 | 12 Oak Street | music"
 
-test "a confirmed complaint survives a power failure" {
-  with_server(() => {
-    expect send("before", ann_reports) == "OK complaint 1 opened incident 1"
-    power_loss()
-    start([])
-    expect send("after", ann_reports) == "OK complaint 2 joined incident 1"
-  })
-}
-
-test "a complaint that can't be saved isn't confirmed" {
-  with_server(() => {
-    set_disk_fault(:full)
-    expect send("intake", ann_reports).starts_with("ERR not_saved")
-    set_disk_fault(:ok)
-    expect send("intake", ann_reports) == "OK complaint 1 opened incident 1"
-  })
-}
-
 // A complaint on the equator, where a block is 111 m.
 fn report_on(block: Int, when: Str = "now", phone: Str = "555-0101") -> Text {
   "report Ann Lee | {phone} | {when} | 0,{F64(block) / 1000.0} | {block} Oak St | party"
-}
-
-// This runs many times, with a crash, a power loss or a bad disk at each step of the write.
-test "whatever fails, a merge happens whole or not at all, and a confirmed one is kept" {
-  with_server(() => {
-    for block in [0, 2] { expect send("intake", report_on(block)).starts_with("OK") }
-    reply = simulate(() => send("intake", report_on(1)))
-
-    // If the connection broke, the write may still be on its way to a slow disk.
-    if not reply.starts_with("OK") { _ = tasks.sleep(10s) }
-
-    (first, second) = (send("staff", "show 1"), send("staff", "show 2"))
-    was_saved = first.contains("3 complaints") and second == "2 is part of incident 1\n{first}"
-    was_dropped = first.contains("1 complaint,")
-      and second.starts_with("incident 2")
-      and send("staff", "show 3").starts_with("ERR missing")
-    expect was_saved or (was_dropped and not reply.starts_with("OK"))
-    if reply.starts_with("ERR not_saved") { expect was_dropped }
-  })
-}
-
-test "a source is flagged at the threshold, and the flag lapses by itself" {
-  with_options(["--threshold", "2"], () => {
-    _ = send("intake", report_on(0))
-    expect send("staff", "repeats 0,0 50") == "OK no repeat sources in that area"
-
-    move_clock(day * 29)
-    _ = send("intake", report_on(0))
-    expect send("staff", "repeats 0,0 50")
-      == "repeat 1: 0 Oak St (0.000000,0.000000), 2 incidents in the last 30 days\nOK"
-    expect send("staff", "repeats 0,0.001 50") == "OK no repeat sources in that area"
-
-    move_clock(day)
-    expect send("staff", "repeats 0,0 50") == "OK no repeat sources in that area"
-  })
 }
 
 test "no reply or log line has a name or a number, whatever is sent and whatever fails" {
@@ -463,80 +409,8 @@ test "the counts, the flags and the open list agree with a plain model" (steps: 
 
 // ## Which complaints are one source
 
-// Files a complaint of Ann's from `days` ago.
-fn file_at(address: Str, days: Int, position: Str = "40.73,-73.98") {
-  line = "report Ann Lee | 867-5309 | {Clock.now() - day * days} | {position} | {address} | music"
-  expect send("intake", line).starts_with("OK")
-}
-
 fn source_lines(command: Str) -> List<Text> {
   items_of(send("staff", command)).filter(line => line.contains("source: "))
-}
-
-fn expect_one_broadway_flagged() {
-  listed = send("staff", "list").split_text("incident ").list()[1..]
-  expect listed.map(lines => lines.contains("  repeat source: 100 Broadway\n"))
-    == [true, true, false, true]
-  expect send("staff", "repeats 40.71,-73.99 10000")
-    == "repeat 1: 100 Broadway (40.708100,-74.011000), 3 incidents in the last 30 days\nOK"
-  expect send("staff", "repeats 40.7104,-73.9650 200") == "OK no repeat sources in that area"
-}
-
-test "a house isn't flagged for the incidents at its address in another district" {
-  with_server(() => {
-    file_at("100 Broadway", 3, "40.7081,-74.0110")
-    file_at("100 Broadway", 2, "40.7081,-74.0110")
-    file_at("100 Broadway", 1, "40.7104,-73.9650")
-    expect source_lines("show 3") == ["  source: 100 Broadway, 1 incident in the last 30 days"]
-    expect source_lines("show 1")
-      == ["  source: 100 Broadway, 2 incidents in the last 30 days, linked to 2"]
-    expect source_lines("list").is_empty()
-    expect send("staff", "repeats 40.71,-73.99 10000") == "OK no repeat sources in that area"
-
-    file_at("100 Broadway", 4, "40.7081,-74.0110")
-    expect_one_broadway_flagged()
-    scenarios.close("staff")
-    power_loss()
-    start([])
-    expect_one_broadway_flagged()
-  })
-}
-
-test "a complaint of any age joins two that it's between" {
-  with_server(() => {
-    file_at("12 Oak St", 3, "40.730,-73.98")
-    file_at("12 Oak St", 2, "40.746,-73.98")
-    expect source_lines("show 1") == ["  source: 12 Oak St, 1 incident in the last 30 days"]
-
-    file_at("12 Oak St", 40, "40.738,-73.98")
-    expect source_lines("show 1")
-      == ["  source: 12 Oak St, 2 incidents in the last 30 days, linked to 2, 3"]
-  })
-}
-
-test "complaints 988 m apart are one source, and those 1,011 m apart aren't" {
-  with_server(() => {
-    file_at("12 Oak St", 3, "40.73,-73.98")
-    file_at("12 Oak St", 2, "40.7389,-73.98")
-    file_at("12 Oak St", 1, "40.7209,-73.98")
-    expect source_lines("show 1")
-      == ["  source: 12 Oak St, 2 incidents in the last 30 days, linked to 2"]
-    expect source_lines("show 2")
-      == ["  source: 12 Oak St, 2 incidents in the last 30 days, linked to 1"]
-    expect source_lines("show 3") == ["  source: 12 Oak St, 1 incident in the last 30 days"]
-    expect source_lines("list").is_empty()
-  })
-}
-
-test "an apartment is one source, whether it's written with #, Apt or Unit" {
-  with_server(() => {
-    file_at("12 Oak St #2", 3)
-    file_at("12 Oak St Apt 2", 2)
-    file_at("12 Oak St, Unit 2", 1)
-    file_at("12 Oak St Apt 3", 0)
-    expect send("staff", "repeats 40.73,-73.98 100")
-      == "repeat 1: 12 Oak St #2 (40.730000,-73.980000), 3 incidents in the last 30 days\nOK"
-  })
 }
 
 // ## Addresses that could be taken for a caller's details
@@ -812,30 +686,6 @@ test "a refused correction changes nothing, even if some of its fields are good"
   })
 }
 
-// This runs many times, with a crash, a power loss or a bad disk at each step of the write.
-test "whatever fails, a complaint is mended whole or not at all, and a confirmed change is kept" {
-  (line, before, after) = each(
-    ("withdraw 2", "1", "1 3"),
-    ("restore 2", "1 3", "1"),
-    ("correct 2 position 0,1 | kind alarm", "1", "1 2 3"),
-  )
-  with_server(() => {
-    for n in 0..3 { expect send("intake", report_on(n)).starts_with("OK") }
-    if line == "restore 2" { _ = send("intake", "withdraw 2") }
-    shown = send("intake", "show 2")
-    reply = simulate(() => send("intake", line))
-
-    // If the connection broke, the write may still be on its way to a slow disk.
-    is_confirmed = reply.lines().last() is some(last) and last.starts_with("OK")
-    if not is_confirmed { _ = tasks.sleep(10s) }
-
-    was_saved = send("staff", "show 2") != shown
-    expect open_incidents().join(" ") == if was_saved { after } else { before }
-    if is_confirmed { expect was_saved }
-    if reply.starts_with("ERR not_saved") { expect not was_saved }
-  })
-}
-
 fn send_at_once(lines: [Str]) -> List<Text> {
   simulate(only: [], () => tasks.map_index(lines.size, i => send("staff-{i}", lines[i])))
 }
@@ -1061,38 +911,6 @@ test "a caller's surname is refused however short it is, but an initial isn't" {
   })
 }
 
-// ## Initials and apostrophes
-
-// Reports the first address, the second and the first again, on three nights.
-fn are_flagged_as_one(first: Str, second: Str) -> Bool {
-  var reply = ""
-  with_server(() => {
-    for at, address in [first, second, first] { file_at(address, at + 1) }
-    reply = send("staff", "repeats 40.73,-73.98 100")
-  })
-
-  if reply == "OK no repeat sources in that area" { return false }
-  expect reply == "repeat 1: {first} (40.730000,-73.980000), 3 incidents in the last 30 days\nOK"
-  true
-}
-
-test are_flagged_as_one {
-  "100 M.L. King Blvd", "100 M. L. King Blvd"          => true
-  "100 M.L. King Blvd", "100 M L King Blvd"            => true
-  "100 M.L. King Blvd", "100 ML King Blvd"             => true
-  "100 N. M. L. King Blvd", "100 North M.L. King Blvd" => true
-  "100 N. M. L. King Blvd", "100 N ML King Blvd"       => true
-  "100 N. M. L. King Blvd", "100 S. M. L. King Blvd"   => false
-  "12 Oak St N. W.", "12 Oak St NW"                    => true
-  "12 S.R. 9", "12 SR 9"                               => true
-  "12 Oak Wood St", "12 Oakwood St"                    => false
-}
-
-test "an address is one source with any apostrophe, or with none" {
-  spelling = "8 St Mark{each(samples.apostrophes)}s Pl"
-  expect are_flagged_as_one(each("8 St Mark's Pl", "8 St Marks Pl"), spelling)
-}
-
 // ## The Japanese dash
 
 test "a phone number is refused if its dash is the one that a Japanese keyboard gives" {
@@ -1107,31 +925,5 @@ test "a phone number is refused if its dash is the one that a Japanese keyboard 
     }
 
     expect send("staff", "correct 1 address 12 Oak St tel 555ー0102").starts_with("ERR private")
-  })
-}
-
-// ## Data that an earlier release saved
-
-// The last release with version 3 of Address wrote these files on 7 January 2027. Complaints 1 to 3
-// are from the three days before, and incident 2 is closed. The journal's padding is cut off.
-const address_v3_files = embed "golden/address_v3/"
-
-test "saved complaints keep their incidents, and their addresses are read by today's rules" {
-  scenarios.run(main, settings: ["--listen", "127.0.0.1:8090"], files: address_v3_files, () => {
-    move_clock((time.parse("2027-01-07T13:00:00Z") else panic("not a time")) - Clock.now())
-    expect open_incidents() == ["1", "3", "4"]
-    expect send("staff", "show 2")
-      .starts_with("incident 2 (closed): music at 100 M. L. King Blvd\n")
-    expect send("staff", "repeats 40.73,-73.98 100")
-      == "repeat 1: 100 M.L. King Blvd (40.730000,-73.980000), 3 incidents in the last 30 days\nOK"
-
-    expect_corrected("4 kind party", "4 in incident 4")
-    restart_for_staff()
-    shown = send("staff", "show 4")
-    expect shown.contains("complaint 4: 2027-01-07T12:00:00Z, party at 12 Pe\u{fffd}a St (")
-    expect shown.contains("complaint 5: 2027-01-07T12:00:00Z, music at 12 Oak St tel ###ー#### (")
-
-    expect_corrected("4 address 12 Peña St", "4 in incident 4")
-    expect send("staff", "show 4").contains("party at 12 Peña St (")
   })
 }

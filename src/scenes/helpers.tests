@@ -48,7 +48,7 @@ pub fn send_at_once(lines: [Text]) -> List<Text> {
   simulate(only: [], () => tasks.map_index(lines.size, at => send("client-{at}", lines[at])))
 }
 
-// ## Reports
+// ## Reports and corrections
 
 // A scene begins on 1 March 2027, at about 09:00.
 pub const last_night = "2027-02-28T22:00:00Z"
@@ -77,6 +77,18 @@ pub fn Report.send(self) -> Text { send("intake", @line()) }
 
 // Sends a report that has to be accepted.
 pub fn Report.file(self) { expect @send().starts_with("OK complaint ") }
+
+// Files three callers' complaints in a row, which make incident 1. Complaint 2 is in the middle.
+pub fn file_row() {
+  for at in 0..3 {
+    expect Report { latitude: "40.73{at}", phone: "555-010{at}" }.send().ends_with("incident 1")
+  }
+}
+
+// Sends a correction, whose reply has to end as given.
+pub fn expect_corrected(fields: Str, ending: Str) {
+  expect send("staff", "correct {fields}").lines()[1..] == ["OK corrected complaint {ending}"]
+}
 
 // ## Reading replies
 
