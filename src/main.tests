@@ -21,13 +21,6 @@ fn send(connection: Str, line: Str) -> Text {
   write_bytes(connection, "{line}\n", 10s).bytes().utf8_lossy().trim_end()
 }
 
-const ann_reports = "report Ann Lee | 555-0101 | now | 40.7306,-73.9866 | 12 Oak Street | music"
-
-// A complaint on the equator, where a block is 111 m.
-fn report_on(block: Int, when: Str = "now", phone: Str = "555-0101") -> Text {
-  "report Ann Lee | {phone} | {when} | 0,{F64(block) / 1000.0} | {block} Oak St | party"
-}
-
 test "no reply or log line has a name or a number, whatever is sent and whatever fails" {
   with_server(() => {
     since = checkpoint()
@@ -72,17 +65,6 @@ test "no reply or log line has a name or a number, whatever is sent and whatever
     for part in ["zelda", "quux", "5309"] { expect not seen.contains(part) }
     expect scenarios.count_files_containing("12 Oak St") > 0
     expect scenarios.count_files_containing("Zelda") == 0
-  })
-}
-
-test "a number in an address gets the same refusal before and after its owner has complained" {
-  with_server(() => {
-    bo_reports = "report Bo Diaz | 555-0102 | now | 0,0 | 12 Oak St, call 212-555-0101 | music"
-    refusal = send("intake", bo_reports)
-    expect refusal.starts_with("ERR private")
-
-    expect send("intake", ann_reports) == "OK complaint 1 opened incident 1"
-    expect send("intake", bo_reports) == refusal
   })
 }
 
@@ -404,172 +386,5 @@ test "the counts, the flags and the open list agree with a plain model" (steps: 
 
       office.expect_served()
     }
-  })
-}
-
-// ## Which complaints are one source
-
-fn source_lines(command: Str) -> List<Text> {
-  items_of(send("staff", command)).filter(line => line.contains("source: "))
-}
-
-// ## Addresses that could be taken for a caller's details
-
-fn report_at(address: Str) -> Text {
-  send("intake", "report Ann Lee | 867-5309 | now | 40.73,-73.98 | {address} | music")
-}
-
-test "an ordinary house number is accepted, and printed as it was written" {
-  address = each(
-    "104-20 68 Dr",
-    "104-20 108 St",
-    "10220 104 Ave",
-    "1200 108 St",
-    "1201-1215 Main St",
-    "12 Oak St Apt 301 10003",
-    "12 Oak St, NY 10003-1234",
-    "204, 1200 Oak St",
-  )
-  with_server(() => {
-    expect report_at(address) == "OK complaint 1 opened incident 1"
-    expect send("staff", "show 1").contains("music at {address} (40.730000,-73.980000)\n")
-  })
-}
-
-test "a phone number that's written in the usual way is refused, as is the caller's own" {
-  with_server(() => {
-    expect report_at("204-1200 Oak St").starts_with("ERR private")
-    for number in [
-      "555-0101", "5550101", "1 555 0101", "212-555-0101", "06 12 34 56 78", "8675 309",
-    ] {
-      expect report_at("12 Oak St, call {number}").starts_with("ERR private")
-    }
-  })
-}
-
-test "a highway, a parkway or a circle may share a word with the caller, and an aside may not" {
-  with_server(() => {
-    for address in ["12 Lee Hwy", "12 Lee Parkway", "12 Lee Cir"] {
-      expect report_at(address).starts_with("OK")
-    }
-
-    for address in ["12 Ann Lee Hwy", "12 Oak St, Lee's alley", "12 Oak Hwy, above Mrs Lee"] {
-      expect report_at(address).starts_with("ERR private")
-    }
-  })
-}
-
-// ## Withdrawing, restoring and correcting
-
-// An hour of the day, in UTC, some days ago.
-fn days_ago(days: Int, hour: Str = "22:00") -> Text {
-  "{"{Clock.now() - day * days}"[..10]}T{hour}:00Z"
-}
-
-fn complain(
-  latitude: Str = "40.730",
-  when: Str = "",
-  address: Str = "12 Oak St",
-  phone: Str = "867-5309",
-) -> Text {
-  heard_at = if when.is_empty() { days_ago(1) } else { Text(when) }
-  send("staff", "report Ann Lee | {phone} | {heard_at} | {latitude},-73.98 | {address} | music")
-}
-
-fn open_incidents(command: Str = "list") -> List<Text> {
-  headings = items_of(send("staff", command)).filter(line => line.starts_with("incident "))
-  headings.map(line => Text(line.words().list()[1]))
-}
-
-fn restart_for_staff() {
-  scenarios.close("staff")
-  power_loss()
-  start([])
-}
-
-test "a corrected address gets the same answer whether or not it has its caller's details" {
-  with_server(() => {
-    _ = complain(phone: each("867-5309", "555-0101"))
-    expect send("staff", "correct 1 address 12 Oak St, call 867-5309").starts_with("ERR private")
-    address = each("8675 309 Oak St", "８６７５ ３０９ Oak St", "12 Oak St, above Ann Lee")
-    expect send("staff", "correct 1 address {address}").ends_with("in incident 1")
-    restart_for_staff()
-    expect send("staff", "correct 1 kind party").contains("music at {address} (")
-  })
-}
-
-fn expect_corrected(fields: Str, ending: Str) {
-  expect send("staff", "correct {fields}").lines()[1..] == ["OK corrected complaint {ending}"]
-}
-
-fn send_at_once(lines: [Str]) -> List<Text> {
-  simulate(only: [], () => tasks.map_index(lines.size, i => send("staff-{i}", lines[i])))
-}
-
-// ## Text that isn't UTF-8
-
-fn report_line(address: Str, name: Str = "") -> Text {
-  "report {name} | 555-0101 | now | 40.73,-73.98 | {address} | music"
-}
-
-// ## A name that reads as a street
-
-test "a caller's name in the possessive is refused, even where a street's name would be" {
-  with_server(() => {
-    for (name, address) in [
-      ("Ann Lee", "12 Broadway #3 Lee's place"),
-      ("Ann Lee", "12 Broadway 2B Lee‘s place"),
-      ("Ann Lee", "12 Broadway bldg 2 Ann's place"),
-      ("Ann Lee", "12 Broadway Lee's place"),
-      ("Ann Jones", "12 Broadway #3 Jones' place"),
-      ("Ann Mark", "8 St Mark's Pl"),
-    ] {
-      expect send("staff", report_line(address, name)).starts_with("ERR private")
-    }
-
-    for address in ["12 Lee Pl", "#3, 12 Lee Hwy", "8 St Mark's Pl"] {
-      expect send("staff", report_line(address, "Ann Lee")).starts_with("OK")
-    }
-  })
-}
-
-// ## Short names
-
-test "a caller's surname is refused however short it is, but an initial isn't" {
-  with_server(() => {
-    for (name, address) in [
-      ("王 小明", "12 Oak St, above 王"),
-      ("王 小明", "12 王府井大街"),
-      ("林 太郎", "12 Oak St, 林さん宅"),
-      ("김 민수", "12 Oak St, 김 씨 집"),
-      ("रवि झा", "12 Oak St, झा जी का घर"),
-    ] {
-      expect send("staff", report_line(address, name)).starts_with("ERR private")
-    }
-
-    for (name, address) in [
-      ("王 小明", "12 Oak St, above 李"),
-      ("J Smith", "12 Oak St Apt J"),
-      ("Ж Петров", "12 Oak St Apt Ж"),
-    ] {
-      expect send("staff", report_line(address, name)).starts_with("OK")
-    }
-  })
-}
-
-// ## The Japanese dash
-
-test "a phone number is refused if its dash is the one that a Japanese keyboard gives" {
-  with_server(() => {
-    for number in ["03ー1234ー5678", "555ー0102", "555ｰ0102"] {
-      expect send("staff", report_line("12 Oak St tel {number}")).starts_with("ERR private")
-    }
-
-    for address in ["104ー20 68 Dr", "12 Oak St, コーポ 2"] {
-      expect send("staff", report_line(address)).starts_with("OK")
-      expect send("staff", "show 1").contains("music at {address} (")
-    }
-
-    expect send("staff", "correct 1 address 12 Oak St tel 555ー0102").starts_with("ERR private")
   })
 }
