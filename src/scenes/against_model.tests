@@ -1,8 +1,8 @@
 // Plays generated calls and requests on both the server and a plain model, and compares them.
 import server/scenarios
-import ./model { Grouping, Spot }
-import ./scenes/calls { Block, Call, move_line, Night, Number }
-import ./scenes/helpers { items_of, send, with_options }
+import ../model { Grouping, Spot }
+import ./calls { Block, Call, move_line, Night, Number }
+import ./helpers { items_of, send, with_options }
 
 with scenarios
 
