@@ -25,3 +25,7 @@ test "any other house number that it saved is printed in full" {
     each("104-20 68 Dr", "１０４-２０ ６８ Dr", "1201-1215 Peña St", "５５５０ １０２ Oak St")
   expect printed_after_upgrade(written) == written
 }
+
+test "a limit: the caller's own number is printed if it was saved with a letter in it" {
+  expect printed_after_upgrade("1 Elm ５５５ x ０１０１") == "1 Elm ５５５ x ０１０１"
+}

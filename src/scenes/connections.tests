@@ -1,6 +1,6 @@
-// What any client meets: help, advice, and what ends a connection.
+// What any client meets: help, advice, pages, and what ends a connection.
 import server/scenarios { write_bytes }
-import ./helpers { Report, send, with_server }
+import ./helpers { Report, send, with_options, with_server }
 
 with scenarios
 
@@ -21,6 +21,22 @@ test "a line that's too long is refused, and ends the connection" {
   with_server(() => {
     reply = write_bytes("intake", "{Report {}.line()}{" ".repeat(1_000)}\n", 1s)
     expect reply.bytes().starts_with("ERR too_long") and reply.is_closed()
+  })
+}
+
+// ## Pages
+
+test "a page that's past the end has no items" {
+  with_options(["--threshold", "1"], () => {
+    Report { time: "2020-01-01T22:00:00Z" }.file()
+    Report { time: "now", latitude: "40.74" }.file()
+    expect send("staff", "show 1 after 1") == """
+      incident 1 (open): music at 12 Oak St
+        2020-01-01T22:00:00Z, 1 complaint, complainants: fewer than three
+      OK
+      """
+    expect send("staff", "list after 2") == "OK"
+    expect send("staff", "repeats 40.74,-73.98 100 after 1") == "OK"
   })
 }
 

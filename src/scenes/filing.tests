@@ -32,6 +32,17 @@ test "the gap and the distance can be set" {
   })
 }
 
+test "a fraction of a second counts toward the gap, but isn't printed" {
+  with_server(() => {
+    Report { time: "2020-01-01T22:00:00.1Z" }.file()
+    expect Report { time: "2020-01-01T23:00:00.9Z" }.send() == "OK complaint 2 opened incident 2"
+    listed = send("staff", "list")
+    for hour in [22, 23] {
+      expect listed.contains("  2020-01-01T{hour}:00:00Z, 1 complaint,")
+    }
+  })
+}
+
 test "complaints about one noise that arrive at once open one incident" {
   with_server(() => {
     expect send_at_once(List.filled(3, Report { time: "now" }.line())).sorted() == [
@@ -54,6 +65,13 @@ test "complainants are counted across a merge and a restart, and shown from the 
     restart()
     Report { latitude: "40.731", phone: "555-0103" }.file()
     expect send("staff", "show 1").contains("4 complaints, complainants: 3\n")
+  })
+}
+
+test "numbers that differ only in area code are one complainant" {
+  with_server(() => {
+    for phone in ["212-555-0101", "718-555-0101", "555-0102"] { Report { phone }.file() }
+    expect send("staff", "list").contains("3 complaints, complainants: fewer than three\n")
   })
 }
 

@@ -37,6 +37,17 @@ test "a withdrawal splits an incident, and restoring the complaint under its num
   })
 }
 
+test "a withdrawn complaint names the incidents that it left, even once they've merged" {
+  with_server(() => {
+    file_row()
+    _ = send("staff", "withdraw 2")
+    expect Report { latitude: "40.731" }.send()
+      == "OK complaint 4 joined incident 1, and merged 3 into it"
+    expect send("staff", "show 2") == "complaint 2 was withdrawn, leaving incidents 1, 3\nOK"
+    expect send("staff", "restore 2") == "OK complaint 2 joined incident 1"
+  })
+}
+
 test "what's left of a closed incident is closed until a restored complaint reopens it" {
   with_server(() => {
     file_row()
@@ -185,6 +196,18 @@ test "a refused correction changes nothing, even if some of its fields are good"
 
     expect send("staff", "show 1") == shown
     expect_corrected("1 address 104-20 68 Dr", "1 in incident 1")
+  })
+}
+
+test "a correction's values are checked before its number is looked up" {
+  with_server(() => {
+    Report {}.file()
+    _ = send("staff", "withdraw 1")
+    for id in [9, 1] {
+      expect send("staff", "correct {id} kind loud").starts_with("ERR kind: ")
+    }
+
+    expect send("staff", "correct 1 kind party").starts_with("ERR withdrawn: ")
   })
 }
 

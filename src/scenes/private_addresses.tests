@@ -114,6 +114,48 @@ test "a caller's surname is refused however short it is, but an initial isn't" {
   })
 }
 
+// ## The limits that README.md gives
+
+fn is_refused(name: Str, address: Str) -> Bool {
+  var is_private = false
+  with_server(() => {
+    reply = Report { name, address }.send()
+    is_private = reply.starts_with("ERR private")
+    expect is_private or reply == "OK complaint 1 opened incident 1"
+  })
+
+  is_private
+}
+
+// In each group, the first report is an honest one that's refused, or a name that gets through.
+test is_refused {
+  "Carol Ross", "12 Cross St"                 => true
+  "Carol Ross", "12 Ross St"                  => false
+  "", "12 Cross St"                           => false
+
+  "Ann Lane", "12 Oak Park Lane"              => true
+  "Ann Lane", "12 Oak Hill Lane"              => false
+
+  "Ann De Kalb", "12 DeKalb Ave"              => true
+  "Ann De Kalb", "12 De Kalb Ave"             => false
+
+  "Del Smith", "12 Oak St, per Del"           => false
+  "Del Smith", "12 Oak St, per Del Smith"     => true
+
+  "Ann Lee", "12 Oak St, MrsLee"              => false
+  "Ann Lee", "12 Oak St, annl@x.com"          => false
+  "Ann Jones", "12 Oak St, above the Joneses" => false
+  "Ann Lee", "12 Oak St, Mrs Lee"             => true
+}
+
+test "a number gets through if it's someone else's and oddly grouped, or isn't in digits" {
+  with_server(() => {
+    for number in ["5550 101", "555, 0101", "555-01-02", "2012 3456", "⑧⑥⑦-⑤③⓪⑨"] {
+      Report { address: "12 Oak St, call {number}" }.file()
+    }
+  })
+}
+
 // ## Corrections
 
 test "a corrected address gets the same answer whether or not it has its caller's details" {

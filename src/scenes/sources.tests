@@ -23,6 +23,17 @@ test "a source is flagged at the threshold, and the flag lapses by itself" {
   })
 }
 
+test "a new threshold applies to the complaints that were saved before it" {
+  with_server(() => {
+    for days in [1, 2] { Report { time: days_ago(days) }.file() }
+    expect send("staff", "repeats 40.73,-73.98 100") == "OK no repeat sources in that area"
+
+    restart(["--threshold", "2"])
+    expect send("staff", "repeats 40.73,-73.98 100")
+      == "repeat 1: 12 Oak St (40.730000,-73.980000), 2 incidents in the last 30 days\nOK"
+  })
+}
+
 // ## Buildings that share an address
 
 fn expect_one_broadway_flagged() {
