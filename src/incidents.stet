@@ -59,8 +59,9 @@ fn State.complaint_count(self, incident: IncidentId) -> Int {
 }
 
 // Refuses the number of any complaint that doesn't stand.
-fn State.standing(self, id: ComplaintId, if_unused: Refusal = :no_complaint) -> Filed {
-  @complaints.get(id) else fail if @withdrawn.has(id) { Refusal.withdrawn } else { if_unused }
+fn State.standing(self, id: ComplaintId) -> Filed {
+  if @complaints.get(id) is some(filed) { return filed }
+  fail if @withdrawn.has(id) { Refusal.withdrawn } else { Refusal.no_complaint }
 }
 
 // ## Changes
@@ -299,7 +300,8 @@ pub fn State.close(edit self, id: IncidentId) {
   claim identical(@withdrawn, old @withdrawn)
   claim if (old self).is_well_formed() { @is_well_formed() }
 
-  if @standing(id, if_unused: :missing).incident != id { fail Refusal.merged }
+  if not @complaints.has(id) and not @withdrawn.has(id) { fail Refusal.no_incident }
+  if @standing(id).incident != id { fail Refusal.merged }
   if not @open.has(id) { fail Refusal.closed }
   @open.remove(id)
 }

@@ -34,7 +34,7 @@ test "a complaint between incidents merges them into the largest, or the oldest 
 
 test "only an open incident can be closed, and only by its own number" {
   var state = filed_in_order([noise(0m, 0), noise(0m, 4), noise(0m, 2)])
-  expect state.close(4) fails :missing
+  expect state.close(4) fails :no_incident
   expect state.close(each(2, 3)) fails :merged
   state.close(1)
   expect state.close(1) fails :closed

@@ -95,7 +95,9 @@ fn parse_complaint(text: Str, now: Moment) -> Complaint {
   caller = Caller(name, phone)
 
   // The address is the only free text that's ever shown.
-  if caller.is_identified_by(address) or phone_numbers.are_in(address) { fail Refusal.private }
+  if caller.is_identified_by(address) or phone_numbers.are_in(address) {
+    fail Refusal.has_name_or_phone
+  }
 
   Complaint {
     complainant: caller.complainant(),

@@ -40,7 +40,9 @@ test "an address that would give the caller away is refused" {
     "555 Oak St, 0101",
     "12 Oak St, call ５５５, ０１０１",
   )
-  expect parse_at_noon("report {name} | 555-0101 | now | 1,2 | {address} | music") fails :private
+  expect parse_at_noon(
+    "report {name} | 555-0101 | now | 1,2 | {address} | music"
+  ) fails :has_name_or_phone
 }
 
 test "a caller's name is refused after an apartment's number, even if it reads like a street" {
@@ -51,7 +53,9 @@ test "a caller's name is refused after an apartment's number, even if it reads l
     ("Ann Park", "12 Oak St, apt 2 Mrs Park"),
     ("Ann Lane", "12 Oak St, 2 below Lane"),
   )
-  expect parse_at_noon("report {name} | 555-0101 | now | 1,2 | {address} | music") fails :private
+  expect parse_at_noon(
+    "report {name} | 555-0101 | now | 1,2 | {address} | music"
+  ) fails :has_name_or_phone
 }
 
 test "a caller's name is refused even if its words are divided differently" {
@@ -70,7 +74,7 @@ test "a caller's name is refused even if its words are divided differently" {
     ("สมชาย ใจดี", "บ้านสมชายใจดี"),
   )
   line = "report {name} | 555-0101 | now | 1,2 | 12 Oak St, {written} | music"
-  expect parse_at_noon(line) fails :private
+  expect parse_at_noon(line) fails :has_name_or_phone
 }
 
 type Digit = Int where 0 <= it <= 9
@@ -102,7 +106,9 @@ test "anyone's number is refused in its usual forms, even beside a house's" (dig
   local = "{all[..3]}{each("", "-", " ", ".")}{all[3..]}"
   number = "{each("", "1 ", "212-", "+1 (212) ")}{local}"
   address = each("{number} Oak St", "12 {number}", "Oak St {number} 2", "104-20 68 Dr {number}")
-  expect parse_at_noon("report Bo | 555-0102 | now | 1,2 | {address} | music") fails :private
+  expect parse_at_noon(
+    "report Bo | 555-0102 | now | 1,2 | {address} | music"
+  ) fails :has_name_or_phone
 }
 
 test "a caller's own number is refused however it's grouped" {
@@ -111,7 +117,7 @@ test "a caller's own number is refused however it's grouped" {
   written = "{each("", "1", "12 ")}{"8675309"[..a]}-{"8675309"[a..b]} {"8675309"[b..]}"
   expect parse_at_noon(
     "report Ann | 212-867-5309 | now | 1,2 | {written} Oak St | music"
-  ) fails :private
+  ) fails :has_name_or_phone
 }
 
 // ASCII, wide, Arabic, Persian, Devanagari and Thai.
@@ -128,7 +134,9 @@ test "a caller's own number is refused in any digits, whatever is between them" 
   })
 
   address = "12 Oak St, call {written.join(each("", ", ", " then "))}"
-  expect parse_at_noon("report Ann | {number} | now | 1,2 | {address} | music") fails :private
+  expect parse_at_noon(
+    "report Ann | {number} | now | 1,2 | {address} | music"
+  ) fails :has_name_or_phone
 }
 
 test "the advice on kinds names them all" {
@@ -172,7 +180,7 @@ test "a correction ignores case, spacing and order, but keeps an address as it w
 }
 
 fn outcome_of(line: Str) -> Text {
-  request = parse_at_noon(line) catch refusal { return refusal.code() }
+  request = parse_at_noon(line) catch refusal { return refusal.code }
   match request {
     :report(it) => "{it.heard_at} {it.position.text()} {it.address.text()} {it.kind}"
     :correct(_, Correction {

@@ -35,7 +35,7 @@ pub fn help(reach: Reach, threshold: Threshold) -> Text {
     """
 }
 
-pub fn refused(refusal: Refusal) -> Text { "ERR {refusal.code()}: {refusal.advice}\n" }
+pub fn refused(refusal: Refusal) -> Text { "ERR {refusal.code}: {refusal.advice}\n" }
 
 pub fn confirmed(outcome: Outcome) -> Text {
   match outcome {
@@ -160,7 +160,7 @@ pub fn show(state: State, id: ComplaintId, rule: RepeatRule, after: ComplaintId)
     return "complaint {id} was withdrawn{leaving_text(left)}\nOK\n"
   }
 
-  incident = state.incident(state.incident_of(id) else fail Refusal.missing)
+  incident = state.incident(state.incident_of(id) else fail Refusal.no_incident)
   var reply = if incident.id == id { "" } else { "{id} is part of incident {incident.id}\n" }
   reply.add(summary(incident))
 

@@ -28,7 +28,7 @@ test "the number of a complaint or of a merged incident leads to the incident th
   id = each(2, 3)
   expect show(state, id, at_one_am(), after: 0)
     == "{id} is part of incident 1\n" + show(state, 1, at_one_am(), after: 0)
-  expect show(state, each(0, 4), at_one_am(), after: 0) fails :missing
+  expect show(state, each(0, 4), at_one_am(), after: 0) fails :no_incident
 }
 
 test "a phone number that an earlier release saved in an address is never printed" {
