@@ -6,7 +6,7 @@ import ./complaints { Kind, Noise, Reach }
 import ./incidents { ComplaintId, Filing, Incident, IncidentId, Outcome, Revision, State }
 import ./ranking
 import ./refusal { Refusal }
-import ./sources { Area, has_reached_threshold, Repeat, RepeatRule, Sources, Standing, Threshold }
+import ./sources { Area, has_reached_threshold, Repeat, RepeatRule, Sources, Tally, Threshold }
 
 const page_size = 100
 const max_links = 20
@@ -125,12 +125,12 @@ fn repeats_among(
   rule: RepeatRule,
 ) -> List<Mention> {
   proved require every id, source in found {
-    source.standing.is_repeat == has_reached_threshold(state, id, rule)
+    source.tally.is_repeat == has_reached_threshold(state, id, rule)
   }
 
   claim result == named.filter(mention => has_reached_threshold(state, mention.complaint, rule))
 
-  named.filter(mention => found[mention.complaint].standing.is_repeat)
+  named.filter(mention => found[mention.complaint].tally.is_repeat)
 }
 
 // Whether the mention is a saved complaint's, and that complaint's source deserves a flag.
@@ -152,9 +152,7 @@ fn flag_line(flagged: [Mention]) -> Text {
 
 // Shows the incident that has complaint `id`, with a page of its complaints and their sources.
 pub fn show(state: State, id: ComplaintId, rule: RepeatRule, after: ComplaintId) -> Text {
-  claim before source_line(mention, standing, _) {
-    standing.is_repeat == is_repeat(state, mention, rule)
-  }
+  claim before source_line(mention, tally, _) { tally.is_repeat == is_repeat(state, mention, rule) }
 
   if state.left_by(id) is some(left) {
     return "complaint {id} was withdrawn{leaving_text(left)}\nOK\n"
@@ -172,7 +170,7 @@ pub fn show(state: State, id: ComplaintId, rule: RepeatRule, after: ComplaintId)
   for mention in sources_named(page, found) {
     source = found[mention.complaint]
     linked = sources.linked_incidents(state, source).filter(other => other != incident.id)
-    reply.add(source_line(mention, source.standing, linked))
+    reply.add(source_line(mention, source.tally, linked))
   }
 
   reply + end_of_page("show {incident.id}", rest.map(((number, _)) => number))
@@ -184,15 +182,15 @@ fn complaint_line(id: ComplaintId, noise: Noise) -> Text {
     + " at {noise.address.text()} ({noise.position.text()}){mark}\n"
 }
 
-fn source_line(mention: Mention, standing: Standing, linked: [IncidentId]) -> Text {
-  claim if standing.is_repeat {
+fn source_line(mention: Mention, tally: Tally, linked: [IncidentId]) -> Text {
+  claim if tally.is_repeat {
     result.starts_with("  repeat source: {mention.address.text()}, ")
   } else {
     result.starts_with("  source: {mention.address.text()}, ")
   }
 
-  label = if standing.is_repeat { "repeat source" } else { "source" }
-  var line = "  {label}: {mention.address.text()}, {recent_text(standing)}"
+  label = if tally.is_repeat { "repeat source" } else { "source" }
+  var line = "  {label}: {mention.address.text()}, {recent_text(tally)}"
   if not linked.is_empty() {
     line.add(", linked to {numbers(linked.last_items(max_links))}")
   }
@@ -224,7 +222,7 @@ fn repeat_line(rank: Int, repeat: Repeat) -> Text {
   )
 
   Noise { address, position, .. } = repeat.noise
-  "repeat {rank}: {address.text()} ({position.text()}), {recent_text(repeat.standing)}\n"
+  "repeat {rank}: {address.text()} ({position.text()}), {recent_text(repeat.tally)}\n"
 }
 
 // Ranks are counted from 1.
@@ -307,8 +305,8 @@ fn headcount_text(headcount: Headcount) -> Text {
   }
 }
 
-fn recent_text(standing: Standing) -> Text {
-  "{standing.recent_incidents.with_noun("incident", "incidents")} in the last 30 days"
+fn recent_text(tally: Tally) -> Text {
+  "{tally.recent_incidents.with_noun("incident", "incidents")} in the last 30 days"
 }
 
 fn timestamp(moment: Moment) -> Text { time.Timestamp.of(moment).format_fixed(0) }

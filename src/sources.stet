@@ -17,13 +17,13 @@ pub type Threshold = Int where it >= 1
 // A source is a repeat if it has had `threshold` incidents in the thirty days up to `now`.
 pub data RepeatRule { threshold: Threshold, now: Moment }
 
-// Only `standing` can make one, so nothing else can flag a source.
-pub type Standing { pub readonly recent_incidents: Int, pub readonly is_repeat: Bool }
+// A source's count and flag. Only `tally_of` can make one, so nothing else can flag a source.
+pub type Tally { pub readonly recent_incidents: Int, pub readonly is_repeat: Bool }
 
 // A source is known by its first complaint.
 pub type Source {
   pub readonly first: ComplaintId,
-  pub readonly standing: Standing,
+  pub readonly tally: Tally,
   complaints: List<ComplaintId>,
 }
 
@@ -39,7 +39,7 @@ pub fn find(state: State, ids: [ComplaintId], rule: RepeatRule) -> Sources {
   for done, id in ids {
     if found.has(id) { continue }
 
-    groups = divide(state, state.entry(id).noise.address.key)
+    groups = group_by_source(state, state.entry(id).noise.address.key)
     for at, complaints in groups {
       invariant every earlier in ids[..done] { found.has(earlier) }
       invariant every group in groups[..at] {
@@ -64,17 +64,14 @@ fn add_source(edit found: Sources, state: State, complaints: [ComplaintId], rule
       or ((old found).has(id) and identical((old found)[id], source))
   }
 
-  source = Frozen.of(Source {
-    first: complaints[0],
-    standing: standing(state, complaints, rule),
-    complaints,
-  })
+  source =
+    Frozen.of(Source { first: complaints[0], tally: tally_of(state, complaints, rule), complaints })
 
   for id in complaints { found[id] = source }
 }
 
 // The complaints that name an address, in a list for each source.
-fn divide(state: State, address: AddressKey) -> List<List<ComplaintId>> {
+fn group_by_source(state: State, address: AddressKey) -> List<List<ComplaintId>> {
   claim every group in result { is_whole_source(state, group) }
   claim every id: Int {
     if state.noise_at(id)?.address.key == address {
@@ -98,9 +95,9 @@ fn divide(state: State, address: AddressKey) -> List<List<ComplaintId>> {
   groups.values()
 }
 
-fn standing(state: State, complaints: [ComplaintId], rule: RepeatRule) -> Standing {
+fn tally_of(state: State, complaints: [ComplaintId], rule: RepeatRule) -> Tally {
   proved require is_whole_source(state, complaints)
-  claim every id in complaints { is_standing_of(state, id, rule, result) }
+  claim every id in complaints { is_tally_of(state, id, rule, result) }
 
   recent = recent_incidents(state, complaints, rule.now)
   prove every other: Set<IncidentId> {
@@ -110,7 +107,7 @@ fn standing(state: State, complaints: [ComplaintId], rule: RepeatRule) -> Standi
   }
 
   count = recent.size
-  Standing { recent_incidents: count, is_repeat: count >= rule.threshold }
+  Tally { recent_incidents: count, is_repeat: count >= rule.threshold }
 }
 
 fn recent_incidents(state: State, complaints: [ComplaintId], now: Moment) -> Set<IncidentId> {
@@ -135,7 +132,7 @@ pub fn linked_incidents(state: State, source: Source) -> List<IncidentId> {
 pub data Area { center: Position, radius: Meters }
 
 // A repeat source, and the complaint that it's shown by.
-pub data Repeat { complaint: ComplaintId, noise: Noise, standing: Standing }
+pub data Repeat { complaint: ComplaintId, noise: Noise, tally: Tally }
 
 // The repeat sources that a recent complaint places in the area, with the most incidents first.
 // Each is shown by its earliest recent complaint there.
@@ -171,13 +168,13 @@ pub fn repeats_in(state: State, area: Area, rule: RepeatRule) -> List<Repeat> {
     }
 
     source = found[id]
-    if not source.standing.is_repeat { continue }
+    if not source.tally.is_repeat { continue }
     noise = state.entry(id).noise
     if earliest.get(source.first) is some(other) and other.noise.heard_at <= noise.heard_at {
       continue
     }
 
-    earliest[source.first] = Repeat { complaint: id, noise, standing: source.standing }
+    earliest[source.first] = Repeat { complaint: id, noise, tally: source.tally }
   }
 
   prove every id in ids {
@@ -190,7 +187,7 @@ pub fn repeats_in(state: State, area: Area, rule: RepeatRule) -> List<Repeat> {
 
   earliest.values().sorted_by(repeat => {
     Noise { address, position, .. } = repeat.noise
-    (-repeat.standing.recent_incidents, address.key[..], position.latitude, position.longitude)
+    (-repeat.tally.recent_incidents, address.key[..], position.latitude, position.longitude)
   })
 }
 
@@ -240,15 +237,15 @@ spec fn is_source_of(state: State, id: Int, rule: RepeatRule, source: Source) ->
     source.complaints.has(other) == are_one_source(state, id, other)
   })
     and are_one_source(state, id, source.first)
-    and is_standing_of(state, id, rule, source.standing)
+    and is_tally_of(state, id, rule, source.tally)
 }
 
-// Whether `standing` has the flag and the count of complaint `id`'s source.
-spec fn is_standing_of(state: State, id: Int, rule: RepeatRule, standing: Standing) -> Bool {
-  standing.is_repeat == has_reached_threshold(state, id, rule)
-    and standing.is_repeat == (standing.recent_incidents >= rule.threshold)
+// Whether `tally` has the flag and the count of complaint `id`'s source.
+spec fn is_tally_of(state: State, id: Int, rule: RepeatRule, tally: Tally) -> Bool {
+  tally.is_repeat == has_reached_threshold(state, id, rule)
+    and tally.is_repeat == (tally.recent_incidents >= rule.threshold)
     and any incidents: Set<IncidentId> {
-      incidents.size == standing.recent_incidents and every incident: Int {
+      incidents.size == tally.recent_incidents and every incident: Int {
         incidents.has(incident) == is_recent_at(state, id, rule.now, incident)
       }
     }

@@ -9,7 +9,7 @@ fn three_by_midnight() -> RepeatRule { RepeatRule { threshold: 3, now: midnight(
 // The source of the first complaint.
 fn oak(state: State) -> Frozen<Source> { find(state, [1], three_by_midnight())[1] }
 
-fn is_oak_flagged(state: State) -> Bool { oak(state).standing.is_repeat }
+fn is_oak_flagged(state: State) -> Bool { oak(state).tally.is_repeat }
 
 test "the thirty days include both of their ends, and nothing outside" {
   two = [noise(-day, 0), noise(day * -2, 0)]
@@ -95,8 +95,7 @@ test "the repeats in an area agree with a count of each house's nights" (
 
   area = Area { center: noise(0s, 0).position, radius: 1_200 }
   found = repeats_in(state, area, RepeatRule { threshold, now: midnight() })
-  expect found.map(it => (-it.standing.recent_incidents, it.noise.address.text()))
-    == expected.sorted()
+  expect found.map(it => (-it.tally.recent_incidents, it.noise.address.text())) == expected.sorted()
 }
 
 test "a repeat is spelled as in its earliest recent complaint, or the first filed of those" {
