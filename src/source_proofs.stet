@@ -76,21 +76,21 @@ spec fn are_all_naming(state: State, address: AddressKey, ids: [Int]) -> Bool {
   every id: Int { ids.has(id) == (state.noise_at(id)?.address.key == address) }
 }
 
-proof fn clusters_are_sources(state: State, address: AddressKey, ids: [Int], places: [Position]) {
+proof fn sites_are_sources(state: State, address: AddressKey, ids: [Int], places: [Position]) {
   require are_all_naming(state, address, ids), places.size == ids.size
   require every at in 0..ids.size { state.noise_at(ids[at])?.position == places[at] }
   claim every a in 0..ids.size {
     every b in 0..ids.size {
-      clusters.are_joined(places, places[a], places[b]) == are_one_source(state, ids[a], ids[b])
+      sites.are_joined(places, places[a], places[b]) == are_one_source(state, ids[a], ids[b])
     }
   }
 
   prove every side: List<Position> {
-    if clusters.is_past_gap(places, side) { is_past_gap(state, address, side) }
+    if sites.is_past_gap(places, side) { is_past_gap(state, address, side) }
   }
 
   prove every side: List<Position> {
-    if is_past_gap(state, address, side) { clusters.is_past_gap(places, side) }
+    if is_past_gap(state, address, side) { sites.is_past_gap(places, side) }
   }
 }
 

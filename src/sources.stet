@@ -5,7 +5,7 @@
 part source_proofs
 
 import ./addresses { AddressKey }
-import ./clusters
+import ./sites
 import ./complaints { Noise }
 import ./incidents { ComplaintId, IncidentId, State }
 import ./positions { Meters, Position }
@@ -81,8 +81,8 @@ fn group_by_source(state: State, address: AddressKey) -> List<List<ComplaintId>>
 
   ids = state.naming(address)
   places = ids.map(id => state.entry(id).noise.position)
-  labels = clusters.labels(places)
-  proof clusters_are_sources(state, address, ids, places)
+  labels = sites.labels(places)
+  proof sites_are_sources(state, address, ids, places)
 
   var groups = Map<Int, List<ComplaintId>>()
   for done, id in ids {

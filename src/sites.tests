@@ -34,7 +34,7 @@ test "exactly 1,000 meters is near enough, wherever the cells' edges fall" {
   expect firsts(labels([from, point(start + x + 1, start + y + 1, start + z + 1)])) == [0, 1]
 }
 
-test "a cluster crosses the date line and the poles" {
+test "a site crosses the date line and the poles" {
   texts = each(["0,179.996", "0,-179.996"], ["89.996,0", "89.996,180"])
   all = texts.map(text => positions.parse(text) else panic("not a position"))
   expect firsts(labels(all)) == [0, 0]
@@ -43,7 +43,7 @@ test "a cluster crosses the date line and the poles" {
 type Offset = Int where -15 <= it <= 15
 type Offsets = List<(Offset, Offset, Offset)> where it.size <= 40
 
-test "the clusters are those that measuring every pair gives" (offsets: Offsets) {
+test "the sites are those that measuring every pair gives" (offsets: Offsets) {
   unit = each(4_999, 10_000, 20_000)
   all = offsets.map(((x, y, z)) => point(x * unit, y * unit, z * unit))
   expect firsts(labels(all)) == firsts(labels_by_pairs(all))

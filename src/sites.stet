@@ -1,7 +1,8 @@
-// Divides positions into clusters. Two are in the same one if they're within 1,000 meters of each
+// Groups the positions that were given for one address into sites, so that two buildings with that
+// address are told apart. Two positions are at the same site if they're within 1,000 meters of each
 // other, directly or through other positions. One address may have very many complaints, so this
 // doesn't measure every pair.
-part cluster_proofs
+part site_proofs
 
 import graph { UnionFind }
 import ./positions { Centimeters, Position }
@@ -16,7 +17,7 @@ const cell_size_cm = 50_000
 
 type Cells = Map<Cell, List<Position>>
 
-// Gives each position a number, which it shares with just those in its cluster.
+// Gives each position a number, which it shares with just those at its site.
 pub fn labels(all: [Position]) -> List<Size> {
   claim result.size == all.size
   claim every a in 0..all.size {

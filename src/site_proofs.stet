@@ -1,5 +1,5 @@
-// Why the cells and the boxes give the same clusters as measuring every pair would.
-part of clusters
+// Why the cells and the boxes give the same sites as measuring every pair would.
+part of sites
 
 // ## Boxes
 
