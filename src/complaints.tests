@@ -1,9 +1,9 @@
-import ./samples { noise }
+import ./samples { complaint }
 
 // How an address is printed if an early release saved it from a caller at 555-0101.
 fn printed_after_upgrade(written: Str) -> Text {
   Complaint { complainant, heard_at, position, address, kind, .. } =
-    noise(0s, 0, written, caller: 101)
+    complaint(0s, 0, written, caller: 101)
   upgraded = Complaint.upgrade(ComplaintV1 { complainant, heard_at, position, address, kind })
   expect upgraded == Complaint { complainant, heard_at, position, address: upgraded.address, kind }
   expect upgraded.address.key == address.key

@@ -1,9 +1,9 @@
-import ./samples { noise, reach }
+import ./samples { complaint, reach }
 
 // The groups' numbers for complaints 1, 2 and so on, each given as a quarter hour and a block.
 fn divided(spots: [(Int, Int)], incident: Int) -> List<Int> {
   members = List.filled_by(spots.size, at => {
-    Member { id: at + 1, point: noise(15m * spots[at].0, spots[at].1).point() }
+    Member { id: at + 1, point: complaint(15m * spots[at].0, spots[at].1).point() }
   })
 
   numbers = divide(members, incident, reach)

@@ -1,39 +1,41 @@
 import random
 import ./model { Grouping }
-import ./samples { filed_in_order, noise, reach }
+import ./samples { complaint, filed_in_order, reach }
 
 // Files the complaints in order, and returns the incident that each ends up in.
 fn grouped(complaints: [Complaint]) -> List<IncidentId> {
   var state = State()
-  ids = complaints.map(complaint => state.file(complaint, reach).complaint)
+  ids = complaints.map(it => state.file(it, reach).complaint)
   ids.map(id => state.incident_of(id) else panic("a complaint was lost"))
 }
 
 test "a complaint joins an incident up to exactly the gap before or after it" {
-  expect grouped([noise(0m, 0), noise(each(-30m, 0m, 30m), 0)]) == [1, 1]
-  expect grouped([noise(0m, 0), noise(each(-30m - 1us, 30m + 1us), 0)]) == [1, 2]
-  expect grouped([noise(999us, 0), noise(each(-30m, 30m) + 999us, 0)]) == [1, 1]
+  expect grouped([complaint(0m, 0), complaint(each(-30m, 0m, 30m), 0)]) == [1, 1]
+  expect grouped([complaint(0m, 0), complaint(each(-30m - 1us, 30m + 1us), 0)]) == [1, 2]
+  expect grouped([complaint(999us, 0), complaint(each(-30m, 30m) + 999us, 0)]) == [1, 1]
 }
 
 test "the gap and the distance have to be met by the same complaint" {
-  expect grouped([noise(0m, 0), noise(30m, 2), noise(60m, -1)]) == [1, 1, 3]
+  expect grouped([complaint(0m, 0), complaint(30m, 2), complaint(60m, -1)]) == [1, 1, 3]
 }
 
 test "an incident grows along a chain of complaints" {
-  expect grouped([noise(0m, 0), noise(30m, 2), noise(60m, 4), noise(60m, 7)]) == [1, 1, 1, 4]
+  expect grouped([complaint(0m, 0), complaint(30m, 2), complaint(60m, 4), complaint(60m, 7)])
+    == [1, 1, 1, 4]
 }
 
 test "a complaint between incidents merges them into the largest, or the oldest of those" {
-  expect grouped([noise(0m, 0), noise(0m, 4), noise(0m, 2)]) == [1, 1, 1]
+  expect grouped([complaint(0m, 0), complaint(0m, 4), complaint(0m, 2)]) == [1, 1, 1]
 
-  var state = filed_in_order([noise(0m, 0), noise(0m, 4), noise(0m, 5), noise(60m, 2)])
-  expect state.file(noise(30m, 2), reach)
+  var state =
+    filed_in_order([complaint(0m, 0), complaint(0m, 4), complaint(0m, 5), complaint(60m, 2)])
+  expect state.file(complaint(30m, 2), reach)
     == Filing { complaint: 5, incident: 2, effect: :joined, merged: [1, 4] }
   expect state.complaint_count(2) == 5
 }
 
 test "only an open incident can be closed, and only by its own number" {
-  var state = filed_in_order([noise(0m, 0), noise(0m, 4), noise(0m, 2)])
+  var state = filed_in_order([complaint(0m, 0), complaint(0m, 4), complaint(0m, 2)])
   expect state.close(4) fails :no_incident
   expect state.close(each(2, 3)) fails :merged
   state.close(1)
@@ -41,20 +43,20 @@ test "only an open incident can be closed, and only by its own number" {
 }
 
 test "a complaint reopens the closed incident that it belongs to, and no other" {
-  var state = filed_in_order([noise(0m, 0), noise(0m, 9)])
+  var state = filed_in_order([complaint(0m, 0), complaint(0m, 9)])
   for id in [1, 2] { state.close(id) }
 
-  expect state.file(noise(10m, 0), reach) is Filing { incident: 1, effect: :reopened, .. }
+  expect state.file(complaint(10m, 0), reach) is Filing { incident: 1, effect: :reopened, .. }
   expect state.open.all().keys() == [1]
 }
 
 test "a merge leaves one open incident, whichever of them were closed" {
-  var state = filed_in_order([noise(0m, 0), noise(0m, 4)])
+  var state = filed_in_order([complaint(0m, 0), complaint(0m, 4)])
   for id in [1, 2] {
     if each(true, false) { state.close(id) }
   }
 
-  _ = state.file(noise(0m, 2), reach)
+  _ = state.file(complaint(0m, 2), reach)
   expect state.open.all().keys() == [1]
 }
 
@@ -81,7 +83,7 @@ fn reachable(spots: [Spot], first: Int) -> List<Bool> {
 test "in any order, complaints share an incident exactly when a chain links them" (
   spots: List<Spot>,
 ) {
-  incidents = grouped(spots.map(spot => noise(15m * spot.quarter_hour, spot.block)))
+  incidents = grouped(spots.map(spot => complaint(15m * spot.quarter_hour, spot.block)))
   for at, incident in incidents {
     expect incidents.map(other => other == incident) == reachable(spots, at)
   }
@@ -95,7 +97,7 @@ fn State.grouping(self, count: Int) -> List<IncidentId> {
 }
 
 test "a withdrawal divides an incident, and each part is open or closed as that was" {
-  var state = filed_in_order([2, 4, 0, 6, 20].map(block => noise(0m, block)))
+  var state = filed_in_order([2, 4, 0, 6, 20].map(block => complaint(0m, block)))
   is_open = each(true, false)
   if not is_open { state.close(1) }
 
@@ -105,13 +107,13 @@ test "a withdrawal divides an incident, and each part is open or closed as that 
 }
 
 test "the part that has an incident's own complaint keeps its number, though it isn't the lowest" {
-  var state = filed_in_order([0, 4, 4, 2, 6].map(block => noise(0m, block)))
+  var state = filed_in_order([0, 4, 4, 2, 6].map(block => complaint(0m, block)))
   expect state.withdraw(5, reach).leaving == [2]
   expect state.grouping(5) == [2, 2, 2, 2, 0]
 }
 
 test "today's gap and distance divide the complaint's incident, and neither divide nor merge others" {
-  var state = filed_in_order([0, 2, 4, 9, 11].map(block => noise(0m, block)))
+  var state = filed_in_order([0, 2, 4, 9, 11].map(block => complaint(0m, block)))
   if each(true, false) {
     expect state.withdraw(3, Reach { ..reach, distance: 10 }).leaving == [1, 2]
     expect state.grouping(5) == [1, 2, 0, 4, 4]
@@ -122,7 +124,7 @@ test "today's gap and distance divide the complaint's incident, and neither divi
 }
 
 test "a complaint that's restored under a lower number doesn't take over the incident that it joins" {
-  var state = filed_in_order([2, 0, 4, 5].map(block => noise(0m, block)))
+  var state = filed_in_order([2, 0, 4, 5].map(block => complaint(0m, block)))
   _ = state.withdraw(1, reach)
   expect state.restore(1, reach)
     == Filing { complaint: 1, incident: 3, effect: :joined, merged: [2] }
@@ -133,48 +135,48 @@ test "a complaint that's restored under a lower number doesn't take over the inc
 // ## Correcting
 
 fn State.move_to(edit self, id: ComplaintId, block: Int, today: Reach = reach) -> Revision {
-  @correct(id, Correction { position: noise(0m, block).position }, today)
+  @correct(id, Correction { position: complaint(0m, block).position }, today)
 }
 
 test "all that an old incident gives a group count toward its number, even across a split" {
   // Incident 1 is a row from block 0 to block 4, and incident 4 is out of its reach in time.
   var state =
-    filed_in_order([0, 2, 4].map(block => noise(0m, block)) + List.filled(3, noise(60m, 2)))
+    filed_in_order([0, 2, 4].map(block => complaint(0m, block)) + List.filled(3, complaint(60m, 2)))
   revision = state.correct(2, Correction { heard_at: samples.midnight() + 30m }, reach)
   expect revision.incident == 1 and revision.merged == [4] and revision.leaving.is_empty()
 }
 
 test "a part of the old incident has no number to keep or give up, however large it is" {
-  var state = filed_in_order([0, 2, 4, 4, 4, 8].map(block => noise(0m, block)))
+  var state = filed_in_order([0, 2, 4, 4, 4, 8].map(block => complaint(0m, block)))
   revision = state.move_to(2, 6)
   expect revision.incident == 6 and revision.merged.is_empty() and revision.leaving == [1]
   expect state.grouping(6) == [1, 6, 6, 6, 6, 6]
 }
 
 test "a group with no incident's number takes that of its lowest complaint" {
-  var state = filed_in_order([0, 2, 4].map(block => noise(0m, block)))
+  var state = filed_in_order([0, 2, 4].map(block => complaint(0m, block)))
   expect state.move_to(2, 6).incident == 2
   expect state.grouping(3) == [1, 2, 2]
 
   // Here the one in the middle is complaint 3, since 2 was moved to the end of the row.
-  state = filed_in_order([0, 2, 2].map(block => noise(0m, block)))
+  state = filed_in_order([0, 2, 2].map(block => complaint(0m, block)))
   _ = state.move_to(2, 4)
   expect state.move_to(3, 6).incident == 2
   expect state.grouping(3) == [1, 2, 2]
 }
 
 test "the old incident's number is given up to a larger one, and is reported unless it's N" {
-  var state = filed_in_order([0, 0, 4, 4, 4].map(block => noise(0m, block)))
+  var state = filed_in_order([0, 0, 4, 4, 4].map(block => complaint(0m, block)))
   id = each(1, 2)
   revision = state.move_to(id, 2)
   expect revision.incident == 3 and revision.merged == [1].filter(it => it != id)
 }
 
 test "with a new distance, a position that's given again regroups, and an address or kind doesn't" {
-  var state = filed_in_order([0, 2, 4, 9, 11].map(block => noise(0m, block)))
+  var state = filed_in_order([0, 2, 4, 9, 11].map(block => complaint(0m, block)))
   short = Reach { ..reach, distance: 10 }
   state.close(1)
-  _ = state.correct(2, Correction { address: noise(0m, 0).address, kind: :party }, short)
+  _ = state.correct(2, Correction { address: complaint(0m, 0).address, kind: :party }, short)
   expect state.grouping(5) == [1, 1, 1, 4, 4] and state.open.all().keys() == [4]
 
   expect state.move_to(2, 2, short).leaving == [1, 3]
@@ -194,7 +196,7 @@ type Action =
   | move(Step, Spot)
   | set_reach(Near, Near)
 
-fn Spot.complaint(self) -> Complaint { noise(15m * @quarter_hour, @block) }
+fn Spot.complaint(self) -> Complaint { complaint(15m * @quarter_hour, @block) }
 
 fn Spot.modeled(self) -> model.Spot { model.Spot { time: @quarter_hour, block: @block } }
 
@@ -323,9 +325,10 @@ test "so do busy ones, which group as if only what stands was filed until the re
 // The rule that the store would refuse a change for. Incident 1 has complaints 1 and 2, incident 3
 // has 3, incident 4 has 4 and is closed, and 5 is withdrawn.
 fn rule_broken_by(change: fn(edit State) fails Refusal) -> Text? {
-  var before = filed_in_order([noise(0m, 0), noise(0m, 1), noise(0m, 4), noise(0m, 9)])
+  var before =
+    filed_in_order([complaint(0m, 0), complaint(0m, 1), complaint(0m, 4), complaint(0m, 9)])
   before.close(4)
-  _ = before.withdraw(before.file(noise(0m, 6), reach).complaint, reach)
+  _ = before.withdraw(before.file(complaint(0m, 6), reach).complaint, reach)
   var after = copy before, tx = saved_state.fake_tx("", samples.midnight())
   change(edit after)
   saved_state.run_rules(before, after, edit tx)
@@ -339,7 +342,7 @@ fn State.move(edit self, id: ComplaintId, into: IncidentId) {
 test "the store accepts a close, and a complaint that opens, joins, merges or reopens" {
   expect rule_broken_by((edit state) => state.close(1)) is none
   block = each(20, 0, 2, 9, 6)
-  expect rule_broken_by((edit state) => { _ = state.file(noise(0m, block), reach) }) is none
+  expect rule_broken_by((edit state) => { _ = state.file(complaint(0m, block), reach) }) is none
 }
 
 test "the store accepts any move, even one that changes only how an incident is divided" {
@@ -351,7 +354,7 @@ test "the store accepts any move, even one that changes only how an incident is 
 test "the store accepts a correction, but not of the caller" {
   correction = Correction { kind: :party }
   expect rule_broken_by((edit state) => { _ = state.correct(2, correction, reach) }) is none
-  other = Filed { complaint: noise(0m, 1, caller: 1).corrected(correction), incident: 1 }
+  other = Filed { complaint: complaint(0m, 1, caller: 1).corrected(correction), incident: 1 }
   expect rule_broken_by((edit state) => state.complaints.put(2, other))
     == "a complaint is kept, and only a correction changes it"
 }
@@ -359,13 +362,13 @@ test "the store accepts a correction, but not of the caller" {
 test "the store refuses to remove a complaint, or to change one without marking it" {
   rule = "a complaint is kept, and only a correction changes it"
   expect rule_broken_by((edit state) => state.complaints.remove(2)) == rule
-  other = Filed { complaint: each(noise(1m, 1), noise(0m, 1, caller: 1)), incident: 1 }
+  other = Filed { complaint: each(complaint(1m, 1), complaint(0m, 1, caller: 1)), incident: 1 }
   expect rule_broken_by((edit state) => state.complaints.put(2, other)) == rule
 }
 
 test "the store refuses to change or remove a withdrawn complaint, even as it's restored" {
   rule = "a complaint is kept, and only a correction changes it"
-  other = noise(0m, 6, caller: 1)
+  other = complaint(0m, 6, caller: 1)
   expect rule_broken_by((edit state) => state.withdrawn.remove(5)) == rule
   expect rule_broken_by((edit state) => state.withdrawn.put(5, Withdrawn {
     complaint: other,
@@ -385,7 +388,7 @@ test "the store accepts a restoration, and any withdrawal" {
 }
 
 test "the store refuses to change a complaint as it's withdrawn, or to give its number to another" {
-  other = Withdrawn { complaint: noise(0m, 1, caller: 1), leaving: [] }
+  other = Withdrawn { complaint: complaint(0m, 1, caller: 1), leaving: [] }
   expect rule_broken_by((edit state) => {
     state.complaints.remove(2)
     state.withdrawn.insert(2, other)
@@ -408,7 +411,7 @@ test "the store refuses a withdrawal that leaves the rest with its number, or cl
 }
 
 test "the store refuses a complaint in an incident that doesn't exist" {
-  stray = Filed { complaint: noise(0m, 0), incident: each(2, 9) }
+  stray = Filed { complaint: complaint(0m, 0), incident: each(2, 9) }
   expect rule_broken_by((edit state) => state.complaints.insert(6, stray))
     == "a complaint's incident exists"
 }
@@ -422,7 +425,7 @@ test "the store refuses to split an incident if no complaint is amended" {
 test "the store refuses to hide a complaint in a closed incident" {
   rule = "an incident that gains a complaint is open"
   expect rule_broken_by((edit state) => state.merge(3, into: 4)) == rule
-  late = Filed { complaint: noise(0m, 9), incident: 4 }
+  late = Filed { complaint: complaint(0m, 9), incident: 4 }
   expect rule_broken_by((edit state) => state.complaints.insert(6, late)) == rule
 }
 

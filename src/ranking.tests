@@ -1,11 +1,11 @@
-import ./samples { filed_in_order, noise }
+import ./samples { complaint, filed_in_order }
 
 // Each list has the callers of one incident, which is far from the others.
 fn called_by(crowds: [List<Int>]) -> State {
   var state = State()
   for at, crowd in crowds {
     for caller in crowd {
-      _ = state.file(noise(0m, 9 * at, caller: caller), samples.reach)
+      _ = state.file(complaint(0m, 9 * at, caller: caller), samples.reach)
     }
   }
 
@@ -23,7 +23,7 @@ test "the order doesn't tell an incident with two callers from one with one" {
 }
 
 test "only open incidents are ranked" {
-  var state = filed_in_order([0, 9, 9, 9].map(block => noise(0m, block)))
+  var state = filed_in_order([0, 9, 9, 9].map(block => complaint(0m, block)))
   state.close(2)
   expect busiest_first(state) == [1]
   state.close(1)

@@ -1,14 +1,14 @@
 import ./complaints { Complaint, Correction }
-import ./samples { filed_in_order, noise }
+import ./samples { complaint, filed_in_order }
 
 fn at_one_am() -> RepeatRule { RepeatRule { threshold: 3, now: samples.midnight() + 1h } }
 
 test "an incident is shown with its complaints, and under the address that was named most" {
   state = filed_in_order([
-    noise(20m, 0, "14 Oak St"),
-    noise(0m, 9, "1 Elm St"),
-    noise(0m, 1, "12 Oak Street"),
-    Complaint { ..noise(10m, 1, "12 oak st"), kind: :party },
+    complaint(20m, 0, "14 Oak St"),
+    complaint(0m, 9, "1 Elm St"),
+    complaint(0m, 1, "12 Oak Street"),
+    Complaint { ..complaint(10m, 1, "12 oak st"), kind: :party },
   ])
   expect show(state, 1, at_one_am(), after: 0) == """
     incident 1 (open): music, party at 12 Oak Street and 1 other address
@@ -24,7 +24,7 @@ test "an incident is shown with its complaints, and under the address that was n
 }
 
 test "the number of a complaint or of a merged incident leads to the incident that has it" {
-  state = filed_in_order([noise(0m, 0), noise(0m, 4), noise(0m, 2)])
+  state = filed_in_order([complaint(0m, 0), complaint(0m, 4), complaint(0m, 2)])
   id = each(2, 3)
   expect show(state, id, at_one_am(), after: 0)
     == "{id} is part of incident 1\n" + show(state, 1, at_one_am(), after: 0)
@@ -32,9 +32,9 @@ test "the number of a complaint or of a merged incident leads to the incident th
 }
 
 test "a phone number that an earlier release saved in an address is never printed" {
-  state = filed_in_order([noise(0m, 0, "12 Oak St, call 212-555-0101")])
+  state = filed_in_order([complaint(0m, 0, "12 Oak St, call 212-555-0101")])
   rule = RepeatRule { ..at_one_am(), threshold: 1 }
-  area = Area { center: noise(0m, 0).position, radius: 10 }
+  area = Area { center: complaint(0m, 0).position, radius: 10 }
   for reply in [show(state, 1, rule, 0), list(state, rule, 0), repeats(state, area, rule, 0)] {
     expect reply.contains("12 Oak St, call ###-###-####") and not reply.contains("555")
   }
@@ -51,10 +51,14 @@ test "an incident's text depends on its callers only by a count of three or more
 ) {
   who = [0] + more
   count = Set.of(who).size
-  reply =
-    show(filed_in_order(who.map(caller => noise(0m, 0, caller: caller))), 1, at_one_am(), after: 0)
+  reply = show(
+    filed_in_order(who.map(caller => complaint(0m, 0, caller: caller))),
+    1,
+    at_one_am(),
+    after: 0,
+  )
   from_one_caller =
-    show(filed_in_order(who.map(_ => noise(0m, 0, caller: 9))), 1, at_one_am(), after: 0)
+    show(filed_in_order(who.map(_ => complaint(0m, 0, caller: 9))), 1, at_one_am(), after: 0)
 
   expect from_one_caller.contains("complainants: fewer than three\n")
   expect reply
@@ -66,7 +70,7 @@ test "an incident's text depends on its callers only by a count of three or more
 }
 
 test "a long incident is shown in pages" {
-  state = filed_in_order(List.filled(200, noise(0m, 0)))
+  state = filed_in_order(List.filled(200, complaint(0m, 0)))
   (first, second) = (show(state, 1, at_one_am(), after: 0), show(state, 1, at_one_am(), after: 100))
   expect first.count("  complaint ") == 100 and second.count("  complaint ") == 100
   expect first.ends_with("\nOK for more, send: show 1 after 100\n")
@@ -74,7 +78,7 @@ test "a long incident is shown in pages" {
 }
 
 test "the list has just the open incidents" {
-  var state = filed_in_order([noise(0m, 0), noise(0m, 9, "1 Elm St")])
+  var state = filed_in_order([complaint(0m, 0), complaint(0m, 9, "1 Elm St")])
   state.close(1)
   expect list(state, at_one_am(), after: 0) == """
     incident 2 (open): music at 1 Elm St
@@ -88,7 +92,7 @@ test "the list has just the open incidents" {
 }
 
 test "closing incidents between pages of the list doesn't skip any" {
-  var state = filed_in_order(List.filled_by(101, day => noise(24h * day, 0)))
+  var state = filed_in_order(List.filled_by(101, day => complaint(24h * day, 0)))
   first = list(state, at_one_am(), after: 0)
   expect first.count("(open)") == 100 and first.ends_with("OK for more, send: list after 100\n")
 
@@ -101,7 +105,7 @@ test "the pages of the busiest have the lines of the list, and end with the last
   count = each(1, 99, 100, 101, 200, 201)
 
   // Incident 1 is closed, so a rank isn't an incident's number.
-  var state = filed_in_order(List.filled_by(count + 1, day => noise(-24h * day, 0)))
+  var state = filed_in_order(List.filled_by(count + 1, day => complaint(-24h * day, 0)))
   state.close(1)
   for after in 0..count by 100 {
     ending = if count > after + 100 {
@@ -124,8 +128,9 @@ test "with nothing open, every page of the busiest says so" {
 }
 
 test "repeat sources are listed in pages" {
-  state = filed_in_order(List.filled_by(101, house => noise(0m, 0, "{house.zero_pad(3)} Oak St")))
-  area = Area { center: noise(0m, 0).position, radius: 10 }
+  state =
+    filed_in_order(List.filled_by(101, house => complaint(0m, 0, "{house.zero_pad(3)} Oak St")))
+  area = Area { center: complaint(0m, 0).position, radius: 10 }
   rule = RepeatRule { threshold: 1, now: samples.midnight() }
 
   first = repeats(state, area, rule, after: 0)
@@ -136,8 +141,8 @@ test "repeat sources are listed in pages" {
 }
 
 test "an incident is linked to the others at its address, and only a repeat source is flagged" {
-  nights = [40, 2, 1, 0].map(days => noise(-24h * days, 0))
-  state = filed_in_order(nights + [noise(0m, 1, "14 Oak St"), noise(0m, 9, "1 Elm St")])
+  nights = [40, 2, 1, 0].map(days => complaint(-24h * days, 0))
+  state = filed_in_order(nights + [complaint(0m, 1, "14 Oak St"), complaint(0m, 9, "1 Elm St")])
 
   expect show(state, 4, at_one_am(), after: 0).ends_with("""
       repeat source: 12 Oak St, 3 incidents in the last 30 days, linked to 1, 2, 3
@@ -157,7 +162,7 @@ test "an incident is linked to the others at its address, and only a repeat sour
 }
 
 test "only the latest twenty links are spelled out" {
-  state = filed_in_order(List.filled_by(23, night => noise(24h * (night - 22), 0)))
+  state = filed_in_order(List.filled_by(23, night => complaint(24h * (night - 22), 0)))
   reply = show(state, 23, at_one_am(), after: 0)
   expect reply.contains("linked to 3, 4, ") and reply.contains(", 22 and 2 earlier\n")
 }
@@ -174,7 +179,7 @@ type History = List<Heard> where it.size <= 24
 
 fn Heard.address(self) -> Text { "1 {@street.name} St" }
 
-fn Heard.complaint(self) -> Complaint { noise(-120h * @night, @spot * 9, @address()) }
+fn Heard.complaint(self) -> Complaint { complaint(-120h * @night, @spot * 9, @address()) }
 
 // The complaints of its source: those with its address, if no spot on the way to them lacks one.
 // The order of `history` plays no part.
@@ -245,14 +250,16 @@ test "an area has each repeat building that a recent complaint places in it, onc
   }
 
   state = filed_in_order(history.map(heard => heard.complaint()))
-  area = Area { center: noise(0m, 0).position, radius: 501 * last_spot + 10 }
+  area = Area { center: complaint(0m, 0).position, radius: 501 * last_spot + 10 }
   expect repeats(state, area, two_by_midnight(), after: 0)
     == if shown.is_empty() { "OK no repeat sources in that area\n" } else { "{expected}OK\n" }
 }
 
 test "an incident that reaches two buildings with one address has one heading and two sources" {
-  street = List.filled_by(9, at => noise(0m, 2 + at * 2, "1 Elm St"))
-  state = filed_in_order([noise(0m, 0), noise(0m, 20, "12 Oak Street"), noise(-24h, 20)] + street)
+  street = List.filled_by(9, at => complaint(0m, 2 + at * 2, "1 Elm St"))
+  state = filed_in_order(
+    [complaint(0m, 0), complaint(0m, 20, "12 Oak Street"), complaint(-24h, 20)] + street
+  )
   reply = show(state, 1, two_by_midnight(), after: 0)
   expect reply.starts_with("incident 1 (open): music at 1 Elm St and 1 other address\n")
   expect reply.ends_with("""

@@ -12,9 +12,9 @@ pub const apostrophes: List<Text> = ["'", "’", "‘", "ʼ", "´", "`"]
 
 pub fn midnight() -> Moment { time.parse("2027-01-07T00:00:00Z") else panic("not a time") }
 
-// A noise at `after` past midnight. Blocks run east along the equator, and are 55.7 m long, so
-// `reach` covers two of them.
-pub fn noise(
+// A complaint of music at `after` past midnight. Blocks run east along the equator, and are 55.7 m
+// long, so `reach` covers two of them.
+pub fn complaint(
   after: Duration,
   block: Int,
   address: Str = "12 Oak St",
@@ -33,6 +33,6 @@ pub fn noise(
 
 pub fn filed_in_order(all: [Complaint]) -> State {
   var state = State()
-  for complaint in all { _ = state.file(complaint, reach) }
+  for next in all { _ = state.file(next, reach) }
   state
 }

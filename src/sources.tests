@@ -1,6 +1,6 @@
 import ./complaints { Complaint }
 import ./positions
-import ./samples { filed_in_order, midnight, noise }
+import ./samples { complaint, filed_in_order, midnight }
 
 const day = 24h
 
@@ -12,41 +12,42 @@ fn oak(state: State) -> Frozen<Source> { find(state, [1], three_by_midnight())[1
 fn is_oak_flagged(state: State) -> Bool { oak(state).tally.is_repeat }
 
 test "the thirty days include both of their ends, and nothing outside" {
-  two = [noise(-day, 0), noise(day * -2, 0)]
+  two = [complaint(-day, 0), complaint(day * -2, 0)]
   expect not is_oak_flagged(filed_in_order(two))
-  expect is_oak_flagged(filed_in_order(two + [noise(each(day * -30, 0s), 0)]))
-  expect not is_oak_flagged(filed_in_order(two + [noise(each(day * -30 - 1us, 1us), 0)]))
+  expect is_oak_flagged(filed_in_order(two + [complaint(each(day * -30, 0s), 0)]))
+  expect not is_oak_flagged(filed_in_order(two + [complaint(each(day * -30 - 1us, 1us), 0)]))
 }
 
 test "many complaints about one night aren't a repeat, even if staff keep closing it" {
   var state = State()
   for caller in 0..5 {
-    state.close(state.file(noise(-day, 0, caller: caller), samples.reach).incident)
+    state.close(state.file(complaint(-day, 0, caller: caller), samples.reach).incident)
   }
 
   expect not is_oak_flagged(state)
 }
 
 test "closed incidents count, and a flag is withdrawn if two turn out to be one" {
-  var state = filed_in_order([noise(-day, 0), noise(-3h, 0), noise(-2h, 0)])
+  var state = filed_in_order([complaint(-day, 0), complaint(-3h, 0), complaint(-2h, 0)])
   state.close(1)
   expect is_oak_flagged(state)
   expect linked_incidents(state, oak(state)) == [1, 2, 3]
 
-  _ = state.file(noise(-150m, 0), samples.reach)
+  _ = state.file(complaint(-150m, 0), samples.reach)
   expect not is_oak_flagged(state)
   expect linked_incidents(state, oak(state)) == [1, 2]
 }
 
 test "a neighbor isn't flagged for a source's incidents, even if its address begins the same" {
-  state = filed_in_order([noise(-day, 0), noise(-9h, 0), noise(-5h, 0, "12 Oak St Apt 2")])
+  state =
+    filed_in_order([complaint(-day, 0), complaint(-9h, 0), complaint(-5h, 0, "12 Oak St Apt 2")])
   expect not is_oak_flagged(state)
   expect linked_incidents(state, oak(state)) == [1, 2]
 }
 
 // Whether `usual` is flagged after two nights there, and a third at `other`.
 fn is_flagged_with(usual: Str, other: Str) -> Bool {
-  heard = [noise(-day, 0, usual), noise(day * -2, 0, usual), noise(day * -3, 0, other)]
+  heard = [complaint(-day, 0, usual), complaint(day * -2, 0, usual), complaint(day * -3, 0, other)]
   is_oak_flagged(filed_in_order(heard))
 }
 
@@ -84,7 +85,7 @@ test "the repeats in an area agree with a count of each house's nights" (
   threshold: SmallThreshold,
 ) {
   state = filed_in_order(
-    heard.map(((house, night)) => noise(day * -5 * night, house * 10, "{house} Oak St"))
+    heard.map(((house, night)) => complaint(day * -5 * night, house * 10, "{house} Oak St"))
   )
 
   var expected = List<(Int, Text)>()
@@ -93,7 +94,7 @@ test "the repeats in an area agree with a count of each house's nights" (
     if nights >= threshold { expected.push((-nights, "{house} Oak St")) }
   }
 
-  area = Area { center: noise(0s, 0).position, radius: 1_200 }
+  area = Area { center: complaint(0s, 0).position, radius: 1_200 }
   found = repeats_in(state, area, RepeatRule { threshold, now: midnight() })
   expect found.map(it => (-it.tally.recent_incidents, it.noise.address.text())) == expected.sorted()
 }
@@ -105,8 +106,8 @@ test "a repeat is spelled as in its earliest recent complaint, or the first file
     (day * -2, "12 oak st."),
     (day * -31, "12 oak st"),
   ]
-  state = filed_in_order(heard.map(((after, address)) => noise(after, 0, address)))
-  area = Area { center: noise(0s, 0).position, radius: 10 }
+  state = filed_in_order(heard.map(((after, address)) => complaint(after, 0, address)))
+  area = Area { center: complaint(0s, 0).position, radius: 10 }
   found = repeats_in(state, area, RepeatRule { threshold: 2, now: midnight() })
   expect found.map(it => it.noise.address.text()) == ["12 Oak Street"]
 }
@@ -123,12 +124,12 @@ test "sources that tie go by address, then by latitude and then longitude, lowes
   ]
   heard = places.map(((address, at)) => {
     Complaint {
-      ..noise(-day, 0, address),
+      ..complaint(-day, 0, address),
       position: positions.parse(at) else panic("not a position"),
     }
   })
 
-  area = Area { center: noise(0s, 0).position, radius: 20_000_000 }
+  area = Area { center: complaint(0s, 0).position, radius: 20_000_000 }
   found =
     repeats_in(filed_in_order(heard.reversed()), area, RepeatRule { threshold: 1, now: midnight() })
   expect found.map(it => it.noise) == heard.map(it => it.noise())
