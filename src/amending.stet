@@ -324,6 +324,36 @@ fn State.without(
   (rest, parts)
 }
 
+// Whether `rest` has just the complaints of `incident` other than `id`.
+spec fn is_rest_of(state: State, id: Int, incident: Int, rest: [Member]) -> Bool {
+  (every it in rest {
+    it.id != id and state.incident_at(it.id) == incident and state.point_at(it.id) == it.point
+  })
+    and every at: Int {
+      if at != id and state.incident_at(at) == incident {
+        any it in rest { it.id == at }
+      }
+    }
+}
+
+// What it means to remove complaint `id`, and put the rest of `incident` where `numbers` says.
+spec fn is_renumbering(
+  before: State,
+  after: State,
+  id: Int,
+  incident: Int,
+  numbers: Numbers,
+) -> Bool {
+  every at: Int {
+    after.complaint_at(at) == (if at == id { none } else { before.complaint_at(at) })
+      and after.incident_at(at)
+        == (if at == id { none } else { numbers.get(at) else before.incident_at(at) })
+      and after.is_open(at)
+        == ((before.is_open(incident) and numbers.get(at) == at)
+          or (before.is_open(at) and at != incident))
+  }
+}
+
 // What it means to take complaint `id` out of `incident`.
 spec fn is_division(before: State, after: State, id: Int, incident: Int, reach: Reach) -> Bool {
   // The other complaints stay as they were, and so do the other incidents.

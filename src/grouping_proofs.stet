@@ -17,6 +17,21 @@ pub proof fn grouping_leaves_no_strays(state: State, reach: Reach) {
   }
 }
 
+spec fn State.has_neighbor(self, id: Int, reach: Reach) -> Bool {
+  any other: Int {
+    @incident_at(other) == @incident_at(id) and @are_neighbors(id, other, reach)
+  }
+}
+
+// A complaint that shares its incident is within the gap and distance of another in it.
+spec fn State.has_no_strays(self, reach: Reach) -> Bool {
+  every a: Int, b: Int {
+    if a != b and @incident_at(a) is some(incident) and @incident_at(b) == incident {
+      @has_neighbor(a, reach)
+    }
+  }
+}
+
 proof fn finds_a_neighbor(state: State, a: Int, b: Int, reach: Reach) {
   require a != b,
     state.incident_at(a) is some(incident)
@@ -209,34 +224,6 @@ proof fn filing_joins_chains(
 
   prove every at: Int {
     if after.incident_at(at) == incident { after.is_on(at, side) == after.is_on(id, side) }
-  }
-}
-
-spec fn is_rest_of(state: State, id: Int, incident: Int, rest: [Member]) -> Bool {
-  (every it in rest {
-    it.id != id and state.incident_at(it.id) == incident and state.point_at(it.id) == it.point
-  })
-    and every at: Int {
-      if at != id and state.incident_at(at) == incident {
-        any it in rest { it.id == at }
-      }
-    }
-}
-
-spec fn is_renumbering(
-  before: State,
-  after: State,
-  id: Int,
-  incident: Int,
-  numbers: Numbers,
-) -> Bool {
-  every at: Int {
-    after.complaint_at(at) == (if at == id { none } else { before.complaint_at(at) })
-      and after.incident_at(at)
-        == (if at == id { none } else { numbers.get(at) else before.incident_at(at) })
-      and after.is_open(at)
-        == ((before.is_open(incident) and numbers.get(at) == at)
-          or (before.is_open(at) and at != incident))
   }
 }
 
