@@ -1,5 +1,4 @@
-// The rules that `save` claims of every change. Those of just one kind of change are beside its
-// code.
+// The rules that `save` claims of every change. Those of one kind of change are beside its code.
 part of incidents
 
 // ## What every change keeps

@@ -59,8 +59,8 @@ pub proof fn history_is_ignored(
   in_y: (Int, Int),
   reach: Reach,
 ) {
-  // This is as many as a list can hold.
-  require x.complaints.entries().size <= 1 << 48, y.complaints.entries().size <= 1 << 48
+  require x.complaints.entries().size <= Size.max_items(),
+    y.complaints.entries().size <= Size.max_items()
   require x.is_grouped(reach), y.is_grouped(reach), has_points_of(x, y), has_points_of(y, x)
   require x.point_at(in_x.0) is some(a) and y.point_at(in_y.0) == a
   require x.point_at(in_x.1) is some(b) and y.point_at(in_y.1) == b
@@ -85,7 +85,7 @@ proof fn stays_together(x: State, y: State, in_x: (Int, Int), in_y: (Int, Int), 
     and x.is_one_chain(incident, reach)
   require y.keeps_neighbors_together(reach),
     has_points_of(y, x),
-    y.complaints.entries().size <= 1 << 48
+    y.complaints.entries().size <= Size.max_items()
   require y.point_at(in_y.0) == x.point_at(in_x.0), y.point_at(in_y.1) == x.point_at(in_x.1)
   claim y.incident_at(in_y.0) == y.incident_at(in_y.1)
 

@@ -221,7 +221,7 @@ proof fn joined_has_one_label(
   b: Position,
 ) {
   require is_grouped(all, cells), labels_cells(cells, joined), all.has(a), all.has(b)
-  require all.size <= 1 << 48
+  require all.size <= Size.max_items()
   require are_joined(all, a, b)
   claim label_of(cells, joined, a) == label_of(cells, joined, b)
 
@@ -240,7 +240,7 @@ proof fn joined_has_one_label(
 
 proof fn labels_are_right(all: [Position], cells: Cells, joined: [Size], labeled: [Size]) {
   require is_grouped(all, cells), labels_cells(cells, joined), labeled.size == all.size
-  require all.size <= 1 << 48
+  require all.size <= Size.max_items()
   require every at in 0..all.size { labeled[at] == label_of(cells, joined, all[at]) }
   claim every a in 0..all.size {
     every b in 0..all.size {
