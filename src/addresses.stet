@@ -3,6 +3,7 @@ import unicode
 import server/store
 import ./callers { Complainant }
 import ./phone_numbers
+import ./characters
 
 const max_address_size = 200
 
@@ -115,29 +116,11 @@ fn without_unit_labels(words: Str) -> Text {
   kept.join(" ")
 }
 
-// Puts a space on each side of every number.
-pub fn space_numbers(text: Str) -> Text {
-  var spaced = "", is_in_number = false
-  for c in text.chars {
-    if unicode.is_digit(c) != is_in_number { spaced.push(' ') }
-    is_in_number = unicode.is_digit(c)
-    spaced.push_char(c)
-  }
-
-  spaced
-}
-
-// Writes every kind of apostrophe as '.
-pub fn with_plain_apostrophes(text: Str) -> Text {
-  unicode.split_where(text, c => is_apostrophe(c)).join("'")
-}
-
-fn is_apostrophe(c: Char) -> Bool { c is '\'' | '’' | '‘' | 'ʼ' | '´' | '`' }
-
 // The words and numbers of a text, without case or punctuation. "St.Mark's 2B" has "st", "marks",
 // "2" and "b".
 fn plain_words(text: Str) -> List<Text> {
-  folded = space_numbers(unicode.name_key(with_plain_apostrophes(text))).replace("'", "")
+  folded = characters.space_numbers(unicode.name_key(characters.with_plain_apostrophes(text)))
+    .replace("'", "")
   unicode.split_where(folded, c => is_divider(c)).flat_map(dotted => split_at_periods(dotted))
 }
 

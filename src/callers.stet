@@ -4,6 +4,7 @@ import server/store
 import ./names
 import ./phone_numbers
 import ./refusal { Refusal }
+import ./characters
 
 const max_phone_digits = 15
 
@@ -43,7 +44,7 @@ pub fn Complainant.hide_in(self, text: Str) -> Text {
   var hidden = "", part = ""
   for c in text.chars {
     part.push_char(c)
-    if phone_numbers.is_letter(c) { hidden.add(@hide_if_own(replace(edit part, ""))) }
+    if characters.is_letter(c) { hidden.add(@hide_if_own(replace(edit part, ""))) }
   }
 
   hidden + @hide_if_own(part)

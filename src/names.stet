@@ -3,6 +3,7 @@ import text_search
 import unicode
 import ./addresses
 import ./phone_numbers
+import ./characters
 
 // These don't tell one person from another.
 const titles_and_particles: List<Text> = [
@@ -74,7 +75,7 @@ fn has_part_outside_street(words: [Text], parts: [Text]) -> Bool {
 // Whether 's or a bare apostrophe follows one of `parts`, as in Lee's, Jones' and Mc Donald's.
 fn has_possessive(address: Str, parts: [Text]) -> Bool {
   var pieces = List<Text>()
-  for word in words_with_apostrophes(addresses.space_numbers(address)) {
+  for word in words_with_apostrophes(characters.space_numbers(address)) {
     owner = word.trim_suffix("'").trim_suffix("'s")
     pieces.append(pieces_of([Text(owner)]))
     if owner == word { continue }
@@ -205,7 +206,7 @@ fn words_of(text: Str) -> List<Text> {
 fn words_with_apostrophes(text: Str) -> List<Text> {
   // The apostrophes come first, since NFKD would make ´ a space and an accent.
   var bare = ""
-  for c in unicode.nfkd(addresses.with_plain_apostrophes(text)).chars {
+  for c in unicode.nfkd(characters.with_plain_apostrophes(text)).chars {
     if unicode.char_width(c) > 0 or unicode.is_letter(c) or c.is_space() { bare.push_char(c) }
   }
 
@@ -217,7 +218,7 @@ fn words_with_apostrophes(text: Str) -> List<Text> {
 
 // Divides words at their apostrophes and numbers, as in O'Brien and apt2lee.
 fn pieces_of(words: [Text]) -> List<Text> {
-  spaced = addresses.space_numbers(words.join(" ")).replace("'", " ")
+  spaced = characters.space_numbers(words.join(" ")).replace("'", " ")
   unicode.words(spaced).map(piece => Text(piece))
 }
 

@@ -1,6 +1,7 @@
 // Finds what could be anyone's phone number in free text. It goes by shape, and never by who has
 // called, or a refusal would tell its reader that a number belongs to a complainant.
 import unicode
+import ./characters
 
 // A number has at least this many digits, and they're what tells one complainant from another.
 pub const min_digits = 7
@@ -23,17 +24,14 @@ pub fn hide(text: Str) -> Text {
 // A number runs on through spaces and punctuation. But "Apt 204, 1200 Oak St" and "104-20 68th Dr"
 // each have two short ones.
 fn ends_number(rest: Str) -> Bool {
-  rest.chars.first() is some(c) and is_letter(c)
+  rest.chars.first() is some(c) and characters.is_letter(c)
     or rest.starts_with(", ")
     or (rest.strip_prefix(" ") is some(word) and starts_with_ordinal(word))
 }
 
-// Unicode calls these three letters, but they're typed as a dash or an apostrophe.
-pub fn is_letter(c: Char) -> Bool { unicode.is_letter(c) and c is not 'ー' | 'ｰ' | 'ʼ' }
-
 pub fn starts_with_ordinal(text: Str) -> Bool {
   (digits, rest) = unicode.split_prefix_where(text, c => c.is_digit())
-  (suffix, _) = unicode.split_prefix_where(rest, c => is_letter(c))
+  (suffix, _) = unicode.split_prefix_where(rest, c => characters.is_letter(c))
   1 <= digits.size <= 3 and suffix.lower_ascii() is "st" | "nd" | "rd" | "th"
 }
 
