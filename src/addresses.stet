@@ -1,9 +1,11 @@
 // Street addresses, and when two of them match.
+part address_upgrades
+
 import unicode
 import server/store
 import ./callers { Complainant }
-import ./phone_numbers
 import ./characters
+import ./phone_numbers
 
 const max_address_size = 200
 
@@ -12,55 +14,8 @@ pub type AddressKey = Text
 
 pub type Address { written: Text, pub readonly key: AddressKey }
 
-// Keys are saved, so a change to `key_of` needs a new version, whose upgrade works them out again.
-pub Address is store.Row {
-  written as "text"
-  version = 4
-  fn upgrade(take old: AddressV3) -> Address {
-    // The saved key is used if it can be, since `without_number_of` may have changed the text.
-    has_new_apostrophe = old.written.chars.any(c => c is '‘' | 'ʼ' | '´' | '`')
-    key = if has_new_apostrophe { key_of(old.written) } else { key_of_words(old.key) }
-    Address { key, written: old.written }
-  }
-}
-
-data AddressV3 { written: Text, key: AddressKey }
-
-pub AddressV3 is store.Row {
-  written as "text"
-  version = 3
-  fn upgrade(take old: AddressV2) -> AddressV3 {
-    AddressV3 { key: without_unit_labels(old.key), written: old.written }
-  }
-}
-
-data AddressV2 { written: Text, key: AddressKey }
-
-pub AddressV2 is store.Row {
-  written as "text"
-  version = 2
-  fn upgrade(take old: AddressV1) -> AddressV2 {
-    _ = old.key
-    AddressV2 { key: abbreviated(old.text), written: old.text }
-  }
-}
-
-data AddressV1 { text: Text, key: AddressKey }
-
-pub AddressV1 is store.Row
-
 // The address as it's printed. An earlier release may have saved one with a phone number in it.
 pub fn Address.text(self) -> Text { phone_numbers.hide(@written) }
-
-// Early releases looked for the caller's own number only in ASCII digits, so they saved it in
-// others. If it's grouped like a house's, `text` wouldn't hide it.
-pub fn Address.without_number_of(self, complainant: Complainant) -> Address {
-  if @written.is_ascii() {
-    self
-  } else {
-    Address { ..self, written: complainant.hide_in(@written) }
-  }
-}
 
 pub fn parse(text: Str) -> Address? {
   // An address is printed on other people's terminals.
@@ -69,11 +24,48 @@ pub fn parse(text: Str) -> Address? {
   if key.is_empty() { none } else { Address { written: text, key } }
 }
 
-fn key_of(text: Str) -> AddressKey { key_of_words(abbreviated(text)) }
+// The comments follow "12 M. L. King Road, Apt 2". Keys are saved, so see address_upgrades.stet
+// before you change a step.
+fn key_of(text: Str) -> AddressKey {
+  words = plain_words(text)            // 12 m l king road apt 2
+  short = abbreviated(words)           // 12 m l king rd apt 2
+  joined = with_letters_joined(short)  // 12 ml king rd apt 2
+  without_unit_labels(joined)          // 12 ml king rd 2
+}
 
-fn key_of_words(words: Str) -> AddressKey { without_unit_labels(with_letters_joined(words)) }
+// ## The steps of a key, in order
 
-fn abbreviated(text: Str) -> Text { plain_words(text).map(word => abbreviation(word)).join(" ") }
+// The words and numbers of a text, without case or punctuation. "St.Mark's 2B" has "st", "marks",
+// "2" and "b".
+fn plain_words(text: Str) -> List<Text> {
+  folded = characters.space_numbers(unicode.name_key(characters.with_plain_apostrophes(text)))
+    .replace("'", "")
+  unicode.split_where(folded, c => is_divider(c)).flat_map(dotted => split_at_periods(dotted))
+}
+
+fn is_divider(c: Char) -> Bool {
+  c.is_space() or (c != '.' and unicode.is_punctuation_or_symbol(c))
+}
+
+// A period ends a word, except among initials such as "j.f.k."
+fn split_at_periods(dotted: Str) -> List<Text> {
+  var words = List<Text>(), is_after_initial = false
+  for piece in dotted.split('.') {
+    if piece.is_empty() { continue }
+    is_initial = piece.char_count() == 1
+    if is_initial and is_after_initial and words.pop() is some(initials) {
+      words.push(initials + piece)
+    } else {
+      words.push(piece)
+    }
+
+    is_after_initial = is_initial
+  }
+
+  words
+}
+
+fn abbreviated(words: [Text]) -> Text { words.map(word => abbreviation(word)).join(" ") }
 
 // Makes one word of single letters in a row, so "m l king" matches "ml king". It's a later step
 // than `split_at_periods`, or "12A M.L. King" would stop matching "12A ML King".
@@ -116,35 +108,7 @@ fn without_unit_labels(words: Str) -> Text {
   kept.join(" ")
 }
 
-// The words and numbers of a text, without case or punctuation. "St.Mark's 2B" has "st", "marks",
-// "2" and "b".
-fn plain_words(text: Str) -> List<Text> {
-  folded = characters.space_numbers(unicode.name_key(characters.with_plain_apostrophes(text)))
-    .replace("'", "")
-  unicode.split_where(folded, c => is_divider(c)).flat_map(dotted => split_at_periods(dotted))
-}
-
-fn is_divider(c: Char) -> Bool {
-  c.is_space() or (c != '.' and unicode.is_punctuation_or_symbol(c))
-}
-
-// A period ends a word, except among initials such as "j.f.k."
-fn split_at_periods(dotted: Str) -> List<Text> {
-  var words = List<Text>(), is_after_initial = false
-  for piece in dotted.split('.') {
-    if piece.is_empty() { continue }
-    is_initial = piece.char_count() == 1
-    if is_initial and is_after_initial and words.pop() is some(initials) {
-      words.push(initials + piece)
-    } else {
-      words.push(piece)
-    }
-
-    is_after_initial = is_initial
-  }
-
-  words
-}
+// ## Abbreviations
 
 // The short form of a word, as `plain_words` would divide it.
 pub fn abbreviation(word: Str) -> Text {

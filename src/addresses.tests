@@ -112,47 +112,6 @@ test "initials may have periods" {
   expect parse(each("12 E M.L.K. Blvd", "12 E. M.L.K Blvd"))?.key == parse("12 E MLK Blvd")?.key
 }
 
-fn are_matched(a: Str, b: Str) -> Bool {
-  (some(first), some(second)) = (parse(a), parse(b)) else panic("not an address")
-  first.key == second.key
-}
-
-test are_matched {
-  "12A West Main St", "12 A W. Main St"      => true
-  "12A West Main St", "12B West Main St"     => false
-  "12A NW Main St", "12A Northwest Main St"  => true
-
-  // README.md gives the rest as limits. These are different homes.
-  "12 Oak St #E", "12 Oak St East"           => true
-  "12 E St", "12 East St"                    => true
-  "2-12 Oak St", "Apt 2, 12 Oak St"          => true
-
-  // These are spellings of one home.
-  "12 Oak St Apt 2", "12 Oak St Apt 02"      => false
-  "12 Oak St Apt 2", "12 Oak St Apt No 2"    => false
-  "12½ Oak St", "12 1/2 Oak St"              => false
-  "12 Oak St", "１２ Oak St"                 => false
-  "12 Peña St", "12 Pena St"                 => false
-  "Atatürk Caddesi 12", "ATATÜRK CADDESİ 12" => false
-  "12 Işık St", "12 IŞIK ST"                 => false
-}
-
-fn upgraded(saved: AddressV2) -> Address { Address.upgrade(AddressV3.upgrade(saved)) }
-
-test "an address that an earlier release saved gets today's key" {
-  saved = AddressV1 { text: "12 Oak St Apt.2", key: "12 oak st apt2" }
-  expect upgraded(AddressV2.upgrade(saved)) == parse("12 Oak St Apt.2")
-
-  later = AddressV2 { written: "12 Oak St, Unit 2", key: "12 oak st unit 2" }
-  expect upgraded(later) == parse("12 Oak St, Unit 2")
-  expect upgraded(later).key == parse("12 Oak St #2")?.key
-}
-
-test "a house number that the first release saved is printed in full" {
-  saved = AddressV1 { text: "104-20 108 St", key: "104 20 108 st" }
-  expect upgraded(AddressV2.upgrade(saved)).text() == "104-20 108 St"
-}
-
 // ## Initials and apostrophes
 
 // Some of these are compass points, and some spell a word that's abbreviated or left out.
@@ -232,6 +191,51 @@ test "initials that only periods divide still match their word, even beside othe
 test "every apostrophe counts as ', wherever it is" (pieces: [Text; 3]) {
   start = each("", "12 St Mark", "12 O", "Flat 1")
   expect key_of(start + pieces.join(each(apostrophes))) == key_of(start + pieces.join("'"))
+}
+
+// ## Pairs that a user might ask about
+
+fn are_matched(a: Str, b: Str) -> Bool {
+  (some(first), some(second)) = (parse(a), parse(b)) else panic("not an address")
+  first.key == second.key
+}
+
+test are_matched {
+  "12A West Main St", "12 A W. Main St"      => true
+  "12A West Main St", "12B West Main St"     => false
+  "12A NW Main St", "12A Northwest Main St"  => true
+
+  // README.md gives the rest as limits. These are different homes.
+  "12 Oak St #E", "12 Oak St East"           => true
+  "12 E St", "12 East St"                    => true
+  "2-12 Oak St", "Apt 2, 12 Oak St"          => true
+
+  // These are spellings of one home.
+  "12 Oak St Apt 2", "12 Oak St Apt 02"      => false
+  "12 Oak St Apt 2", "12 Oak St Apt No 2"    => false
+  "12½ Oak St", "12 1/2 Oak St"              => false
+  "12 Oak St", "１２ Oak St"                 => false
+  "12 Peña St", "12 Pena St"                 => false
+  "Atatürk Caddesi 12", "ATATÜRK CADDESİ 12" => false
+  "12 Işık St", "12 IŞIK ST"                 => false
+}
+
+// ## Addresses that an earlier release saved
+
+fn upgraded(saved: AddressV2) -> Address { Address.upgrade(AddressV3.upgrade(saved)) }
+
+test "an address that an earlier release saved gets today's key" {
+  saved = AddressV1 { text: "12 Oak St Apt.2", key: "12 oak st apt2" }
+  expect upgraded(AddressV2.upgrade(saved)) == parse("12 Oak St Apt.2")
+
+  later = AddressV2 { written: "12 Oak St, Unit 2", key: "12 oak st unit 2" }
+  expect upgraded(later) == parse("12 Oak St, Unit 2")
+  expect upgraded(later).key == parse("12 Oak St #2")?.key
+}
+
+test "a house number that the first release saved is printed in full" {
+  saved = AddressV1 { text: "104-20 108 St", key: "104 20 108 st" }
+  expect upgraded(AddressV2.upgrade(saved)).text() == "104-20 108 St"
 }
 
 test "initials and apostrophes that the last release saved get today's key" {

@@ -1,10 +1,10 @@
 // Who complained. Once a line is parsed, only this module can look at its name or phone number.
 import unicode
 import server/store
+import ./characters
 import ./names
 import ./phone_numbers
 import ./refusal { Refusal }
-import ./characters
 
 const max_phone_digits = 15
 

@@ -2,8 +2,8 @@
 import text_search
 import unicode
 import ./addresses
-import ./phone_numbers
 import ./characters
+import ./phone_numbers
 
 // These don't tell one person from another.
 const titles_and_particles: List<Text> = [
