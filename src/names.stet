@@ -1,24 +1,14 @@
 // Recognizes a person's name in an address, even if it isn't written just as they gave it.
 import text_search
 import unicode
-import ./addresses
 import ./characters
-import ./phone_numbers
+import ./streets
 
 // These don't tell one person from another.
 const titles_and_particles: List<Text> = [
   "mr", "mrs", "ms", "mx", "miss", "dr", "prof", "rev", "sir", "jr", "sr", "ii", "iii",
   "and", "of", "the", "da", "de", "del", "der", "di", "el", "la", "st", "van", "von",
 ]
-
-// This list and the next have words as `addresses.abbreviation` gives them.
-const street_kinds: List<Text> = [
-  "st", "ave", "rd", "blvd", "dr", "ln", "pl", "ct", "sq", "way", "park", "ter",
-  "hwy", "pkwy", "fwy", "expy", "tpke", "cir", "cres", "aly", "plz", "trl",
-]
-
-// A number after one of these isn't a house's.
-const unit_kinds: List<Text> = ["apt", "flat", "unit", "ste", "rm", "fl"]
 
 // A surname may have this many pieces, as "van de Water-Smith" does.
 const max_pieces = 4
@@ -29,25 +19,25 @@ const min_embedded_size = 6
 // Whether `address` has all of the name, or any part that could tell who it is. One word may be in
 // the name of the street, as when Ann Park reports 12 Park Ave, but not in the possessive.
 pub fn is_in(name: Str, address: Str) -> Bool {
-  (given, words) = (words_of(name), phrased_words(address))
+  (given, Wording { phrases, owners }) = (words_of(name), Wording(address))
   parts = pieces_of(without_apostrophes(given))
   telling = parts.filter(part => is_telling(part)) + runs_of(given)
-  has_every_word(words, given)
-    or has_run_together(words, parts)
-    or has_part_outside_street(words, telling)
-    or has_possessive(address, telling)
+  has_every_word(phrases, given)
+    or has_run_together(phrases, parts)
+    or has_part_outside_street(phrases, telling)
+    or has_possessive(owners, telling)
 }
 
-fn has_every_word(words: [Text], name: [Text]) -> Bool {
-  whole = without_apostrophes(words)
+fn has_every_word(phrases: [Phrase], name: [Text]) -> Bool {
+  whole = phrases.flat_map(phrase => without_apostrophes(phrase.words))
   not name.is_empty() and without_apostrophes(name).all(word => {
-    whole.has(word) or whole.has("{word}s") or (is_telling(word) and has_any(words, [word]))
+    whole.has(word) or whole.has("{word}s") or (is_telling(word) and has_any(phrases, [word]))
   })
 }
 
 // Whether one word has two parts of the name, as AnnLee and alee@example.com do. Each part is tried
 // with the next one and with the last.
-fn has_run_together(words: [Text], parts: [Text]) -> Bool {
+fn has_run_together(phrases: [Phrase], parts: [Text]) -> Bool {
   var alone = Set<Text>(), anywhere = Set<Text>()
   for at in 1..parts.size {
     first = parts[at - 1]
@@ -62,27 +52,30 @@ fn has_run_together(words: [Text], parts: [Text]) -> Bool {
     }
   }
 
-  pieces_of(words).any(piece => {
+  phrases.any(phrase => phrase.pieces.any(piece => {
     alone.any(both => spells(piece, both)) or anywhere.any(both => piece.contains(both))
-  })
+  }))
 }
 
-fn has_part_outside_street(words: [Text], parts: [Text]) -> Bool {
-  has_any(words, parts)
-    and street_in(words).all(at => has_any(words[..at], parts) or has_any(words[at + 1..], parts))
+fn has_part_outside_street(phrases: [Phrase], parts: [Text]) -> Bool {
+  if not has_any(phrases, parts) { return false }
+  street = streets.find(phrases.map(phrase => phrase.words)) else return true
+  if has_any(phrases[..street.phrase], parts) or has_any(phrases[street.phrase + 1..], parts) {
+    return true
+  }
+
+  // It's let through if leaving out one of the street's words leaves none.
+  words = phrases[street.phrase].words
+  for at in street.first..=street.last {
+    if not has_any([Phrase(words[..at]), Phrase(words[at + 1..])], parts) { return false }
+  }
+
+  true
 }
 
 // Whether 's or a bare apostrophe follows one of `parts`, as in Lee's, Jones' and Mc Donald's.
-fn has_possessive(address: Str, parts: [Text]) -> Bool {
-  var pieces = List<Text>()
-  for word in words_with_apostrophes(characters.space_numbers(address)) {
-    owner = word.trim_suffix("'").trim_suffix("'s")
-    pieces.append(pieces_of([Text(owner)]))
-    if owner == word { continue }
-    if parts.any(part => ends_with(pieces.last_items(max_pieces), part)) { return true }
-  }
-
-  false
+fn has_possessive(owners: [List<Text>], parts: [Text]) -> Bool {
+  owners.any(owner => parts.any(part => ends_with(owner, part)))
 }
 
 // Each telling piece of a name, alone and joined to its neighbors: Cruz, Lacruz and Delacruz. A
@@ -109,11 +102,12 @@ fn is_telling(part: Str) -> Bool {
   }
 }
 
-// Whether the words have one of `parts`, in one piece or spread over several, as in Mc Donald.
-fn has_any(words: [Text], parts: [Text]) -> Bool {
-  pieces = pieces_of(words)
-  for start in 0..pieces.size {
-    if parts.any(part => begins_with(pieces[start..], part)) { return true }
+// Whether a phrase has one of `parts`, in one piece or spread over several, as in Mc Donald.
+fn has_any(phrases: [Phrase], parts: [Text]) -> Bool {
+  for Phrase { pieces, .. } in phrases {
+    for start in 0..pieces.size {
+      if parts.any(part => begins_with(pieces[start..], part)) { return true }
+    }
   }
 
   false
@@ -158,41 +152,31 @@ fn is_unspaced(c: Char) -> Bool {
 // The characters of Chinese, Japanese and Korean are wide.
 fn is_wide(c: Char) -> Bool { unicode.char_width(c) == 2 }
 
-// The places of the words that name the address's street: one or two after a house number, and a
-// kind such as St. If two phrases look like that, either could be a person, so neither counts.
-fn street_in(words: [Text]) -> List<Int> {
-  var street = List<Int>(), ends = Set<Int>()
-  for number, word in words {
-    if not word.bytes[0].is_digit() { continue }
-    end = street_end(words, number) else continue
-    ends.add(end)
-    if is_house_number(words, number) {
-      for at in number + 1..=end { street.push_unique(at) }
-    }
+// ## Dividing text
+
+type Phrase { words: List<Text>, pieces: List<Text> }
+
+fn Phrase.new(take words: List<Text>) -> Phrase { Phrase { pieces: pieces_of(words), words } }
+
+// An address, as the checks read it. `owners` has the last few pieces before each possessive.
+type Wording { phrases: List<Phrase>, owners: List<List<Text>> }
+
+fn Wording.new(address: Str) -> Wording {
+  phrases = unicode.split_where(address, c => c is ',' | ';' | '(' | ')')
+  Wording { phrases: phrases.map(phrase => Phrase(words_of(phrase))), owners: owners_in(address) }
+}
+
+// A possessive is 's or a bare apostrophe at the end of a word, or just before a digit. The phrases
+// can't show which those are, since they've lost such apostrophes, and ² has become a digit there.
+fn owners_in(address: Str) -> List<List<Text>> {
+  var owners = List<List<Text>>(), pieces = List<Text>()
+  for word in words_with_apostrophes(characters.space_numbers(address)) {
+    owner = word.trim_suffix("'").trim_suffix("'s")
+    pieces.append(pieces_of([Text(owner)]))
+    if owner != word { owners.push(copy pieces.last_items(max_pieces)) }
   }
 
-  if ends.size == 1 { street } else { [] }
-}
-
-fn street_end(words: [Text], number: Int) -> Int? {
-  for at in number + 1..min(number + 4, words.size) {
-    if words[at] == "," { break }
-    if at > number + 1 and street_kinds.has(addresses.abbreviation(words[at])) { return at }
-  }
-
-  none
-}
-
-fn is_house_number(words: [Text], at: Int) -> Bool {
-  is_unit = words.get(at - 1) is some(before) and unit_kinds.has(addresses.abbreviation(before))
-  not is_unit and not phone_numbers.starts_with_ordinal(words[at])
-}
-
-// The words of an address, with a "," after each phrase.
-fn phrased_words(address: Str) -> List<Text> {
-  unicode
-    .split_where(address, c => c is ',' | ';' | '(' | ')')
-    .flat_map(phrase => words_of(phrase) + [","])
+  owners
 }
 
 // The words of a text, without case or accents. Any punctuation but an apostrophe ends one.

@@ -139,7 +139,7 @@ test "no name or address makes it panic" (name: Text, address: Text) {
 }
 
 // The kinds of street that README.md names, in full and short.
-const streets: List<Text> = [
+const street_kinds: List<Text> = [
   "Street", "St", "Ave", "Av", "Road", "Rd", "Boulevard", "Blvd", "Drive", "Dr", "Lane", "Ln",
   "Place", "Pl", "Court", "Ct", "Square", "Sq", "Way", "Park", "Terrace", "Terr", "Ter",
   "Highway", "Hwy", "Parkway", "Pkwy", "Freeway", "Fwy", "Expressway", "Expy", "Turnpike", "Tpke",
@@ -147,7 +147,7 @@ const streets: List<Text> = [
 ]
 
 test "every kind of street may share one word with the caller, and no more" {
-  kind = each(streets)
+  kind = each(street_kinds)
   expect not is_in("Ann Lee", "12 Lee {kind}")
   for address in ["12 Ann Lee {kind}", "12 Oak {kind} above Lee", "12 Oak St apt 3 Lee's {kind}"] {
     expect is_in("Ann Lee", address)
@@ -158,7 +158,7 @@ test "every kind of street ends one just as Avenue does" (before: Asides, after:
   (start, end) = each(("12 Lee", ""), ("12 Oak", "Lee's place"), ("12 Lee St, 3 Oak", ""))
   (left, right) = ("{spaced(before)} {start}", "{spaced(after)} {end}")
   is_refused = is_in("Ann Lee", "{left} Avenue {right}")
-  expect streets.filter(kind => is_in("Ann Lee", "{left} {kind} {right}") != is_refused) == []
+  expect street_kinds.filter(kind => is_in("Ann Lee", "{left} {kind} {right}") != is_refused) == []
 }
 
 test "another word doesn't end a street, but a blank name gets its address in" {
@@ -207,6 +207,16 @@ test "a street may still share a word with the caller if the possessive is anoth
     ("田中 太郎", "12 田中 St, Joe's bar"),
   )
   expect not is_in(name, address.replace("'", each(apostrophes)))
+}
+
+test "a possessive may end at a digit, but not at another sign for a number" {
+  expect is_in("Ann Lee", "12 Lee's2 Pl")
+    and not is_in("Ann Lee", "12 Lee's{each("²", "②", "½")} Pl")
+}
+
+test "only a possessive's name may be spread over two phrases" {
+  expect is_in("Al McDonald", "12 Oak St, Mc, Donald's")
+  expect not is_in("Al McDonald", "12 Oak St, Mc, Donald")
 }
 
 // Runs of letters, and how a name that's just one of them is found.
