@@ -1,4 +1,13 @@
 // Recognizes a person's name in an address, even if it isn't written just as they gave it.
+//
+// Both are read without case or accents. The examples here are from "Dr Pat O'Brien-Lee84".
+// - A *word* ends at a space, or at any punctuation but an apostrophe: dr, pat, o'brien, lee84.
+// - A *part* is a name's word, or some of it if it has a number: dr, pat, obrien, lee, 84.
+// - A *piece* is divided at apostrophes too: dr, pat, o, brien, lee, 84.
+// - A *run* is up to four of a name's pieces in a row, joined together: brien, drpat, brienlee.
+// - Any of those is *telling* unless it's a title, a particle, an initial or a number.
+// - A *clue* is a telling part, or a run with a telling piece. It's enough to say who called.
+// - A *phrase* is the words of an address that no comma, semicolon or parenthesis divides.
 import text_search
 import unicode
 import ./characters
@@ -16,28 +25,32 @@ const max_pieces = 4
 // A shorter name turns up inside other words by chance.
 const min_embedded_size = 6
 
-// Whether `address` has all of the name, or any part that could tell who it is. One word may be in
-// the name of the street, as when Ann Park reports 12 Park Ave, but not in the possessive.
+// Whether `address` has all of the name, or any clue to it. A clue may be one word of the street's
+// name, as when Ann Park reports 12 Park Ave, but not in the possessive.
 pub fn is_in(name: Str, address: Str) -> Bool {
-  (given, Wording { phrases, owners }) = (words_of(name), Wording(address))
-  parts = pieces_of(without_apostrophes(given))
-  telling = parts.filter(part => is_telling(part)) + runs_of(given)
-  has_every_word(phrases, given)
-    or has_run_together(phrases, parts)
-    or has_part_outside_street(phrases, telling)
-    or has_possessive(owners, telling)
+  Name { words, parts, clues } = Name(name)
+  phrases = phrases_of(address)
+  has_every_word(phrases, words)
+    or has_parts_together(phrases, parts)
+    or has_clue_outside_street(phrases, clues)
+    or has_possessive_clue(owners_in(address), clues)
 }
 
-fn has_every_word(phrases: [Phrase], name: [Text]) -> Bool {
+// ## The four ways that an address gives a name away
+
+// This finds a name that has no clue, such as J. K., and a name of one word that's the street's.
+fn has_every_word(phrases: [Phrase], words: [Text]) -> Bool {
   whole = phrases.flat_map(phrase => without_apostrophes(phrase.words))
-  not name.is_empty() and without_apostrophes(name).all(word => {
-    whole.has(word) or whole.has("{word}s") or (is_telling(word) and has_any(phrases, [word]))
+  not words.is_empty() and words.all(word => {
+    whole.has(word)
+      or whole.has("{word}s")
+      or (Clue.from_text(word) is some(clue) and has_clue(phrases, [clue]))
   })
 }
 
-// Whether one word has two parts of the name, as AnnLee and alee@example.com do. Each part is tried
-// with the next one and with the last.
-fn has_run_together(phrases: [Phrase], parts: [Text]) -> Bool {
+// Whether one piece has two parts of the name, as AnnLee and alee@example.com do. Each part is
+// tried with the next one and with the last.
+fn has_parts_together(phrases: [Phrase], parts: [Text]) -> Bool {
   var alone = Set<Text>(), anywhere = Set<Text>()
   for at in 1..parts.size {
     first = parts[at - 1]
@@ -57,92 +70,70 @@ fn has_run_together(phrases: [Phrase], parts: [Text]) -> Bool {
   }))
 }
 
-fn has_part_outside_street(phrases: [Phrase], parts: [Text]) -> Bool {
-  if not has_any(phrases, parts) { return false }
+fn has_clue_outside_street(phrases: [Phrase], clues: [Clue]) -> Bool {
+  if not has_clue(phrases, clues) { return false }
   street = streets.find(phrases.map(phrase => phrase.words)) else return true
-  if has_any(phrases[..street.phrase], parts) or has_any(phrases[street.phrase + 1..], parts) {
+  if has_clue(phrases[..street.phrase], clues) or has_clue(phrases[street.phrase + 1..], clues) {
     return true
   }
 
-  // It's let through if leaving out one of the street's words leaves none.
+  // The address passes if it has no clue once one of the street's words is left out.
   words = phrases[street.phrase].words
   for at in street.first..=street.last {
-    if not has_any([Phrase(words[..at]), Phrase(words[at + 1..])], parts) { return false }
+    if not has_clue([Phrase(words[..at]), Phrase(words[at + 1..])], clues) { return false }
   }
 
   true
 }
 
-// Whether 's or a bare apostrophe follows one of `parts`, as in Lee's, Jones' and Mc Donald's.
-fn has_possessive(owners: [List<Text>], parts: [Text]) -> Bool {
-  owners.any(owner => parts.any(part => ends_with(owner, part)))
+// Whether 's or a bare apostrophe follows a clue, as in Lee's, Jones' and Mc Donald's.
+fn has_possessive_clue(owners: [List<Text>], clues: [Clue]) -> Bool {
+  owners.any(owner => clues.any(clue => clue.ends(owner)))
 }
 
-// Each telling piece of a name, alone and joined to its neighbors: Cruz, Lacruz and Delacruz. A
-// single letter isn't a run, since it only counts if it's a whole word.
-fn runs_of(name: [Text]) -> List<Text> {
-  pieces = pieces_of(name)
-  var runs = List<Text>()
+// ## What counts as a clue
+//
+// One letter by itself counts in one of three ways, by its script:
+// - In an alphabet with capitals it's an initial, which isn't telling.
+// - In Chinese, Japanese and Korean it's a word like any other, and counts inside a longer piece.
+// - In the rest, such as Thai, it would be inside most words by chance. So it's a `letter`, which
+//   counts only as a whole piece.
+// In any script, it has to be a whole part of the name, so a run of one letter doesn't count.
+
+type Clue = spelling(Text) | letter(Text)
+
+fn clues_of(parts: [Text], pieces: [Text]) -> List<Clue> {
+  var clues = parts.filter_map(part => Clue.from_text(part))
   for start in 0..pieces.size {
     for end in start + 1..=min(start + max_pieces, pieces.size) {
-      run = pieces[start..end]
-      if run.any(piece => is_telling(piece)) { runs.push(run.join("")) }
+      if not pieces[start..end].any(piece => is_telling(piece)) { continue }
+      run = pieces[start..end].join("")
+      if run.char_count() > 1 { clues.push(:spelling(run)) }
     }
   }
 
-  runs.filter(run => run.char_count() > 1)
+  clues
 }
 
-// An initial, a number or a title isn't. Only an alphabet with capitals has initials.
-fn is_telling(part: Str) -> Bool {
-  match part.chars.filter(c => unicode.is_letter(c)) {
+fn Clue.from_text(text: Str) -> Clue? {
+  if not is_telling(text) { return none }
+  is_letter = text.char_count() == 1 and not text.chars.any(c => is_wide(c))
+  if is_letter { :letter(text) } else { :spelling(text) }
+}
+
+fn is_telling(text: Str) -> Bool {
+  match text.chars.filter(c => unicode.is_letter(c)) {
     [] => false
     [letter] => not unicode.is_lower(letter) and not unicode.is_upper(letter)
-    else => not titles_and_particles.has(part)
+    else => not titles_and_particles.has(text)
   }
 }
 
-// Whether a phrase has one of `parts`, in one piece or spread over several, as in Mc Donald.
-fn has_any(phrases: [Phrase], parts: [Text]) -> Bool {
-  for Phrase { pieces, .. } in phrases {
-    for start in 0..pieces.size {
-      if parts.any(part => begins_with(pieces[start..], part)) { return true }
-    }
-  }
-
-  false
-}
-
-fn begins_with(pieces: [Text], part: Str) -> Bool {
-  // In a script such as Thai, one letter would be inside most words by chance.
-  if part.char_count() == 1 and not part.chars.any(c => is_wide(c)) {
-    return pieces.first() == part
-  }
-
-  var rest = part
-  for piece in pieces {
-    if spells(piece, rest) { return true }
-    rest = rest.strip_prefix(piece) else break
-  }
-
-  false
-}
-
-// Whether the pieces have `part`, and it takes the last of them to finish it.
-fn ends_with(pieces: [Text], part: Str) -> Bool {
-  for start in 0..pieces.size {
-    tail = pieces[start..]
-    if begins_with(tail, part) and not begins_with(tail[..tail.size - 1], part) { return true }
-  }
-
-  false
-}
-
-// It may be a possessive, or among other words in a script that has no spaces.
-fn spells(piece: Str, part: Str) -> Bool {
-  piece == part
-    or piece.strip_suffix("s") == part
-    or (piece.contains(part) and part.chars.any(c => is_unspaced(c)))
+// A piece may add an s, or have the text among other words in a script that has no spaces.
+fn spells(piece: Str, text: Str) -> Bool {
+  piece == text
+    or piece.strip_suffix("s") == text
+    or (piece.contains(text) and text.chars.any(c => is_unspaced(c)))
 }
 
 fn is_unspaced(c: Char) -> Bool {
@@ -152,22 +143,70 @@ fn is_unspaced(c: Char) -> Bool {
 // The characters of Chinese, Japanese and Korean are wide.
 fn is_wide(c: Char) -> Bool { unicode.char_width(c) == 2 }
 
+// ## Finding a clue among pieces
+
+fn has_clue(phrases: [Phrase], clues: [Clue]) -> Bool {
+  for Phrase { pieces, .. } in phrases {
+    for start in 0..pieces.size {
+      if clues.any(clue => clue.begins(pieces[start..])) { return true }
+    }
+  }
+
+  false
+}
+
+fn Clue.begins(self, pieces: [Text]) -> Bool {
+  match self {
+    :letter(letter) => pieces.first() == letter
+    :spelling(text) => is_spelled_by(text, pieces)
+  }
+}
+
+// Whether the pieces have the clue, and it takes the last of them to finish it.
+fn Clue.ends(self, pieces: [Text]) -> Bool {
+  for start in 0..pieces.size {
+    tail = pieces[start..]
+    if @begins(tail) and not @begins(tail[..tail.size - 1]) { return true }
+  }
+
+  false
+}
+
+// The text may be in the first piece, or spread over several, as in Mc Donald.
+fn is_spelled_by(text: Str, pieces: [Text]) -> Bool {
+  var rest = text
+  for piece in pieces {
+    if spells(piece, rest) { return true }
+    rest = rest.strip_prefix(piece) else break
+  }
+
+  false
+}
+
 // ## Dividing text
+
+// A name, as the checks read it. Its words have no apostrophes.
+type Name { words: List<Text>, parts: List<Text>, clues: List<Clue> }
+
+fn Name.new(name: Str) -> Name {
+  given = words_of(name)
+  words = without_apostrophes(given)
+  parts = pieces_of(words)
+  clues = clues_of(parts, pieces_of(given))
+  Name { words, parts, clues }
+}
 
 type Phrase { words: List<Text>, pieces: List<Text> }
 
 fn Phrase.new(take words: List<Text>) -> Phrase { Phrase { pieces: pieces_of(words), words } }
 
-// An address, as the checks read it. `owners` has the last few pieces before each possessive.
-type Wording { phrases: List<Phrase>, owners: List<List<Text>> }
-
-fn Wording.new(address: Str) -> Wording {
-  phrases = unicode.split_where(address, c => c is ',' | ';' | '(' | ')')
-  Wording { phrases: phrases.map(phrase => Phrase(words_of(phrase))), owners: owners_in(address) }
+fn phrases_of(address: Str) -> List<Phrase> {
+  unicode.split_where(address, c => c is ',' | ';' | '(' | ')').map(it => Phrase(words_of(it)))
 }
 
-// A possessive is 's or a bare apostrophe at the end of a word, or just before a digit. The phrases
-// can't show which those are, since they've lost such apostrophes, and ² has become a digit there.
+// The last few pieces before each possessive, which is 's or a bare apostrophe at the end of a word
+// or just before a digit. The phrases can't show those, since their words have lost any apostrophes
+// at their ends, and ² has become a digit there.
 fn owners_in(address: Str) -> List<List<Text>> {
   var owners = List<List<Text>>(), pieces = List<Text>()
   for word in words_with_apostrophes(characters.space_numbers(address)) {
@@ -179,14 +218,13 @@ fn owners_in(address: Str) -> List<List<Text>> {
   owners
 }
 
-// The words of a text, without case or accents. Any punctuation but an apostrophe ends one.
 fn words_of(text: Str) -> List<Text> {
   words_with_apostrophes(text)
     .map(word => Text(word.trim_chars("'")))
     .filter(word => not word.is_empty())
 }
 
-// The same, but with any apostrophes at a word's ends. Some words may be empty.
+// The words with any apostrophes at their ends. Some may be empty.
 fn words_with_apostrophes(text: Str) -> List<Text> {
   // The apostrophes come first, since NFKD would make ´ a space and an accent.
   var bare = ""
@@ -200,7 +238,6 @@ fn words_with_apostrophes(text: Str) -> List<Text> {
     .map(word => Text(word))
 }
 
-// Divides words at their apostrophes and numbers, as in O'Brien and apt2lee.
 fn pieces_of(words: [Text]) -> List<Text> {
   spaced = characters.space_numbers(words.join(" ")).replace("'", " ")
   unicode.words(spaced).map(piece => Text(piece))
