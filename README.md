@@ -196,12 +196,12 @@ one spelling.
 - A fraction of a second counts toward the gap, but isn't printed. So two complaints that are shown
   exactly an hour apart may be in different incidents, and putting back a time from a `was` line can
   leave an incident split.
-- A new `--gap` or `--distance` doesn't regroup the incidents that are already saved.
+- A new `--gap` or `--distance` doesn't by itself regroup the incidents that are already saved.
 - A report that's sent twice is filed twice.
 - The order of `list busiest` is worked out afresh for each page, so a change between two pages can
   repeat an incident or skip one.
 
-### Very large incidents are slow
+### Some commands slow down with many complaints
 - Filing takes longer the more complaints there are within the gap, across the whole city. It takes
   under a millisecond with 1,000, and about 10 ms with 30,000.
 - `list`, `show` and `repeats` read every complaint, of any age, at the addresses that they cover. That
